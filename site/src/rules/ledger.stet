@@ -1,0 +1,96 @@
+// The ledger says which changes are accepted, which are waiting, and which results still count.
+// Nothing else can accept or remove a change, so the lab's rules hold whatever its scheduler does.
+import ./evidence { Acceptance, ChangeId, Result, Stack }
+import ./phones { Model }
+
+pub type Ledger {
+  // The accepted changes, and then the waiting ones. A stack is some of these, from the bottom.
+  pub readonly line: Stack = [],
+  pub readonly accepted_count: Size = 0,
+  pub readonly required: List<Model> = [:lark, :heron, :dodo],
+  pub readonly results: List<Result> = [],
+  pub readonly acceptances: List<Acceptance> = [],
+  next_id: ChangeId = 1,
+}
+  claim @accepted_count <= @line.size and not @required.is_empty()
+  // Every accepted change belongs to an acceptance, whose stack is exactly what was accepted.
+  claim every position in 0..@accepted_count {
+    any acceptance in @acceptances { acceptance.first <= position < acceptance.stack.size }
+  }
+  claim every acceptance in @acceptances {
+    acceptance.stack.size <= @accepted_count and acceptance.stack == @line[..acceptance.stack.size]
+  }
+  // A result that counts is about a stack that could still be accepted.
+  claim every kept in @results {
+    @accepted_count < kept.stack.size <= @line.size and kept.stack == @line[..kept.stack.size]
+  }
+
+pub fn Ledger.new() -> Ledger {
+  claim result.line.is_empty() and result.results.is_empty()
+
+  Ledger {}
+}
+
+pub fn Ledger.waiting(self) -> [ChangeId] { @line[@accepted_count..] }
+
+// Whether this stack could still be accepted, just as it is.
+pub fn Ledger.is_current(self, stack: [ChangeId]) -> Bool {
+  @accepted_count < stack.size <= @line.size and stack == @line[..stack.size]
+}
+
+// Puts a new change at the back of the queue. Changes are numbered from 1.
+pub fn Ledger.submit(edit self) -> ChangeId {
+  claim identical(self, Ledger { ..old self, line: @line, next_id: @next_id })
+  claim @line == old @line + [result]
+
+  @line.push(@next_id)
+  @next_id += 1
+  @next_id - 1
+}
+
+// Returns false, and ignores the result, if its stack is out of date.
+pub fn Ledger.record(edit self, reported: Result) -> Bool {
+  claim result == old @is_current(reported.stack)
+  claim identical(self, Ledger { ..old self, results: @results })
+  claim if result { @results == old @results + [reported] } else { @results == old @results }
+
+  if not @is_current(reported.stack) { return false }
+  @results.push(reported)
+  true
+}
+
+// Returns false if that would leave no model required.
+pub fn Ledger.set_required(edit self, model: Model, is_required: Bool) -> Bool {
+  claim identical(self, Ledger { ..old self, required: @required })
+  claim if result { @required.has(model) == is_required } else { @required == old @required }
+  claim every other: Model {
+    other == model or @required.has(other) == old @required.has(other)
+  }
+
+  var models = @required.filter(other => other != model)
+  if is_required { models.push(model) }
+  if models.is_empty() { return false }
+  @required = models
+  true
+}
+
+// Accepts every waiting change in the stack of this height, if it has passed on each required
+// model.
+pub fn Ledger.accept(edit self, height: Size) -> Bool {
+  require @accepted_count < height <= @line.size
+  claim result == every model in old @required {
+    any kept in old @results {
+      kept.is_pass and kept.phone.model == model and kept.stack == old @line[..height]
+    }
+  }
+
+  claim if result { @accepted_count == height } else { identical(self, old self) }
+  claim @line == old @line and @required == old @required
+
+  acceptance =
+    Acceptance.of(@line[..height], @accepted_count, @required, @results) else return false
+  @acceptances.push(acceptance)
+  @accepted_count = height
+  @results.retain(kept => kept.stack.size > height)
+  true
+}

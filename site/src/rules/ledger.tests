@@ -1,0 +1,44 @@
+import ./phones { Phone }
+
+fn ledger_of(count: Int) -> Ledger {
+  var ledger = Ledger()
+  for _ in 0..count { _ = ledger.submit() }
+  ledger
+}
+
+fn report(edit ledger: Ledger, stack: Stack, phones: [Phone], is_pass: Bool) {
+  for phone in phones {
+    expect ledger.record(Result { run: 0, phone, stack, is_pass })
+  }
+}
+
+test "a stack is accepted once every required model has passed it" {
+  var ledger = ledger_of(3)
+  report(edit ledger, [1, 2], [:lark_1, :lark_2, :heron_1], true)
+  report(edit ledger, [1, 2], [:dodo_1], false)
+  expect not ledger.accept(2)
+  report(edit ledger, [1, 2], [:dodo_2], true)
+  expect ledger.accept(2)
+  expect ledger.waiting() == [3] and ledger.results.is_empty()
+}
+
+test "passes of different stacks don't add up" {
+  var ledger = ledger_of(3)
+  report(edit ledger, [1, 2], [:lark_1, :heron_1], true)
+  report(edit ledger, [1, 2, 3], [:dodo_1], true)
+  expect not ledger.accept(1) and not ledger.accept(2) and not ledger.accept(3)
+}
+
+test "a result for a stack that isn't in the queue is ignored" {
+  stack: Stack = each([], [2], [2, 1], [1, 2, 3])
+  var ledger = ledger_of(2)
+  expect not ledger.record(Result { run: 0, phone: :lark_1, stack, is_pass: true })
+}
+
+test "a model can be dropped, but one is always required" {
+  var ledger = ledger_of(1)
+  expect ledger.set_required(:lark, false) and ledger.set_required(:dodo, false)
+  expect not ledger.set_required(:heron, false)
+  report(edit ledger, [1], [:heron_3], true)
+  expect ledger.accept(1)
+}
