@@ -47,3 +47,45 @@ pub fn Acceptance.of(
   if not required.all(model => passes.any(pass => pass.phone.model == model)) { return none }
   Acceptance { stack, first, required, passes }
 }
+
+// The change on top of `stack` was rejected.
+pub type Rejection { pub readonly stack: Stack, pub readonly failures: List<Result> }
+  claim every failure in @failures { not failure.is_pass and failure.stack == @stack }
+  claim any one in @failures {
+    any other in @failures { one.phone != other.phone }
+  }
+
+// Returns none unless the strikes against this very stack come from two different phones.
+pub fn Rejection.of(stack: [ChangeId], required: [Model], results: [Result]) -> Rejection? {
+  claim (result is not none) == has_two_phones(strikes(stack, required, results))
+  claim if result is some(made) {
+    made.stack == stack and every failure in made.failures { results.has(failure) }
+  }
+
+  failures = strikes(stack, required, results)
+  if not has_two_phones(failures) { return none }
+  Rejection { stack, failures }
+}
+
+pub fn has_passed(stack: [ChangeId], model: Model, results: [Result]) -> Bool {
+  results.any(other => other.is_pass and other.phone.model == model and other.stack == stack)
+}
+
+// The failures that still stand in a stack's way. A flaky phone only ever fails, so one pass on a
+// model shows that the model's failures were false.
+pub fn strikes(stack: [ChangeId], required: [Model], results: [Result]) -> List<Result> {
+  results.filter(
+    other => not other.is_pass
+      and other.stack == stack
+      and required.has(other.phone.model)
+      and not has_passed(stack, other.phone.model, results)
+  )
+}
+
+pub fn has_two_phones(results: [Result]) -> Bool {
+  claim result == any one in results {
+    any other in results { one.phone != other.phone }
+  }
+
+  results.any(other => other.phone != results[0].phone)
+}

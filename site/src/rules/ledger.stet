@@ -1,6 +1,6 @@
 // The ledger says which changes are accepted, which are waiting, and which results still count.
 // Nothing else can accept or remove a change, so the lab's rules hold whatever its scheduler does.
-import ./evidence { Acceptance, ChangeId, Result, Stack }
+import ./evidence { Acceptance, ChangeId, Rejection, Result, Stack }
 import ./phones { Model }
 
 pub type Ledger {
@@ -10,6 +10,9 @@ pub type Ledger {
   pub readonly required: List<Model> = [:lark, :heron, :dodo],
   pub readonly results: List<Result> = [],
   pub readonly acceptances: List<Acceptance> = [],
+  pub readonly rejections: List<Rejection> = [],
+  // The changes that were rejected or withdrawn.
+  pub readonly removed: List<ChangeId> = [],
   next_id: ChangeId = 1,
 }
   claim @accepted_count <= @line.size and not @required.is_empty()
@@ -23,6 +26,20 @@ pub type Ledger {
   // A result that counts is about a stack that could still be accepted.
   claim every kept in @results {
     @accepted_count < kept.stack.size <= @line.size and kept.stack == @line[..kept.stack.size]
+  }
+  // No result that counts includes a removed change, and a removed change never comes back.
+  claim every change in @removed {
+    every kept in @results { not kept.stack.has(change) }
+  }
+  claim every change in @removed { change < @next_id and not @line.has(change) }
+  claim every change in @line { change < @next_id }
+  claim every later in 0..@line.size {
+    every earlier in 0..later { @line[earlier] < @line[later] }
+  }
+  // What's accepted stays accepted.
+  claim every method {
+    old @accepted_count <= @accepted_count
+      and @line[..old @accepted_count] == old @line[..old @accepted_count]
   }
 
 pub fn Ledger.new() -> Ledger {
@@ -93,4 +110,69 @@ pub fn Ledger.accept(edit self, height: Size) -> Bool {
   @accepted_count = height
   @results.retain(kept => kept.stack.size > height)
   true
+}
+
+pub fn Ledger.strikes(self, height: Size) -> List<Result> {
+  evidence.strikes(@line[..height], @required, @results)
+}
+
+// Rejects the change at the front of the queue, if it has failed on two different phones with only
+// accepted changes under it. Any other change might be failing because of one below it.
+pub fn Ledger.reject_front(edit self) -> Bool {
+  require @accepted_count < @line.size
+  spec alone = old @line[..old @accepted_count + 1]
+  spec front = old @line[old @accepted_count]
+  claim result == evidence.has_two_phones(old @strikes(old @accepted_count + 1))
+  claim if result {
+    any one in old @results {
+      any other in old @results {
+        one.phone != other.phone
+          and not one.is_pass
+          and not other.is_pass
+          and one.stack == alone
+          and other.stack == alone
+      }
+    }
+  }
+
+  claim if result { @removed == old @removed + [front] } else { identical(self, old self) }
+
+  claim if result {
+    @results == old @results.filter(kept => not kept.stack.has(front))
+  }
+
+  claim every other in old @line { other == front or @line.has(other) }
+
+  // A change that has earned its acceptance is never thrown out.
+  claim if result {
+    any model in old @required { not evidence.has_passed(alone, model, old @results) }
+  }
+
+  rejection = Rejection.of(@line[..@accepted_count + 1], @required, @results) else return false
+  @rejections.push(rejection)
+  @remove_at(@accepted_count)
+  true
+}
+
+// Takes a change out at its author's wish. Returns false if it isn't waiting.
+pub fn Ledger.withdraw(edit self, change: ChangeId) -> Bool {
+  claim result == old @waiting().has(change)
+  claim if result { @removed == old @removed + [change] } else { identical(self, old self) }
+  claim if result {
+    @results == old @results.filter(kept => not kept.stack.has(change))
+  }
+
+  claim every other in old @line { other == change or @line.has(other) }
+
+  position = @waiting().find(change) else return false
+  @remove_at(@accepted_count + position)
+  true
+}
+
+fn Ledger.remove_at(edit self, position: Size) {
+  require @accepted_count <= position < @line.size
+
+  change = @line.remove(position)
+  @removed.push(change)
+  @results.retain(kept => not kept.stack.has(change))
 }

@@ -42,3 +42,46 @@ test "a model can be dropped, but one is always required" {
   report(edit ledger, [1], [:heron_3], true)
   expect ledger.accept(1)
 }
+
+test "one phone can't reject a change, however often it fails" {
+  var ledger = ledger_of(2)
+  report(edit ledger, [1], [:lark_1, :lark_1, :lark_1], false)
+  expect not ledger.reject_front()
+  report(edit ledger, [1], [:lark_2], false)
+  expect ledger.reject_front()
+  expect ledger.line == [2] and ledger.removed == [1]
+}
+
+test "a failure is no evidence once its model has passed, or is no longer required" {
+  var ledger = ledger_of(1)
+  report(edit ledger, [1], [:lark_1, :heron_1, :dodo_1], false)
+  report(edit ledger, [1], [:lark_2], true)
+  expect ledger.set_required(:dodo, false)
+  expect not ledger.reject_front()
+}
+
+test "a batch's failures don't convict its first change" {
+  var ledger = ledger_of(2)
+  report(edit ledger, [1, 2], [:lark_1, :heron_1], false)
+  expect not ledger.reject_front()
+}
+
+test "withdrawing a change voids the results that included it, and no others" {
+  var ledger = ledger_of(3)
+  for stack in [[1], [1, 2], [1, 2, 3]] { report(edit ledger, stack, [:lark_1], true) }
+  expect ledger.withdraw(2)
+  expect ledger.results.map(kept => kept.stack) == [[1]]
+  expect not ledger.withdraw(2)
+}
+
+test "a result that comes in late doesn't count for the stack that took its place" {
+  var ledger = ledger_of(3)
+  expect ledger.withdraw(2)
+  expect not ledger.record(Result { run: 0, phone: :lark_1, stack: [1, 2], is_pass: true })
+}
+
+test "an accepted change can't be withdrawn" {
+  var ledger = ledger_of(1)
+  report(edit ledger, [1], [:lark_1, :heron_1, :dodo_1], true)
+  expect ledger.accept(1) and not ledger.withdraw(1)
+}
