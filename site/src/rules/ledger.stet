@@ -112,6 +112,10 @@ pub fn Ledger.accept(edit self, height: Size) -> Bool {
   true
 }
 
+pub fn Ledger.has_passed(self, height: Size, model: Model) -> Bool {
+  evidence.has_passed(@line[..height], model, @results)
+}
+
 pub fn Ledger.strikes(self, height: Size) -> List<Result> {
   evidence.strikes(@line[..height], @required, @results)
 }
