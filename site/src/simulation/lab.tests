@@ -1,0 +1,78 @@
+import ./changes { Defect }
+import ./helpers { day_of, played }
+
+fn story(lab: Lab) -> List<(Int, Event)> {
+  lab.log.map(entry => (entry.at - clock.opening, entry.event))
+}
+
+test "three stacked batches are accepted together when the slowest model has passed them" {
+  lab = played(day_of([Defect.sound; 6]), Policy { batch_size: 2 })
+  expect story(lab) == [(8, :accepted([1, 2, 3, 4, 5, 6]))]
+  expect lab.runs.size == 9 and not lab.runs.any(run => run.is_wasted())
+}
+
+test "a failed batch is halved until the culprit stands alone" {
+  lab = played(day_of([:sound, :sound, :broken, :sound]), Policy { batch_size: 4 })
+
+  // The Lark fails all four at 4 minutes, and the lower half passes by 12. Then #3 fails alone on
+  // a Lark at 16 and on a Heron at 18, and #4 is tested afresh.
+  expect story(lab) == [
+    (4, :split([1, 2, 3, 4])),
+    (12, :accepted([1, 2])),
+    (12, :split([3, 4])),
+    (18, :rejected(3, 5)),
+    (26, :accepted([4])),
+  ]
+}
+
+test "a pass on top of a change that's then rejected is thrown away" {
+  lab = played(day_of([:broken_on(:dodo), :sound]), Policy { batch_size: 1 })
+  hopeful = lab.runs.filter(run => run.changes == [1, 2] and run.outcome == :passed)
+  expect hopeful.size == 2 and hopeful.all(run => run.voided_by == 1 and run.is_wasted())
+  expect lab.ledger.acceptances[0].passes.all(pass => pass.stack == [2])
+}
+
+test "of two changes that clash, the later is rejected, whether or not they share a batch" {
+  lab = played(day_of([:clash(0), :sound, :clash(0)]), Policy { batch_size: each(1, 2, 3) })
+  expect lab.ledger.line == [1, 2] and lab.ledger.removed == [3]
+  expect not truth.is_innocent(lab.ledger.rejections[0].stack, lab.changes)
+}
+
+test "one phone that fails everything gets nobody rejected" {
+  var day = day_of([Defect.sound; 30])
+  day.flakiness[Int(Phone.lark_1)] = 100
+  lab = played(day, Policy { batch_size: each(1, 4), retries: each(0, 1) })
+  expect lab.ledger.accepted_count == 30
+  expect lab.runs.all(run => run.is_false_alarm == (run.outcome == :failed))
+}
+
+test "two flaky phones can frame an innocent change, unless there's a retry" {
+  var day = day_of([:sound])
+  day.flakiness[Int(Phone.lark_1)] = 100
+  day.flakiness[Int(Phone.lark_2)] = 100
+  expect played(day, Policy { retries: 0 }).ledger.removed == [1]
+  expect played(day, Policy { retries: 1 }).ledger.removed == []
+}
+
+// The plain way to run a lab: take the changes one at a time, and keep each that works.
+fn sift(defects: [Defect]) -> List<ChangeId> {
+  var kept = List<ChangeId>()
+  for place, defect in defects {
+    is_clashing = defect is :clash(_) and kept.any(id => defects[id - 1] == defect)
+    if defect is :sound | :clash(_) and not is_clashing { kept.push(place + 1) }
+  }
+
+  kept
+}
+
+test "on reliable phones, any policy keeps the same changes as testing them singly" (
+  scenario: day.Scenario,
+  number: u8,
+  policy: Policy,
+) {
+  drawn = Day.of(scenario, number).submissions
+  defects = drawn[..min(drawn.size, 60)].map(submission => submission.defect)
+  lab = played(day_of(defects), policy)
+  expect lab.ledger.waiting().is_empty()
+  expect lab.ledger.line == sift(defects)
+}

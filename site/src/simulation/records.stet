@@ -1,0 +1,58 @@
+// What the lab remembers about each change and each run, and its log.
+import ../rules/evidence { ChangeId }
+import ../rules/phones { Model, Phone }
+import ../rules/plan { Policy }
+import ../rules/shelf { Duty }
+import ./changes { Submission }
+import ./clock { Minute }
+
+// An acceptance and a rejection give their places in the ledger's lists, where their evidence is.
+pub type Fate = waiting | accepted(acceptance: Size) | rejected(rejection: Size) | withdrawn
+
+pub data Change {
+  key id: ChangeId,
+  submission: Submission,
+  fate: Fate = :waiting,
+  left_at: Minute? = none,
+}
+
+// How long it waited, or has waited so far.
+pub fn Change.wait(self, now: Minute) -> Int { (@left_at else now) - @submission.at }
+
+pub type Outcome = running | passed | failed | stopped
+
+pub data Run {
+  key id: Size,
+  phone: Phone,
+  // The stack was the first `base` accepted changes, with `changes` on top.
+  base: Size,
+  changes: List<ChangeId>,
+  start: Minute,
+  end: Minute,
+  outcome: Outcome = :running,
+  // The phone failed a stack that was fine. Only the simulation knows this.
+  is_flake: Bool = false,
+  // It failed, and yet its changes went on to be accepted. The lab can see this for itself.
+  is_false_alarm: Bool = false,
+  // The removed change that made this run's result worthless.
+  voided_by: ChangeId? = none,
+  is_conviction: Bool = false,
+}
+
+pub fn Run.height(self) -> Size { @base + @changes.size }
+
+// A failure that convicted a change is void too, but it did its job.
+pub fn Run.is_wasted(self) -> Bool {
+  @outcome == :stopped or (@voided_by is not none and not @is_conviction)
+}
+
+pub type Event =
+  | accepted(changes: List<ChangeId>)
+  | split(changes: List<ChangeId>)
+  | rejected(change: ChangeId, wasted: Int)
+  | withdrawn(change: ChangeId, wasted: Int)
+  | policy_set(Policy)
+  | duty_set(Phone, Duty)
+  | required_set(Model, Bool)
+
+pub data Entry { at: Minute, event: Event }
