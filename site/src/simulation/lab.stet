@@ -3,12 +3,12 @@
 import random { Rng }
 import ../rules/evidence { ChangeId, Result, Stack }
 import ../rules/ledger { Ledger }
-import ../rules/phones { Phone }
+import ../rules/phones { Model, Phone }
 import ../rules/plan { Job, Plan, Policy }
-import ../rules/shelf { Shelf }
-import ./changes { Submission }
+import ../rules/shelf { Duty, Shelf }
+import ./changes { Defect, Submission, invent }
 import ./clock { Minute }
-import ./day { Day }
+import ./day { Day, Percent }
 import ./records { Change, Entry, Event, Fate, Outcome, Run }
 import ./truth
 
@@ -45,10 +45,11 @@ pub fn Lab.is_closed(self) -> Bool {
   @now >= clock.midnight or (@now >= clock.last_submission and @ledger.waiting().is_empty())
 }
 
-// Work is handed out as a minute begins, so whatever the owner sets up while the clock is stopped
-// takes effect together.
+// The lab acts on the owner's settings as a minute begins, so those that are changed while the
+// clock is stopped take effect together.
 pub fn Lab.tick(edit self) {
   if @is_closed() { return }
+  @reach_verdicts()
   @dispatch()
   @now += 1
   @admit_arrivals()
@@ -58,6 +59,62 @@ pub fn Lab.tick(edit self) {
 
 pub fn Lab.run_until(edit self, minute: Minute) {
   while @now < minute and not @is_closed() { @tick() }
+}
+
+pub fn Lab.set_policy(edit self, policy: Policy) {
+  if policy == @policy { return }
+  @policy = policy
+
+  // Dragging a slider makes many changes in a row, and only the last is worth a line in the log.
+  if not @is_closed() and @log.last()?.event is some(:policy_set(_)) { _ = @log.pop() }
+  @note_setting(:policy_set(policy))
+}
+
+// Returns false if the phone needs a port and none is free.
+pub fn Lab.assign(edit self, phone: Phone, duty: Duty) -> Bool {
+  if duty == @shelf.duty(phone) { return true }
+  if not @shelf.assign(phone, duty) { return false }
+  @stop_pointless_runs()
+  @note_setting(:duty_set(phone, duty))
+  true
+}
+
+// Returns false if that would leave no model required.
+pub fn Lab.set_required(edit self, model: Model, is_required: Bool) -> Bool {
+  if is_required == @ledger.required.has(model) { return true }
+  if not @ledger.set_required(model, is_required) { return false }
+  @stop_pointless_runs()
+  @note_setting(:required_set(model, is_required))
+  true
+}
+
+pub fn Lab.set_flakiness(edit self, phone: Phone, percent: Percent) {
+  @day.flakiness[Int(phone)] = percent
+}
+
+// Adds a change to the day, so that a replay of the day has it too.
+pub fn Lab.submit(edit self, defect: Defect) {
+  if @is_closed() { return }
+  @day.submissions.insert(@arrived_count, invent(edit @rng, @now, defect))
+  @admit_arrivals()
+}
+
+pub fn Lab.submit_clashing_pair(edit self) {
+  // The day's own clashes are numbered upward from 0.
+  clash = Defect.clash(-1 - @changes.size)
+  @submit(clash)
+  @submit(clash)
+}
+
+// Returns how many runs that wasted, or none if the change can't be withdrawn.
+pub fn Lab.withdraw(edit self, id: ChangeId) -> Int? {
+  position = try @ledger.line.find(id)
+  if @is_closed() or not @ledger.withdraw(id) { return none }
+  @settle(id, :withdrawn)
+  @plan.drop_from(position)
+  wasted = @void_runs(id)
+  @note(:withdrawn(id, wasted))
+  wasted
 }
 
 fn Lab.admit_arrivals(edit self) {
@@ -172,7 +229,8 @@ fn Lab.void_runs(edit self, removed: ChangeId) -> Int {
 
 fn Lab.stop_pointless_runs(edit self) {
   for busy in @active {
-    if @ledger.is_current(busy.stack) { continue }
+    is_wanted = @shelf.duty(busy.phone) != :drawer and @ledger.required.has(busy.phone.model)
+    if is_wanted and @ledger.is_current(busy.stack) { continue }
     @runs[busy.run].outcome = :stopped
     @runs[busy.run].end = @now
   }
@@ -181,3 +239,8 @@ fn Lab.stop_pointless_runs(edit self) {
 }
 
 fn Lab.note(edit self, take event: Event) { @log.push(Entry { at: @now, event }) }
+
+// A setting that's changed after closing is for the next day, so it isn't part of this one's story.
+fn Lab.note_setting(edit self, take event: Event) {
+  if not @is_closed() { @note(event) }
+}
