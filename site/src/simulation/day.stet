@@ -10,11 +10,11 @@ pub type Percent = Int where 0 <= it <= 100
 // `bugs` and `clashes` count the broken changes and the clashing pairs among the day's `changes`.
 pub table Scenario | title: Str | changes: Int | bugs: Int | clashes: Int | lemons: Int
     | flakiness: Percent {
-  ordinary | "Ordinary Tuesday" | 190 | 6 | 2 | 2 | 2
-  crunch   | "Release crunch"   | 280 | 9 | 2 | 1 | 2
-  heatwave | "Heatwave"         | 180 | 4 | 1 | 4 | 8
-  refactor | "The big refactor" | 190 | 1 | 9 | 1 | 2
-  empty    | "Empty lab"        | 0   | 0 | 0 | 0 | 0
+  ordinary | "Ordinary Tuesday" | 220 | 7 | 2  | 3 | 2
+  crunch   | "Release crunch"   | 280 | 9 | 2  | 1 | 2
+  heatwave | "Heatwave"         | 200 | 5 | 1  | 5 | 12
+  refactor | "The big refactor" | 220 | 1 | 12 | 1 | 2
+  empty    | "Empty lab"        | 0   | 0 | 0  | 0 | 0
 }
 
 // This many changes are waiting when the lab opens.

@@ -95,7 +95,10 @@ pub fn Lab.set_flakiness(edit self, phone: Phone, percent: Percent) {
 // Adds a change to the day, so that a replay of the day has it too.
 pub fn Lab.submit(edit self, defect: Defect) {
   if @is_closed() { return }
-  @day.submissions.insert(@arrived_count, invent(edit @rng, @now, defect))
+
+  // The phones' luck comes from stream 1, and drawing from that would change the rest of the day.
+  var rng = random.stream(@day.seed, 2 + @changes.size)
+  @day.submissions.insert(@arrived_count, invent(edit rng, @now, defect))
   @admit_arrivals()
 }
 

@@ -1,0 +1,32 @@
+// Plays a whole day again under one fixed policy, to show what would have happened.
+import ../rules/phones { Model }
+import ../rules/plan { Policy }
+import ../rules/shelf { Shelf }
+import ./clock
+import ./day { Day }
+import ./lab { Lab }
+import ./score { Score }
+
+// Everything that a lab starts its day with, apart from its policy.
+pub data Setup { day: Day, shelf: Shelf, required: List<Model> }
+
+pub fn Setup.of(lab: Lab) -> Setup {
+  Setup { day: lab.day, shelf: lab.shelf, required: lab.ledger.required }
+}
+
+pub fn Setup.open(self, policy: Policy) -> Lab {
+  var lab = Lab(@day, policy: policy, shelf: @shelf)
+  for model in Model.all { _ = lab.set_required(model, @required.has(model)) }
+  lab
+}
+
+pub fn Setup.replay(self, policy: Policy) -> Score {
+  var lab = @open(policy)
+  lab.run_until(clock.midnight)
+  Score.of(lab)
+}
+
+// No batches and no hoping: each change is tested alone, once the one before it is settled.
+pub fn one_at_a_time(retries: plan.Retries) -> Policy {
+  Policy { batch_size: 1, retries, lookahead: 1 }
+}

@@ -1,0 +1,26 @@
+import ./day { Scenario }
+
+test "a day that's left alone comes out the same when it's replayed" {
+  policy = Policy { batch_size: 5, retries: 1 }
+  var lab = Lab(Day.of(:heatwave, 3), policy: policy)
+  expect lab.set_required(:heron, false) and lab.assign(:dodo_2, :front_only)
+  lab.run_until(clock.midnight)
+  expect Setup.of(lab).replay(policy) == Score.of(lab)
+}
+
+test "a replay includes the changes that were submitted by hand" {
+  var lab = Lab(Day.of(:empty, 1))
+  lab.run_until(600)
+  lab.submit(:broken)
+  lab.submit_clashing_pair()
+  score = Setup.of(lab).replay(Policy {})
+  expect (score.accepted, score.rejected) == (1, 2)
+}
+
+test "changes come faster than the shelf can test them singly, and batches keep up better" {
+  setup = Setup.of(Lab(Day.of(each(Scenario.ordinary, :crunch, :heatwave, :refactor), 1)))
+  singly = setup.replay(one_at_a_time(0))
+  batched = setup.replay(Policy {})
+  expect singly.waiting > 0 and batched.waiting == 0
+  expect batched.average_wait * 2 < singly.average_wait
+}

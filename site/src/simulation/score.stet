@@ -1,0 +1,64 @@
+// The figures that say how a day is going.
+import ../rules/phones { Phone }
+import ./clock { Minute }
+import ./lab { Lab }
+import ./records { Change }
+import ./truth
+
+pub data Score {
+  waiting: Int,
+  accepted: Int,
+  rejected: Int,
+  innocents: Int,
+  bugs_shipped: Int,
+  // The waits are in minutes. They count changes that are still waiting, since a queue that had
+  // stopped would otherwise look fast, and they leave out those that were withdrawn.
+  average_wait: Int,
+  longest_wait: Int,
+  runs: Int,
+  wasted_runs: Int,
+}
+
+pub fn Score.of(lab: Lab) -> Score {
+  waits =
+    lab.changes.filter(change => change.fate != :withdrawn).map(change => change.wait(lab.now))
+  Score {
+    waiting: lab.ledger.waiting().size,
+    accepted: lab.ledger.accepted_count,
+    rejected: lab.ledger.rejections.size,
+    innocents: lab.changes.count(change => is_wronged(change, lab)),
+    bugs_shipped: lab.changes.count(is_shipped_bug),
+    average_wait: rounded_ratio(waits.sum(), waits.size),
+    longest_wait: waits.max() else 0,
+    runs: lab.runs.count(run => run.outcome != :running),
+    wasted_runs: lab.runs.count(run => run.is_wasted()),
+  }
+}
+
+pub fn Score.wasted_percent(self) -> Int { rounded_ratio(100 * @wasted_runs, @runs) }
+
+// Whether the change was rejected though nothing was wrong with it.
+pub fn is_wronged(change: Change, lab: Lab) -> Bool {
+  change.fate is :rejected(index)
+    and truth.is_innocent(lab.ledger.rejections[index].stack, lab.changes)
+}
+
+pub fn is_shipped_bug(change: Change) -> Bool {
+  change.fate is :accepted(_) and change.submission.defect is :broken | :broken_on(_)
+}
+
+pub fn false_alarms(lab: Lab, phone: Phone) -> Int {
+  lab.runs.count(run => run.phone == phone and run.is_false_alarm)
+}
+
+// How many changes were waiting as this minute ended.
+pub fn queue_length(changes: [Change], minute: Minute) -> Int {
+  changes.count(
+    change => change.submission.at <= minute
+      and not (change.left_at is some(left) and left <= minute)
+  )
+}
+
+fn rounded_ratio(total: Int, count: Int) -> Int {
+  if count == 0 { 0 } else { (2 * total + count) / (2 * count) }
+}

@@ -1,0 +1,54 @@
+import ../rules/plan { Policy }
+import ./helpers { day_of, played }
+
+test "an empty day scores nothing" {
+  score = Score.of(Lab(day_of([])))
+  expect score.average_wait == 0 and score.longest_wait == 0 and score.wasted_percent() == 0
+}
+
+test "a hunt for one culprit is scored as worked out by hand" {
+  lab = played(day_of([:sound, :sound, :broken, :sound]), Policy { batch_size: 4 })
+
+  // The waits are 12, 12, 18 and 26. There are four rounds of three runs, and a Lark starts a
+  // second run of #3. That one is wasted, with the Dodo's run of #3 and the whole first round.
+  expect Score.of(lab) == Score {
+    waiting: 0,
+    accepted: 3,
+    rejected: 1,
+    innocents: 0,
+    bugs_shipped: 0,
+    average_wait: 17,
+    longest_wait: 26,
+    runs: 13,
+    wasted_runs: 5,
+  }
+
+  expect [539, 540, 551, 552, 558, 566].map(minute => queue_length(lab.changes, minute))
+    == [0, 4, 4, 2, 1, 0]
+}
+
+test "a change that's still waiting counts toward the wait, and a withdrawn one doesn't" {
+  var lab = Lab(day_of([:sound, :sound]))
+  lab.run_until(clock.opening + 1)
+  expect lab.withdraw(1) is not none
+  lab.run_until(clock.opening + 7)
+  expect Score.of(lab).average_wait == 7
+}
+
+test "an innocent is a rejected change with nothing wrong with it" {
+  var day = day_of([:clash(0), :clash(0)])
+  expect Score.of(played(day, Policy { batch_size: 1 })).innocents == 0
+
+  // Two lemons frame the first half of the clash, which leaves the second half harmless.
+  day.flakiness[Int(Phone.lark_1)] = 100
+  day.flakiness[Int(Phone.lark_2)] = 100
+  day.flakiness[Int(Phone.lark_3)] = 100
+  expect Score.of(played(day, Policy { batch_size: 1 })).innocents == 2
+}
+
+test "a bug ships only when the model that shows it isn't required" {
+  var lab = Lab(day_of([:broken_on(:dodo), :broken_on(:lark), :broken]))
+  expect lab.set_required(:dodo, false)
+  lab.run_until(clock.midnight)
+  expect Score.of(lab).bugs_shipped == 1 and Score.of(lab).rejected == 2
+}
