@@ -39,7 +39,9 @@ pub data Run {
   is_conviction: Bool = false,
 }
 
-pub fn Run.height(self) -> Size { @base + @changes.size }
+pub fn Run.percent_done(self, now: Minute) -> Int {
+  100 * (now - @start) / @phone.model.run_minutes
+}
 
 // A failure that convicted a change is void too, but it did its job.
 pub fn Run.is_wasted(self) -> Bool {

@@ -1,0 +1,56 @@
+// The page's state, and everything that the owner can do to it.
+import ./simulation/clock
+import ./simulation/day { Day, Scenario }
+import ./simulation/lab { Lab }
+import ./simulation/replay { Setup }
+
+pub table Speed | minutes_a_second: Int {
+  slow          | 1
+  brisk         | 4
+  racing        | 16
+}
+
+pub var scenario = Scenario.ordinary
+pub var day_number = 1
+pub var lab = first_lab()
+pub var is_playing = true
+pub var speed = Speed.slow
+
+pub live is_closed = @lab.is_closed()
+
+// The page opens in the middle of the morning, so that there's something to see.
+fn first_lab() -> Lab {
+  var opened = Lab(Day.of(:ordinary, 1))
+  opened.run_until(clock.opening + 100)
+  opened
+}
+
+task run_clock {
+  run while @is_playing and not @is_closed
+  restart on @speed
+
+  loop {
+    await sleep(1s / @speed.minutes_a_second)
+    @lab.tick()
+  }
+}
+
+pub fn toggle_playing() { @is_playing = not @is_playing }
+
+pub fn set_speed(chosen: Speed) { @speed = chosen }
+
+pub fn step() {
+  @is_playing = false
+  @lab.tick()
+}
+
+pub fn finish_day() { @lab.run_until(clock.midnight) }
+
+// The owner's settings carry over to whichever day is opened next.
+pub fn replay_day() { @lab = Setup.of(@lab).open(@lab.policy) }
+
+pub fn open_day(chosen: Scenario, number: Int) {
+  @scenario = chosen
+  @day_number = number
+  @lab = Setup { ..Setup.of(@lab), day: Day.of(chosen, number) }.open(@lab.policy)
+}

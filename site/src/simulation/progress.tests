@@ -1,0 +1,18 @@
+import ../rules/plan { Policy }
+import ./clock
+import ./helpers { day_of }
+
+fn stages_after(minutes: Int, retries: plan.Retries) -> List<Stage> {
+  day = day_of([:sound, :sound, :broken_on(:lark), :sound, :sound, :sound])
+  var lab = Lab(day, policy: Policy { batch_size: 2, retries })
+  lab.run_until(clock.opening + minutes)
+  of_batches(lab).map(row => row.stage)
+}
+
+test stages_after {
+  1, 0  => [:testing, :hoping, :hoping]
+  4, 0  => [:testing, :failed, :on_hold]
+  4, 1  => [:testing, :retrying, :retrying]
+  8, 0  => [:halved, :failed, :on_hold]
+  12, 0 => [:on_trial, :on_hold, :on_hold]
+}

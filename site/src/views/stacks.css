@@ -1,0 +1,99 @@
+.stacks { display: flex; flex-direction: column; --tone: var(--idle); }
+
+.lane {
+  display: grid;
+  grid-template-columns: 5.2rem minmax(0, 1fr) auto;
+  align-items: center;
+  gap: 0.75rem;
+  min-height: 2.6rem;
+  padding-block: 0.3rem;
+}
+
+h3 { margin: 0; font-size: 0.8rem; font-weight: 550; color: var(--muted-foreground); }
+.chips { display: flex; flex-wrap: wrap; align-items: center; gap: var(--chip-gap); }
+.chips small, .nothing { color: var(--muted-foreground); }
+
+/* The height doesn't follow the batches, or the rest of the page would jump about. */
+ol {
+  flex: 1 0 auto;
+  height: 14.6rem;
+  margin: 0.3rem 0;
+  padding: 0.3rem 0;
+  overflow-y: auto;
+  border-block: 1px dashed var(--border);
+  list-style: none;
+}
+
+li { margin: 0; }
+.nothing { display: grid; place-items: center; height: 100%; }
+
+.testing, .hoping { --tone: var(--busy); }
+.halved { --tone: var(--hunt); }
+.retrying { --tone: var(--doubt); }
+.failed, .on_trial { --tone: var(--fail); }
+
+.stage {
+  padding: 0.15rem 0;
+  border-radius: 1rem;
+  background: color-mix(in oklab, var(--tone) 16%, transparent);
+  color: color-mix(in oklab, var(--tone) 70%, var(--foreground));
+  font-size: 0.75rem;
+  font-weight: 650;
+  text-align: center;
+}
+
+.stair { display: flex; align-items: center; gap: var(--chip-gap); }
+.stair .chips { flex: 0 1 auto; }
+
+/* It's as wide as the changes that it stands for, and gives way first when there's no room. */
+.assumed {
+  container-type: inline-size;
+  flex: 0 1000 calc(var(--count) * (var(--chip-width) + var(--chip-gap)) - var(--chip-gap));
+  min-width: var(--chip-width);
+  height: 1.85rem;
+  border: 1px dashed color-mix(in oklab, var(--idle) 60%, transparent);
+  border-radius: 6px;
+  color: var(--muted-foreground);
+  font-size: 0.72rem;
+  line-height: 1.75rem;
+  text-align: center;
+  white-space: nowrap;
+}
+
+@container (max-width: 7rem) {
+  .verb { display: none; }
+}
+
+.checks { display: flex; gap: 0.3rem; }
+
+.lamp {
+  --tone: var(--idle);
+  display: flex;
+  align-items: center;
+  justify-content: center;
+  gap: 0.2rem;
+  width: 5.4rem;
+  height: 1.6rem;
+  border: 1px solid color-mix(in oklab, var(--tone) 45%, transparent);
+  border-radius: 1rem;
+  background: linear-gradient(var(--fill), var(--fill)) 0 / var(--done) 100% no-repeat;
+  color: color-mix(in oklab, var(--tone) 65%, var(--foreground));
+  font-size: 0.72rem;
+  font-weight: 600;
+  white-space: nowrap;
+  --fill: color-mix(in oklab, var(--tone) 24%, transparent);
+}
+
+.lamp :global(svg) { flex: none; width: 0.8rem; height: 0.8rem; stroke-width: 3; }
+.lamp small { color: inherit; font-size: inherit; }
+.lamp.running { --tone: var(--busy); transition: background-size var(--minute) linear; }
+.lamp.passed { --tone: var(--pass); }
+.lamp.struck { --tone: var(--fail); }
+.lamp.passed, .lamp.struck:not(.running) { background: var(--fill); }
+
+@media (max-width: 700px) {
+  .lane { grid-template-columns: 4.4rem minmax(0, 1fr); gap: 0.35rem 0.5rem; }
+  .checks { grid-column: 2; }
+  .lamp { flex: 0 1 5.4rem; }
+  ol { height: 19rem; }
+}

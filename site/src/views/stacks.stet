@@ -1,0 +1,94 @@
+// The queue, drawn as a staircase. Each step is a batch, resting on the batches that it hopes will
+// pass.
+import icons { Icon }
+import ../console
+import ../simulation/progress { Check, Progress }
+import ./chip { Chip }
+
+const settled_shown = 18
+const unbatched_shown = 17
+
+pub view Stacks() {
+  live batches = progress.of_batches(console.lab)
+
+  <section class="panel stacks" aria-labelledby="stacks-title">
+    <header>
+      <h2 id="stacks-title">"The queue"</h2>
+      <p>"Each batch is tested on top of the ones ahead of it."</p>
+    </header>
+    <Settled/>
+    <ol id="batches">
+      for batch in @batches { <BatchRow batch={batch}/> }
+      if @batches.is_empty() { <li class="nothing">"No batch is being tested."</li> }
+    </ol>
+    <Unbatched/>
+  </section>
+}
+
+view Settled() {
+  live ids = progress.last_settled(console.lab, settled_shown)
+
+  <div class="lane" id="settled">
+    <h3>"Settled"</h3>
+    <div class="chips">
+      for id in @ids { <Chip id={id}/> }
+      if @ids.is_empty() { <small>"Nothing has been settled yet."</small> }
+    </div>
+  </div>
+}
+
+view Unbatched() {
+  live ids = progress.unbatched(console.lab).map(id => id)
+
+  <div class="lane" id="unbatched">
+    <h3>"Up next"</h3>
+    <div class="chips">
+      for id in @ids[..min(@ids.size, unbatched_shown)] { <Chip id={id}/> }
+      if @ids.size > unbatched_shown { <small>"+{@ids.size - unbatched_shown} more"</small> }
+      if @ids.is_empty() { <small>"Nothing is waiting for a batch."</small> }
+    </div>
+  </div>
+}
+
+view BatchRow(batch: Progress) {
+  <li class="lane batch {batch.stage.name}">
+    <span class="stage" tabindex="0" data-tip={batch.stage.detail}>{batch.stage.title}</span>
+    <div class="stair">
+      if batch.assumed > 0 {
+        <span class="assumed" style.--count={batch.assumed}>
+          <span class="verb">"assumes "</span>
+          "{batch.assumed}"
+          <span class="verb">" will pass"</span>
+        </span>
+      }
+      <div class="chips">
+        for id in batch.changes { <Chip id={id}/> }
+      </div>
+    </div>
+    <div class="checks">
+      for check in batch.checks { <Lamp check={check}/> }
+    </div>
+  </li>
+}
+
+// It shows the phone that's testing the batch on this model, or else how that went.
+view Lamp(check: Check) {
+  run = if check.run is some(id) { console.lab.runs.get(id) } else { none }
+
+  <span
+    class="lamp"
+    class.running={run is not none}
+    class.passed={check.has_passed}
+    class.struck={check.strikes > 0}
+    style.--done="{run?.percent_done(console.lab.now) else 0}%"
+  >
+    if check.has_passed {
+      <Icon name={icons.check}/><span class="sr-only">"Passed on "</span>
+    }
+    if check.strikes > 0 {
+      <Icon name={icons.x}/><span class="sr-only">"Failed on "</span>
+    }
+    {run?.phone.title else check.model.title}
+    if check.strikes > 1 { <small>" ×{check.strikes}"</small> }
+  </span>
+}
