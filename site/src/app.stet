@@ -1,5 +1,6 @@
 import widgets/tooltips
 import ./console
+import ./views/settings { Settings }
 import ./views/stacks { Stacks }
 import ./views/top_bar { TopBar }
 
@@ -8,6 +9,7 @@ view Page() {
     <TopBar/>
     <main>
       <Stacks/>
+      <Settings/>
     </main>
     <tooltips.Tooltips/>
   </div>

@@ -1,4 +1,7 @@
 // The page's state, and everything that the owner can do to it.
+import ./rules/phones { Model }
+import ./rules/plan { Policy }
+import ./simulation/changes { Defect }
 import ./simulation/clock
 import ./simulation/day { Day, Scenario }
 import ./simulation/lab { Lab }
@@ -54,3 +57,11 @@ pub fn open_day(chosen: Scenario, number: Int) {
   @day_number = number
   @lab = Setup { ..Setup.of(@lab), day: Day.of(chosen, number) }.open(@lab.policy)
 }
+
+pub fn set_policy(policy: Policy) { @lab.set_policy(policy) }
+
+pub fn set_required(model: Model, is_required: Bool) { _ = @lab.set_required(model, is_required) }
+
+pub fn submit(defect: Defect) { @lab.submit(defect) }
+
+pub fn submit_clashing_pair() { @lab.submit_clashing_pair() }

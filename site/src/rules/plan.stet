@@ -33,8 +33,10 @@ pub fn Plan.new() -> Plan { Plan {} }
 
 // Whether a stack has failed more often than the retries forgive.
 pub fn is_failed(ledger: Ledger, height: Size, policy: Policy) -> Bool {
-  ledger.strikes(height).size > policy.retries
+  ledger.strikes(height).size >= policy.strikes_to_split()
 }
+
+pub fn Policy.strikes_to_split(self) -> Int { @retries + 1 }
 
 // A rejection takes a second opinion on top of the retries.
 pub fn Policy.strikes_to_reject(self) -> Int { @retries + 2 }

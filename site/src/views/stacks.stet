@@ -4,6 +4,7 @@ import icons { Icon }
 import ../console
 import ../simulation/progress { Check, Progress }
 import ./chip { Chip }
+import ./submit_menu { SubmitMenu }
 
 const settled_shown = 18
 const unbatched_shown = 17
@@ -15,6 +16,7 @@ pub view Stacks() {
     <header>
       <h2 id="stacks-title">"The queue"</h2>
       <p>"Each batch is tested on top of the ones ahead of it."</p>
+      <SubmitMenu/>
     </header>
     <Settled/>
     <ol id="batches">

@@ -1,0 +1,31 @@
+import test_tabs { BrowserTab, open_tab }
+
+// A paused lab at 09:00, with reliable phones and nothing submitted.
+pub fn open_empty_lab() -> BrowserTab {
+  tab = open_tab("/")
+  tab.click("Pause")
+  tab.type("Kind of day", "Empty lab")
+  tab
+}
+
+pub fn submit(tab: BrowserTab, choices: [Str]) {
+  for choice in choices {
+    tab.click("Submit a change")
+    tab.click(choice)
+  }
+}
+
+pub fn step(tab: BrowserTab, minutes: Int) {
+  for _ in 0..minutes { tab.click("Step one minute") }
+}
+
+pub const good = "A good one"
+pub const broken = "One that's broken everywhere"
+
+// One batch of four, whose third change is broken. It's split at 09:04, #1 and #2 are accepted at
+// 09:12, #3 is rejected at 09:18, and #4 is accepted at 09:26.
+pub fn open_hunt() -> BrowserTab {
+  tab = open_empty_lab()
+  submit(tab, [good, good, broken, good])
+  tab
+}

@@ -1,0 +1,63 @@
+import test_tabs { css }
+import ./helpers { good, open_empty_lab, open_hunt, step, submit }
+
+with test_tabs
+
+test "an empty queue says so" {
+  tab = open_empty_lab()
+  expect tab.is_visible("No batch is being tested.")
+    and tab.is_visible("Nothing has been settled yet.")
+  expect tab.is_visible("Nothing is waiting for a batch.")
+}
+
+test "the sliders decide how the queue is cut, and later batches rest on earlier ones" {
+  tab = open_empty_lab()
+  submit(tab, ["Ten good ones"])
+  tab.type("Batch size", "3")
+  tab.type("Batches at once", "2")
+  step(tab, 4)
+  expect tab.texts(css(".stage")) == ["Testing", "Hoping"]
+  expect tab.texts(css(".hoping .change")) == ["4", "5", "6"]
+  expect tab.texts(css(".assumed")) == ["assumes 3 will pass"]
+  expect tab.texts(css(".hoping .lamp")) == ["Passed on Lark", "Heron 2", "Dodo 2"]
+  expect tab.texts(css("#unbatched .change")) == ["7", "8", "9", "10"]
+}
+
+test "a failed batch is shown being split until its culprit is rejected" {
+  tab = open_hunt()
+  step(tab, 4)
+  expect tab.texts(css(".stage")) == ["Split", "Failed"]
+  expect tab.texts(css(".failed .lamp")) == ["Failed on Lark", "Heron 1", "Dodo 1"]
+  step(tab, 12)
+  expect tab.texts(css(".on_trial .change")) == ["3"]
+  step(tab, 2)
+  expect tab.texts(css("#settled .accepted")) == ["1", "2"]
+  expect tab.texts(css("#settled .rejected")) == ["3"]
+  expect tab.texts(css("#unbatched .change")) == ["4"]
+}
+
+test "a retry that's allowed in the middle of a run puts off the split" {
+  tab = open_hunt()
+  step(tab, 3)
+  tab.type("Retries", "1")
+  expect tab.is_visible("A split takes 2 failures. A rejection takes 3, on at least two phones.")
+  step(tab, 2)
+  expect tab.texts(css(".stage")) == ["Retrying"]
+  expect tab.texts(css(".lamp.struck")) == ["Failed on Lark 2"]
+}
+
+test "dropping a model speeds acceptance, but the last one can't be dropped" {
+  tab = open_empty_lab()
+  submit(tab, [good])
+  tab.click("Dodo")
+  tab.click("Heron")
+  expect tab.is_disabled("Lark") and tab.is_checked("Lark")
+  step(tab, 4)
+  expect tab.texts(css("#settled .accepted")) == ["1"]
+}
+
+test "a long queue is cut short with a count" {
+  tab = open_empty_lab()
+  submit(tab, ["Ten good ones", "Ten good ones"])
+  expect tab.count(css("#unbatched .change")) == 17 and tab.is_visible("+3 more")
+}
