@@ -18,7 +18,7 @@
   --idle: light-dark(#7a8597, #7f8ba0);
 }
 
-body { background: light-dark(#eef1f6, #0b0f17); }
+:root, body { background: light-dark(#eef1f6, #0b0f17); }
 
 main {
   display: grid;

@@ -1,5 +1,6 @@
 import widgets/tooltips
 import ./console
+import ./views/phone_shelf { PhoneShelf }
 import ./views/settings { Settings }
 import ./views/stacks { Stacks }
 import ./views/top_bar { TopBar }
@@ -10,6 +11,7 @@ view Page() {
     <main>
       <Stacks/>
       <Settings/>
+      <PhoneShelf/>
     </main>
     <tooltips.Tooltips/>
   </div>

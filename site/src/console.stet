@@ -1,6 +1,7 @@
 // The page's state, and everything that the owner can do to it.
-import ./rules/phones { Model }
+import ./rules/phones { Model, Phone }
 import ./rules/plan { Policy }
+import ./rules/shelf { Duty }
 import ./simulation/changes { Defect }
 import ./simulation/clock
 import ./simulation/day { Day, Scenario }
@@ -65,3 +66,6 @@ pub fn set_required(model: Model, is_required: Bool) { _ = @lab.set_required(mod
 pub fn submit(defect: Defect) { @lab.submit(defect) }
 
 pub fn submit_clashing_pair() { @lab.submit_clashing_pair() }
+
+// Returns false if the phone needs a port and none is free.
+pub fn assign(phone: Phone, duty: Duty) -> Bool { @lab.assign(phone, duty) }

@@ -47,7 +47,7 @@ li { margin: 0; }
 
 /* It's as wide as the changes that it stands for, and gives way first when there's no room. */
 .assumed {
-  container-type: inline-size;
+  overflow: hidden;
   flex: 0 1000 calc(var(--count) * (var(--chip-width) + var(--chip-gap)) - var(--chip-gap));
   min-width: var(--chip-width);
   height: 1.85rem;
@@ -57,11 +57,8 @@ li { margin: 0; }
   font-size: 0.72rem;
   line-height: 1.75rem;
   text-align: center;
+  text-overflow: ellipsis;
   white-space: nowrap;
-}
-
-@container (max-width: 7rem) {
-  .verb { display: none; }
 }
 
 .checks { display: flex; gap: 0.3rem; }

@@ -4,10 +4,14 @@ import icons { Icon }
 import ../console
 import ../simulation/progress { Check, Progress }
 import ./chip { Chip }
+import ./snag_alert { SnagAlert }
 import ./submit_menu { SubmitMenu }
 
 const settled_shown = 18
 const unbatched_shown = 17
+
+// A stair has room for its label when it stands for this many changes.
+const least_labeled = 3
 
 pub view Stacks() {
   live batches = progress.of_batches(console.lab)
@@ -18,6 +22,7 @@ pub view Stacks() {
       <p>"Each batch is tested on top of the ones ahead of it."</p>
       <SubmitMenu/>
     </header>
+    <SnagAlert/>
     <Settled/>
     <ol id="batches">
       for batch in @batches { <BatchRow batch={batch}/> }
@@ -58,9 +63,7 @@ view BatchRow(batch: Progress) {
     <div class="stair">
       if batch.assumed > 0 {
         <span class="assumed" style.--count={batch.assumed}>
-          <span class="verb">"assumes "</span>
-          "{batch.assumed}"
-          <span class="verb">" will pass"</span>
+          if batch.assumed >= least_labeled { "assumes {batch.assumed} will pass" }
         </span>
       }
       <div class="chips">

@@ -1,0 +1,105 @@
+// The phones, what each is doing, and the duty that the owner has given it.
+import icons { Icon }
+import ../console
+import ../rules/phones { Model, Phone }
+import ../rules/shelf { Duty }
+import ../simulation/records { Run }
+import ../simulation/score
+import ../wording
+
+// A phone's screen shows how its run went for this many minutes.
+const result_minutes = 2
+
+pub view PhoneShelf() {
+  live used = console.lab.shelf.ports_used()
+
+  <section class="panel full" aria-labelledby="shelf-title">
+    <header>
+      <h2 id="shelf-title">"The shelf"</h2>
+      <p>
+        "A false alarm is a failure that turned out to be wrong. Can you spot the flaky phones?"
+      </p>
+      <span class="badge" id="ports">
+        <Icon name={icons.usb}/>
+        "{@used} of {shelf.ports} ports in use"
+      </span>
+    </header>
+    <div class="racks">
+      for model in Model.all { <Rack model={model}/> }
+    </div>
+  </section>
+}
+
+view Rack(model: Model) {
+  <div class="rack {model.name}">
+    <h3>
+      "{model.title} "
+      <small>
+        "{model.run_minutes} min a run"
+        if not console.lab.ledger.required.has(model) { ", not required" }
+      </small>
+    </h3>
+    <ul>
+      for phone in model.phones() { <Berth phone={phone}/> }
+    </ul>
+  </div>
+}
+
+view Berth(phone: Phone) {
+  live duty = console.lab.shelf.duty(phone)
+  live alarms = score.false_alarms(console.lab, phone)
+  live needs_port = @duty == :drawer and console.lab.shelf.ports_used() == shelf.ports
+
+  <li class={phone.name} class.stowed={@duty == :drawer}>
+    <div class="stand"><Handset phone={phone} is_on={@duty != :drawer}/></div>
+    <select
+      aria-label="Duty of {phone.title}"
+      value={@duty}
+      on.change={_ = console.assign(phone, value)}
+    >
+      for choice in Duty.all {
+        is_barred = @needs_port and choice != :drawer
+
+        <option value={choice.name} disabled={is_barred}>
+          {choice.title}
+          if is_barred { " (unplug another first)" }
+        </option>
+      }
+    </select>
+    <small class="alarms" class.some={@alarms > 0}>
+      {@alarms.with_noun("false alarm", "false alarms")}
+    </small>
+  </li>
+}
+
+view Handset(phone: Phone, is_on: Bool) {
+  live run = recent_run(phone)
+
+  <div class="handset">
+    <b>{phone.title}</b>
+    if is_on and @run is some(run) {
+      <Screen key={run.id} run={run}/>
+    } else {
+      <div class="screen">
+        if is_on { "idle" } else { "off" }
+      </div>
+    }
+  </div>
+}
+
+fn recent_run(phone: Phone) -> Run? {
+  run = try console.lab.runs.last_where(other => other.phone == phone)
+  if console.lab.now < run.end + result_minutes { run } else { none }
+}
+
+view Screen(run: Run) {
+  <div class="screen {run.outcome.name}" style.--done="{run.percent_done(console.lab.now)}%">
+    match run.outcome {
+      :running => <span class="figure">"{run.end - console.lab.now} min"</span>
+      :passed => <Icon name={icons.check}/><span class="sr-only">"passed"</span>
+      :failed => <Icon name={icons.x}/><span class="sr-only">"failed"</span>
+      :stopped => <Icon name={icons.ban}/><span class="sr-only">"stopped"</span>
+    }
+    <span class="stack-name">{wording.span(run.changes)}</span>
+  </div>
+}

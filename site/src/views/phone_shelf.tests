@@ -1,0 +1,60 @@
+import test_tabs { css, role }
+import ./helpers { good, open_empty_lab, open_hunt, step, submit }
+
+with test_tabs
+
+test "each phone shows the stack that it's testing, and then how that went" {
+  tab = open_hunt()
+  step(tab, 3)
+  expect tab.texts(css(".dodo_1 .screen span")) == ["5 min", "#1–4"]
+  expect tab.texts(css(".dodo_2 .screen")) == ["idle"]
+    and tab.texts(css(".dodo_4 .screen")) == ["off"]
+  step(tab, 1)
+  expect tab.texts(css(".lark_1 .screen span")) == ["failed", "#1–4"]
+}
+
+test "a spare phone needs a free port" {
+  tab = open_empty_lab()
+  expect tab.texts(css("#ports")) == ["9 of 9 ports in use"]
+  expect tab.count(css(".dodo_4 option:disabled")) == 2
+  tab.type("Duty of Lark 3", "In drawer")
+  expect tab.texts(css("#ports")) == ["8 of 9 ports in use"]
+  tab.type("Duty of Dodo 4", "Front only")
+  submit(tab, [good])
+  step(tab, 1)
+  expect tab.texts(css(".dodo_4 .stack-name")) == ["#1"]
+}
+
+test "the shelf and the policy carry over to another day" {
+  tab = open_empty_lab()
+  tab.type("Duty of Heron 2", "In drawer")
+  tab.type("Batch size", "7")
+  tab.click("Dodo")
+  tab.type("Kind of day", "Heatwave")
+  expect tab.value("Duty of Heron 2") == "drawer" and tab.value("Batch size") == "7"
+  expect not tab.is_checked("Dodo") and tab.is_checked("Heron")
+}
+
+test "a change that fails on the only phone of its model waits, and the page offers a second" {
+  tab = open_empty_lab()
+  tab.type("Duty of Lark 1", "In drawer")
+  tab.type("Duty of Lark 2", "In drawer")
+  submit(tab, ["One that's broken on the Lark"])
+  step(tab, 20)
+  expect tab.count(css("#settled .change")) == 0
+  expect tab.is_visible(
+    "#1 keeps failing, but only on Lark 3. It can't be rejected without a second phone."
+  )
+
+  tab.click("Plug in Lark 1")
+  step(tab, 4)
+  expect tab.texts(css("#settled .rejected")) == ["1"] and tab.count(role(:alert)) == 0
+}
+
+test "unplugging every phone of a required model is explained" {
+  tab = open_empty_lab()
+  for number in 1..=3 { tab.type("Duty of Dodo {number}", "In drawer") }
+  expect tab.is_visible("Nothing can be accepted, because no Dodo is plugged in.")
+  tab.click("Dodo")
+  expect tab.count(role(:alert)) == 0
+}
