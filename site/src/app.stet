@@ -1,6 +1,8 @@
 import widgets/tooltips
 import ./console
+import ./views/log { Log }
 import ./views/phone_shelf { PhoneShelf }
+import ./views/scoreboard { Scoreboard }
 import ./views/settings { Settings }
 import ./views/stacks { Stacks }
 import ./views/top_bar { TopBar }
@@ -9,9 +11,11 @@ view Page() {
   <div class="console" style.--minute="{1000 / console.speed.minutes_a_second}ms">
     <TopBar/>
     <main>
+      <Scoreboard/>
       <Stacks/>
       <Settings/>
       <PhoneShelf/>
+      <Log/>
     </main>
     <tooltips.Tooltips/>
   </div>

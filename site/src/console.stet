@@ -7,6 +7,7 @@ import ./simulation/clock
 import ./simulation/day { Day, Scenario }
 import ./simulation/lab { Lab }
 import ./simulation/replay { Setup }
+import ./simulation/score { Score }
 
 pub table Speed | minutes_a_second: Int {
   slow          | 1
@@ -21,6 +22,7 @@ pub var is_playing = true
 pub var speed = Speed.slow
 
 pub live is_closed = @lab.is_closed()
+pub live score = Score.of(@lab)
 
 // The page opens in the middle of the morning, so that there's something to see.
 fn first_lab() -> Lab {

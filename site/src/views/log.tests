@@ -1,0 +1,28 @@
+import test_tabs { css }
+import ./helpers { open_empty_lab, open_hunt }
+
+with test_tabs
+
+test "the log tells the story of a hunt, with the latest line first" {
+  tab = open_hunt()
+  expect tab.is_visible("Nothing has happened yet.")
+  tab.click("Finish the day")
+  expect tab.texts(css("#log .at")) == ["09:26", "09:18", "09:12", "09:12", "09:04"]
+  expect tab.texts(css("#log .words")) == [
+    "Accepted #4.",
+    "Rejected #3, and threw away 5 runs.",
+    "#3–4 failed, and was split in two.",
+    "Accepted 2 changes, #1–2.",
+    "#1–4 failed, and was split in two.",
+  ]
+}
+
+test "dragging a slider makes one line" {
+  tab = open_empty_lab()
+  for size in 5..=8 { tab.type("Batch size", "{size}") }
+  tab.type("Duty of Lark 2", "Front only")
+  expect tab.texts(css("#log .words")) == [
+    "You kept Lark 2 for the front batch.",
+    "You chose batches of 8, 3 at once, with 0 retries.",
+  ]
+}

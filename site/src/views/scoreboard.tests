@@ -1,0 +1,35 @@
+import test_tabs { css }
+import ./helpers { open_empty_lab, open_hunt, step, submit }
+
+with test_tabs
+
+test "an empty lab scores nothing" {
+  tab = open_empty_lab()
+  expect tab.texts(css(".amount")) == ["0 min", "0", "0", "0", "0"]
+  expect tab.texts(css("#waste .note")) == ["0% of 0 runs"]
+}
+
+test "the figures follow a hunt for one culprit" {
+  tab = open_hunt()
+  step(tab, 16)
+
+  // Two changes waited 12 minutes, and two have waited 16 so far.
+  expect tab.texts(css(".amount")) == ["14 min", "0", "0", "2", "2"]
+  tab.click("Finish the day")
+  expect tab.texts(css(".amount")) == ["17 min", "5", "0", "3", "0"]
+  expect tab.texts(css("dl .note")) == [
+    "The longest is 26 min",
+    "38% of 13 runs",
+    "Out of 1 rejection",
+    "No bugs got through",
+    "4 submitted so far",
+  ]
+}
+
+test "a bug gets through when its model isn't required" {
+  tab = open_empty_lab()
+  submit(tab, ["One that's broken on the Dodo"])
+  tab.click("Dodo")
+  tab.click("Finish the day")
+  expect tab.texts(css("#accepted dd")) == ["1", "1 bug got through"]
+}
