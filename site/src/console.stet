@@ -4,7 +4,7 @@ import ./rules/plan { Policy }
 import ./rules/shelf { Duty }
 import ./simulation/changes { Defect }
 import ./simulation/clock
-import ./simulation/day { Day, Scenario }
+import ./simulation/day { Day, Percent, Scenario }
 import ./simulation/lab { Lab }
 import ./simulation/replay { Setup }
 import ./simulation/score { Score }
@@ -20,6 +20,10 @@ pub var day_number = 1
 pub var lab = first_lab()
 pub var is_playing = true
 pub var speed = Speed.slow
+
+// The X-ray shows what only the simulation knows: which changes are broken, and which phones are
+// flaky.
+pub var has_xray = false
 
 pub live is_closed = @lab.is_closed()
 pub live score = Score.of(@lab)
@@ -71,3 +75,7 @@ pub fn submit_clashing_pair() { @lab.submit_clashing_pair() }
 
 // Returns false if the phone needs a port and none is free.
 pub fn assign(phone: Phone, duty: Duty) -> Bool { @lab.assign(phone, duty) }
+
+pub fn toggle_xray() { @has_xray = not @has_xray }
+
+pub fn set_flakiness(phone: Phone, percent: Percent) { @lab.set_flakiness(phone, percent) }

@@ -18,3 +18,19 @@
 .rejected { --tone: var(--fail); }
 .withdrawn { --tone: var(--idle); }
 .rejected, .withdrawn { text-decoration: line-through; }
+.wronged { --tone: var(--doubt); }
+
+.mark {
+  position: absolute;
+  top: -0.4rem;
+  right: -0.25rem;
+  z-index: 1;
+  display: grid;
+  padding: 2px;
+  border-radius: 50%;
+  color: var(--card);
+}
+
+.mark :global(svg) { width: 0.7rem; height: 0.7rem; stroke-width: 2.6; }
+.bug { background: var(--fail); }
+.clash { background: var(--hunt); }

@@ -1,6 +1,9 @@
 // One change, drawn small.
+import icons { Icon }
 import ../console
 import ../rules/evidence { ChangeId }
+import ../simulation/changes { Defect }
+import ../simulation/score
 
 pub view Chip(id: ChangeId) {
   change = console.lab.changes.get(id - 1) else return
@@ -9,9 +12,23 @@ pub view Chip(id: ChangeId) {
     class="change"
     class.accepted={change.fate is :accepted(_)}
     class.rejected={change.fate is :rejected(_)}
+    class.wronged={score.is_wronged(change, console.lab)}
     class.withdrawn={change.fate == :withdrawn}
     data-tip={change.submission.title}
   >
     "{id}"
+    if console.has_xray { <DefectMark defect={change.submission.defect}/> }
   </span>
+}
+
+view DefectMark(defect: Defect) {
+  match defect {
+    :sound => {}
+    :broken | :broken_on(_) => <span class="mark bug" role="img" aria-label="broken">
+      <Icon name={icons.bug}/>
+    </span>
+    :clash(_) => <span class="mark clash" role="img" aria-label="half of a clash">
+      <Icon name={icons.link}/>
+    </span>
+  }
 }

@@ -29,3 +29,13 @@ pub fn open_hunt() -> BrowserTab {
   submit(tab, [good, good, broken, good])
   tab
 }
+
+// Two phones that fail everything frame #1 by 09:08, though it's fine.
+pub fn open_frame_up() -> BrowserTab {
+  tab = open_empty_lab()
+  tab.click("X-ray")
+  tab.type("Flakiness of Lark 1", "100")
+  tab.type("Flakiness of Lark 2", "100")
+  submit(tab, [good])
+  tab
+}

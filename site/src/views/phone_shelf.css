@@ -18,7 +18,6 @@ li { display: grid; align-content: start; justify-items: center; gap: 0.25rem; m
   height: 8.1rem;
   margin-bottom: 0.25rem;
   border-bottom: 7px solid light-dark(#cfa775, #7a5a38);
-  box-shadow: 0 5px 5px -3px rgb(0 0 0 / 0.3);
 }
 
 .handset {
@@ -76,10 +75,13 @@ select {
   width: calc(100% - 0.3rem);
   height: 1.8rem;
   min-height: 0;
-  padding: 0 1.1rem 0 0.4rem;
-  background-position: right 0.2rem center;
+  padding: 0 0 0 0.4rem;
   font-size: 0.75rem;
 }
 
 .alarms { color: var(--muted-foreground); font-size: 0.72rem; white-space: nowrap; }
 .alarms.some { color: color-mix(in oklab, var(--doubt) 75%, var(--foreground)); font-weight: 650; }
+
+.flakiness { display: grid; gap: 0; width: calc(100% - 0.6rem); margin: 0; text-align: center; }
+.flakiness small { color: var(--hunt); font-size: 0.72rem; font-weight: 650; }
+.flakiness input { width: 100%; height: 1.2rem; min-height: 0; margin: 0; }

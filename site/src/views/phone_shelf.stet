@@ -69,7 +69,24 @@ view Berth(phone: Phone) {
     <small class="alarms" class.some={@alarms > 0}>
       {@alarms.with_noun("false alarm", "false alarms")}
     </small>
+    if console.has_xray { <Flakiness phone={phone}/> }
   </li>
+}
+
+view Flakiness(phone: Phone) {
+  live percent = console.lab.day.flakiness[Int(phone)]
+
+  <label class="flakiness">
+    <small>"{@percent}% flaky"</small>
+    <input
+      type="range"
+      aria-label="Flakiness of {phone.title}"
+      min="0"
+      max="100"
+      value={@percent}
+      on.input={console.set_flakiness(phone, value)}
+    />
+  </label>
 }
 
 view Handset(phone: Phone, is_on: Bool) {

@@ -34,3 +34,5 @@ h1 :global(svg) { color: var(--primary-text); }
 @media (max-width: 900px) {
   header { position: static; }
 }
+
+.xray[aria-pressed="true"] { background: var(--hunt); color: var(--card); }

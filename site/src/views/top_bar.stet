@@ -12,6 +12,17 @@ pub view TopBar() {
     </hgroup>
     <DayPicker/>
     <Transport/>
+    <div class="cluster">
+      <button
+        class="xray"
+        aria-pressed={console.has_xray}
+        data-tip="See the bugs and the flaky phones, which the lab can't"
+        on.click={console.toggle_xray()}
+      >
+        <Icon name={icons.scan_eye}/>
+        "X-ray"
+      </button>
+    </div>
   </header>
 }
 
