@@ -1,5 +1,6 @@
 import widgets/tooltips
 import ./console
+import ./views/inspector { Inspector }
 import ./views/log { Log }
 import ./views/phone_shelf { PhoneShelf }
 import ./views/scoreboard { Scoreboard }
@@ -17,6 +18,7 @@ view Page() {
       <PhoneShelf/>
       <Log/>
     </main>
+    if console.inspected is some(id) { <Inspector id={id}/> }
     <tooltips.Tooltips/>
   </div>
 }

@@ -1,4 +1,5 @@
 // The page's state, and everything that the owner can do to it.
+import ./rules/evidence { ChangeId }
 import ./rules/phones { Model, Phone }
 import ./rules/plan { Policy }
 import ./rules/shelf { Duty }
@@ -25,6 +26,9 @@ pub var speed = Speed.slow
 // flaky.
 pub var has_xray = false
 
+// The clock waits while a change is being looked at.
+pub var inspected: ChangeId? = none
+
 pub live is_closed = @lab.is_closed()
 pub live score = Score.of(@lab)
 
@@ -36,7 +40,7 @@ fn first_lab() -> Lab {
 }
 
 task run_clock {
-  run while @is_playing and not @is_closed
+  run while @is_playing and not @is_closed and @inspected is none
   restart on @speed
 
   loop {
@@ -79,3 +83,9 @@ pub fn assign(phone: Phone, duty: Duty) -> Bool { @lab.assign(phone, duty) }
 pub fn toggle_xray() { @has_xray = not @has_xray }
 
 pub fn set_flakiness(phone: Phone, percent: Percent) { @lab.set_flakiness(phone, percent) }
+
+pub fn inspect(id: ChangeId) { @inspected = id }
+
+pub fn close_inspector() { @inspected = none }
+
+pub fn withdraw(id: ChangeId) { _ = @lab.withdraw(id) }

@@ -1,8 +1,11 @@
 // The sentences in which the console tells what the lab has done.
 import ./rules/evidence { ChangeId }
 import ./rules/plan { Policy }
-import ./simulation/records { Event }
+import ./simulation/lab { Lab }
+import ./simulation/records { Change, Event, Run }
+import ./simulation/score
 import ./simulation/snags { Snag }
+import ./simulation/truth
 
 // Names a batch by its ends. Any numbers that are missing between them were removed earlier.
 pub fn span(ids: [ChangeId]) -> Text {
@@ -35,5 +38,46 @@ pub fn of_event(event: Event) -> Text {
     :duty_set(phone, :drawer) => "You put {phone.title} in the drawer."
     :required_set(model, true) => "You required the {model.title} again."
     :required_set(model, false) => "You stopped requiring the {model.title}."
+  }
+}
+
+// `base` is how many of the stack's changes had been accepted already.
+pub fn of_stack(stack: [ChangeId], base: Size) -> Text {
+  if base == 0 { return span(stack) }
+  "{span(stack[base..])} on top of {base.with_noun("accepted change", "accepted changes")}"
+}
+
+pub fn of_outcome(run: Run, has_xray: Bool) -> Text {
+  var words: Text = run.outcome.name
+  if run.is_false_alarm {
+    words += ", a false alarm"
+  } else if run.is_flake and has_xray {
+    words += ", a flake"
+  }
+
+  if run.voided_by is some(id) {
+    words += if run.is_conviction {
+      ", which convicted #{id}"
+    } else {
+      ", voided when #{id} was removed"
+    }
+  }
+
+  words
+}
+
+// What the simulation knows about a change.
+pub fn of_truth(change: Change, lab: Lab) -> Text {
+  if score.is_wronged(change, lab) { return "It was innocent. There was nothing wrong with it." }
+  match change.submission.defect {
+    :sound => "There's nothing wrong with it."
+    :broken => "It's broken on every model."
+    :broken_on(model) if score.is_shipped_bug(change) =>
+      "It's broken on the {model.title}, which wasn't required, so the bug got through."
+    :broken_on(model) => "It's broken, but only on the {model.title}."
+    :clash(_) => match truth.partner_of(change.id, lab.changes) {
+      some(partner) => "It's fine by itself, but fails together with #{partner}."
+      none => "It's fine by itself, but will fail together with a change that's yet to come."
+    }
   }
 }

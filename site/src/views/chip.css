@@ -14,6 +14,8 @@
   font: 600 0.78rem var(--font-figures);
 }
 
+.change:hover { border-color: var(--tone); box-shadow: 0 0 0 1px var(--tone); }
+
 .accepted { --tone: var(--pass); }
 .rejected { --tone: var(--fail); }
 .withdrawn { --tone: var(--idle); }

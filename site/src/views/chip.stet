@@ -1,4 +1,4 @@
-// One change, drawn small.
+// One change, drawn small. A click opens its file.
 import icons { Icon }
 import ../console
 import ../rules/evidence { ChangeId }
@@ -8,17 +8,19 @@ import ../simulation/score
 pub view Chip(id: ChangeId) {
   change = console.lab.changes.get(id - 1) else return
 
-  <span
+  <button
     class="change"
+    aria-label="Change {id}"
     class.accepted={change.fate is :accepted(_)}
     class.rejected={change.fate is :rejected(_)}
     class.wronged={score.is_wronged(change, console.lab)}
     class.withdrawn={change.fate == :withdrawn}
     data-tip={change.submission.title}
+    on.click={console.inspect(id)}
   >
     "{id}"
     if console.has_xray { <DefectMark defect={change.submission.defect}/> }
-  </span>
+  </button>
 }
 
 view DefectMark(defect: Defect) {

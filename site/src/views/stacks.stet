@@ -19,7 +19,7 @@ pub view Stacks() {
   <section class="panel stacks" aria-labelledby="stacks-title">
     <header>
       <h2 id="stacks-title">"The queue"</h2>
-      <p>"Each batch is tested on top of the ones ahead of it."</p>
+      <p>"Each batch is tested on top of the ones ahead of it. Click a change for its story."</p>
       <SubmitMenu/>
     </header>
     <SnagAlert/>
