@@ -10,15 +10,31 @@
   --chip-gap: 0.25rem;
 
   /* A color means the same thing everywhere on the page. */
-  --pass: light-dark(#15935a, #3ecf8e);
-  --fail: light-dark(#d93547, #ff6b7a);
-  --busy: light-dark(#2b6fe0, #62a3ff);
-  --hunt: light-dark(#8450d8, #b893ff);
-  --doubt: light-dark(#c47a06, #f7b93e);
-  --idle: light-dark(#7a8597, #7f8ba0);
+  --pass: #15935a;
+  --fail: #d93547;
+  --busy: #2b6fe0;
+  --hunt: #8450d8;
+  --doubt: #c47a06;
+  --idle: #7a8597;
+
+  --backdrop: #eef1f6;
+  --plank: #cfa775;
 }
 
-:root, body { background: light-dark(#eef1f6, #0b0f17); }
+@media screen and (prefers-color-scheme: dark) {
+  :root {
+    --pass: #3ecf8e;
+    --fail: #ff6b7a;
+    --busy: #62a3ff;
+    --hunt: #b893ff;
+    --doubt: #f7b93e;
+    --idle: #7f8ba0;
+    --backdrop: #080b11;
+    --plank: #7a5a38;
+  }
+}
+
+:root, body { background: var(--backdrop); }
 
 main {
   display: grid;

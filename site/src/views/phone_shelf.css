@@ -17,7 +17,7 @@ li { display: grid; align-content: start; justify-items: center; gap: 0.25rem; m
   width: 100%;
   height: 8.1rem;
   margin-bottom: 0.25rem;
-  border-bottom: 7px solid light-dark(#cfa775, #7a5a38);
+  border-bottom: 7px solid var(--plank);
 }
 
 .handset {
