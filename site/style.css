@@ -67,6 +67,21 @@ main {
 .panel > header h2 { margin: 0; font-size: 1rem; }
 .panel > header > p { margin: 0 auto 0 0; font-size: 0.82rem; color: var(--muted-foreground); }
 
+/* The tabs' contents are all about this tall, so that switching doesn't move the page. */
+.panel [role="tabpanel"] { min-height: 23rem; padding: 0.8rem 0 0; }
+
+.legend {
+  display: flex;
+  flex-wrap: wrap;
+  align-items: center;
+  gap: 0.3rem 1rem;
+  margin-bottom: 0.5rem;
+  color: var(--muted-foreground);
+  font-size: 0.8rem;
+}
+
+.legend > span { display: flex; align-items: center; gap: 0.35rem; }
+
 @media (max-width: 1000px) {
   main { grid-template-columns: minmax(0, 1fr); }
 }

@@ -1,5 +1,6 @@
 import widgets/tooltips
 import ./console
+import ./views/history { History }
 import ./views/inspector { Inspector }
 import ./views/log { Log }
 import ./views/phone_shelf { PhoneShelf }
@@ -16,6 +17,7 @@ view Page() {
       <Stacks/>
       <Settings/>
       <PhoneShelf/>
+      <History/>
       <Log/>
     </main>
     if console.inspected is some(id) { <Inspector id={id}/> }

@@ -1,4 +1,4 @@
-import test_tabs { BrowserTab, open_tab }
+import test_tabs { BrowserTab, css, open_tab }
 
 // A paused lab at 09:00, with reliable phones and nothing submitted.
 pub fn open_empty_lab() -> BrowserTab {
@@ -38,4 +38,12 @@ pub fn open_frame_up() -> BrowserTab {
   tab.type("Flakiness of Lark 2", "100")
   submit(tab, [good])
   tab
+}
+
+// A length that's set on an element's style as a percentage, to the nearest tenth.
+pub fn percent_of(tab: BrowserTab, selector: Str, property: Str) -> Text {
+  style = tab.attribute(css(selector), "style") else panic("the element has no style")
+  (_, some(rest)) =
+    style.replace(" ", "").cut_text("{property}:") else panic("the property isn't set")
+  (rest.cut('%').0.to_float() else panic("the property isn't a percentage")).to_fixed(1)
 }

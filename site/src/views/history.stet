@@ -1,0 +1,28 @@
+// The different ways of looking back over the day.
+import widgets/tabs { Panel, Tabs }
+import ./timeline { Timeline }
+
+table Section | title: Str {
+  runs        | "Runs"
+}
+
+var section = Section.runs
+
+pub view History() {
+  <section class="panel" aria-label="The day so far">
+    <Tabs
+      id="history"
+      aria-label="The day so far"
+      items={Section.all}
+      selected={@section}
+      on.select={@section = value}
+    >
+      view label(choice) { {choice.title} }
+    </Tabs>
+    <Panel id="history">
+      match @section {
+        :runs => <Timeline/>
+      }
+    </Panel>
+  </section>
+}

@@ -1,0 +1,68 @@
+// Every run, as a bar in its phone's lane.
+import ../axes { Period }
+import ../console
+import ../rules/phones { Phone }
+import ../simulation/records { Run }
+import ../wording
+import ./time_grid { TimeGrid }
+
+pub view Timeline() {
+  var is_whole_day = false
+  live now = console.lab.now
+  live period = if @is_whole_day or console.is_closed {
+    axes.whole_day(@now)
+  } else {
+    axes.recent(@now)
+  }
+
+  live runs = console.lab.runs.filter(run => run.end > @period.start)
+  live phones = Phone.all.filter(
+    phone => console.lab.shelf.duty(phone) != :drawer or @runs.any(run => run.phone == phone)
+  )
+
+  <div class="legend">
+    <span><i class="bar running"></i>"Running"</span>
+    <span><i class="bar passed"></i>"Passed"</span>
+    <span><i class="bar failed"></i>"Failed"</span>
+    <span><i class="bar stopped wasted"></i>"Wasted"</span>
+    <span><i class="verdict"></i>"Rejection"</span>
+    if console.has_xray { <span><i class="bar failed flake"></i>"Flake"</span> }
+    if not console.is_closed {
+      <label><input type="checkbox" role="switch" checked={edit @is_whole_day}/>"Whole day"</label>
+    }
+  </div>
+  <div class="timeline" role="img" aria-label="A timeline of {@runs.size.with_noun("run", "runs")}">
+    <div class="names">
+      for phone in @phones { <span>{phone.title}</span> }
+    </div>
+    <div class="plot">
+      <TimeGrid period={@period}/>
+      for phone in @phones {
+        <div class="track {phone.name}">
+          for run in @runs if run.phone == phone { <Bar run={run} period={@period}/> }
+        </div>
+      }
+      <Rejections period={@period}/>
+      <div class="now" style.left="{@period.place(@now)}%"></div>
+    </div>
+  </div>
+}
+
+view Bar(run: Run, period: Period) {
+  <div
+    class="bar {run.outcome.name}"
+    class.wasted={run.is_wasted()}
+    class.flake={run.is_flake and console.has_xray}
+    style.left="{period.place(run.start)}%"
+    style.width="{period.place(period.start + run.end - run.start)}%"
+    data-tip="{wording.span(run.changes)}: {wording.of_outcome(run, console.has_xray)}"
+  ></div>
+}
+
+view Rejections(period: Period) {
+  for change in console.lab.changes {
+    if change.fate is :rejected(_) and change.left_at is some(at) and at >= period.start {
+      <div class="verdict" style.left="{period.place(at)}%"><span>"#{change.id}"</span></div>
+    }
+  }
+}
