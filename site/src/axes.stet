@@ -35,6 +35,21 @@ pub fn Period.ticks(self) -> List<Minute> {
   ticks
 }
 
+// A round number that's at least `most`, and whose half is whole too.
+pub fn ceiling(most: Int) -> Int {
+  claim result >= most and result > 0 and result % 2 == 0
+
+  step = if most <= 60 { 10 } else { 60 }
+  max(most, 1).ceil_div(step) * step
+}
+
+test ceiling {
+  0  => 10
+  10 => 10
+  26 => 30
+  61 => 120
+}
+
 test "the recent period follows the clock once the first two hours are used up" {
   expect recent(540) == Period { start: 540, end: 660 }
   expect recent(700) == Period { start: 590, end: 710 }

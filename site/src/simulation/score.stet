@@ -1,6 +1,6 @@
 // The figures that say how a day is going.
 import ../rules/phones { Phone }
-import ./clock { Minute }
+import ./clock
 import ./lab { Lab }
 import ./records { Change }
 import ./truth
@@ -51,12 +51,16 @@ pub fn false_alarms(lab: Lab, phone: Phone) -> Int {
   lab.runs.count(run => run.phone == phone and run.is_false_alarm)
 }
 
-// How many changes were waiting as this minute ended.
-pub fn queue_length(changes: [Change], minute: Minute) -> Int {
-  changes.count(
-    change => change.submission.at <= minute
-      and not (change.left_at is some(left) and left <= minute)
-  )
+// How many changes were waiting at each minute, from the opening until now.
+pub fn queue_lengths(lab: Lab) -> List<Int> {
+  var lengths = List.filled(lab.now - clock.opening + 1, 0)
+  for change in lab.changes {
+    lengths[change.submission.at - clock.opening] += 1
+    if change.left_at is some(left) { lengths[left - clock.opening] -= 1 }
+  }
+
+  for minute in 1..lengths.size { lengths[minute] += lengths[minute - 1] }
+  lengths
 }
 
 fn rounded_ratio(total: Int, count: Int) -> Int {

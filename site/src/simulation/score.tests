@@ -23,8 +23,8 @@ test "a hunt for one culprit is scored as worked out by hand" {
     wasted_runs: 5,
   }
 
-  expect [539, 540, 551, 552, 558, 566].map(minute => queue_length(lab.changes, minute))
-    == [0, 4, 4, 2, 1, 0]
+  lengths = queue_lengths(lab)
+  expect [0, 11, 12, 18, 26].map(minute => lengths[minute]) == [4, 4, 2, 1, 0]
 }
 
 test "a change that's still waiting counts toward the wait, and a withdrawn one doesn't" {

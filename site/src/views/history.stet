@@ -1,9 +1,11 @@
 // The different ways of looking back over the day.
 import widgets/tabs { Panel, Tabs }
 import ./timeline { Timeline }
+import ./waits { Waits }
 
 table Section | title: Str {
   runs        | "Runs"
+  waits       | "Waits"
 }
 
 var section = Section.runs
@@ -22,6 +24,7 @@ pub view History() {
     <Panel id="history">
       match @section {
         :runs => <Timeline/>
+        :waits => <Waits/>
       }
     </Panel>
   </section>

@@ -1,0 +1,28 @@
+import test_tabs { css }
+import ./helpers { open_empty_lab, open_hunt, percent_of, step }
+
+with test_tabs
+
+test "the charts show the queue's length and each wait" {
+  tab = open_hunt()
+  tab.click("Waits")
+  tab.click("Finish the day")
+
+  // The scale goes to 10, and the queue falls from 4 to 2, 1 and 0.
+  expect tab.attribute(css(".area"), "d") == "M0 10 H0 V6 H12 V8 H18 V9 H26 V10 H480 V10"
+  expect tab.texts(css(".scale span")) == ["10", "5", "0", "30", "15", "0"]
+
+  // #3 waited 18 minutes, on a chart that's 480 minutes wide and 30 high.
+  expect tab.count(css(".field .dot")) == 4
+  expect percent_of(tab, ".field .rejected", "left") == "3.8"
+  expect percent_of(tab, ".field .rejected", "bottom") == "60.0"
+}
+
+test "a change of setting is marked at its time, even on empty charts" {
+  tab = open_empty_lab()
+  tab.click("Waits")
+  step(tab, 12)
+  tab.type("Retries", "2")
+  expect tab.count(css(".field .dot")) == 0
+  expect percent_of(tab, ".field:has(svg) .setting", "left") == "2.5"
+}
