@@ -17,6 +17,8 @@
   --doubt: #c47a06;
   --idle: #7a8597;
 
+  --tone: var(--idle);
+
   --backdrop: #eef1f6;
   --plank: #cfa775;
 }

@@ -1,11 +1,13 @@
 // The different ways of looking back over the day.
 import widgets/tabs { Panel, Tabs }
+import ./change_table { ChangeTable }
 import ./timeline { Timeline }
 import ./waits { Waits }
 
 table Section | title: Str {
   runs        | "Runs"
   waits       | "Waits"
+  changes     | "Changes"
 }
 
 var section = Section.runs
@@ -25,6 +27,7 @@ pub view History() {
       match @section {
         :runs => <Timeline/>
         :waits => <Waits/>
+        :changes => <ChangeTable/>
       }
     </Panel>
   </section>

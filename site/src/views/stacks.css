@@ -1,4 +1,4 @@
-.stacks { display: flex; flex-direction: column; --tone: var(--idle); }
+.stacks { display: flex; flex-direction: column; }
 
 .lane {
   display: grid;
