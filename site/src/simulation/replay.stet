@@ -30,3 +30,28 @@ pub fn Setup.replay(self, policy: Policy) -> Score {
 pub fn one_at_a_time(retries: plan.Retries) -> Policy {
   Policy { batch_size: 1, retries, lookahead: 1 }
 }
+
+pub data Trial { key policy: Policy, score: Score }
+
+pub const trial_batch_sizes: List<plan.BatchSize> = [1, 2, 3, 4, 6, 8, 12]
+pub const trial_retries: List<plan.Retries> = [0, 1, 2, 3]
+
+pub fn trial_policies(lookahead: plan.Lookahead) -> List<Policy> {
+  trial_retries.flat_map(retries => trial_batch_sizes.map(batch_size => Policy {
+    batch_size,
+    retries,
+    lookahead,
+  }))
+}
+
+// The best policy gets through the queue, then wrongs the fewest people, and then is the fastest.
+pub fn best(trials: [Trial]) -> Trial? {
+  trials.min_by(
+    trial => (
+      trial.score.waiting,
+      trial.score.innocents,
+      trial.score.average_wait,
+      trial.score.wasted_runs,
+    )
+  )
+}

@@ -24,3 +24,14 @@ test "changes come faster than the shelf can test them singly, and batches keep 
   expect singly.waiting > 0 and batched.waiting == 0
   expect batched.average_wait * 2 < singly.average_wait
 }
+
+test "fairness counts for more than speed, and speed for more than waste" {
+  blank = Score.of(Lab(Day {}))
+  scores = [
+    Score { ..blank, average_wait: 1, waiting: 1 },
+    Score { ..blank, average_wait: 5, innocents: 1 },
+    Score { ..blank, average_wait: 30 },
+    Score { ..blank, average_wait: 20, wasted_runs: 90 },
+  ]
+  expect best(scores.map(score => Trial { policy: Policy {}, score }))?.score == scores[3]
+}

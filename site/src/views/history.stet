@@ -3,11 +3,13 @@ import widgets/tabs { Panel, Tabs }
 import ./change_table { ChangeTable }
 import ./timeline { Timeline }
 import ./waits { Waits }
+import ./what_if { WhatIf }
 
 table Section | title: Str {
   runs        | "Runs"
   waits       | "Waits"
   changes     | "Changes"
+  what_if     | "What if?"
 }
 
 var section = Section.runs
@@ -28,6 +30,7 @@ pub view History() {
         :runs => <Timeline/>
         :waits => <Waits/>
         :changes => <ChangeTable/>
+        :what_if => <WhatIf/>
       }
     </Panel>
   </section>

@@ -1,0 +1,41 @@
+import test_tabs { css, wait }
+import ./helpers { good, open_empty_lab, open_frame_up, open_hunt, submit }
+
+with test_tabs
+
+test "a square foretells the day, and a click adopts its policy" {
+  tab = open_hunt()
+  tab.click("What if?")
+  wait(1s)
+  expect tab.count(css("button.square")) == 28
+  expect tab.texts(css(".square[aria-pressed=true] :is(b, small)")) == ["17 min", "5 wasted"]
+
+  // In batches of one, #1 and #2 pass by 09:08, and #3 has failed twice by then. #4 takes until
+  // 09:16.
+  tab.click(css(".square[data-tip='Use batches of 1, 3 at once, with 0 retries']"))
+  expect tab.value("Batch size") == "1"
+  expect tab.texts(css(".square[aria-pressed=true] b")) == ["10 min"]
+  tab.click("Finish the day")
+  expect tab.texts(css("#wait .amount")) == ["10 min"]
+}
+
+test "the star goes to a policy that spares the innocent, though it's slower" {
+  tab = open_frame_up()
+  tab.click("What if?")
+  wait(1s)
+  expect tab.count(css(".harm")) == 7
+  expect tab.attribute(css(".square:has(.star)"), "data-tip")
+    == "Use batches of 1, 3 at once, with 1 retry"
+}
+
+test "the squares start over when the day or the shelf changes" {
+  tab = open_empty_lab()
+  submit(tab, [good])
+  tab.click("What if?")
+  wait(150ms)
+  expect 0 < tab.count(css("button.square")) < 28
+  tab.click("Dodo")
+  expect tab.count(css("button.square")) == 0
+  wait(1s)
+  expect tab.texts(css(".square b")) == List.filled(28, "6 min")
+}
