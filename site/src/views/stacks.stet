@@ -4,6 +4,7 @@ import icons { Icon }
 import ../console
 import ../simulation/progress { Check, Progress }
 import ./chip { Chip }
+import ./report { Report }
 import ./snag_alert { SnagAlert }
 import ./submit_menu { SubmitMenu }
 
@@ -14,8 +15,6 @@ const unbatched_shown = 17
 const least_labeled = 3
 
 pub view Stacks() {
-  live batches = progress.of_batches(console.lab)
-
   <section class="panel stacks" aria-labelledby="stacks-title">
     <header>
       <h2 id="stacks-title">"The queue"</h2>
@@ -24,12 +23,22 @@ pub view Stacks() {
     </header>
     <SnagAlert/>
     <Settled/>
-    <ol id="batches">
-      for batch in @batches { <BatchRow batch={batch}/> }
-      if @batches.is_empty() { <li class="nothing">"No batch is being tested."</li> }
-    </ol>
-    <Unbatched/>
+    if console.is_closed {
+      <Report/>
+    } else {
+      <Batches/>
+      <Unbatched/>
+    }
   </section>
+}
+
+view Batches() {
+  live batches = progress.of_batches(console.lab)
+
+  <ol id="batches">
+    for batch in @batches { <BatchRow batch={batch}/> }
+    if @batches.is_empty() { <li class="nothing">"No batch is being tested."</li> }
+  </ol>
 }
 
 view Settled() {

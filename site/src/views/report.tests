@@ -1,0 +1,40 @@
+import test_tabs { css, wait }
+import ./helpers { good, open_empty_lab, open_hunt, submit }
+
+with test_tabs
+
+test "the report compares the day with testing singly, and with the best policy" {
+  tab = open_hunt()
+  tab.click("Finish the day")
+  wait(1s)
+  expect tab.is_visible("The lab closed at 17:00.")
+  expect tab.texts(css("#yours p"))
+    == ["17 min average wait", "5 wasted runs", "0 innocents rejected"]
+
+  // Singly, the verdicts come after 8, 16, 24 and 32 minutes. The Heron's second run of #3 is cut
+  // short.
+  expect tab.texts(css("#singly p"))[..2] == ["20 min average wait", "1 wasted run"]
+  expect tab.texts(css("#best small")) == ["batches of 1, 3 at once, with 0 retries"]
+  expect tab.texts(css("#best b")) == ["10 min"]
+}
+
+test "a day can be tried again with the changes that were submitted by hand" {
+  tab = open_hunt()
+  tab.click("Finish the day")
+  expect tab.is_disabled("Submit a change")
+  tab.click("Try this day again")
+  expect tab.texts(css("#unbatched .change")) == ["1", "2", "3", "4"]
+  tab.click("Finish the day")
+  tab.click("Open the next day")
+  expect tab.is_visible("Day 2") and tab.count(css(".change")) == 0
+}
+
+test "a queue that never moves is reported at midnight" {
+  tab = open_empty_lab()
+  submit(tab, [good])
+  for number in 1..=3 { tab.type("Duty of Dodo {number}", "In drawer") }
+  tab.click("Finish the day")
+  expect tab.is_visible("The lab closed at 24:00.")
+  expect tab.texts(css("#yours b")) == ["15 h 00"]
+  expect tab.texts(css("#yours .danger")) == ["1 still waiting at midnight"]
+}
