@@ -1,5 +1,8 @@
+import widgets/shortcuts
 import widgets/tooltips
+import ./commands
 import ./console
+import ./views/guide { Guide }
 import ./views/history { History }
 import ./views/inspector { Inspector }
 import ./views/log { Log }
@@ -10,7 +13,12 @@ import ./views/stacks { Stacks }
 import ./views/top_bar { TopBar }
 
 view Page() {
-  <div class="console" style.--minute="{1000 / console.speed.minutes_a_second}ms">
+  var listener = shortcuts.Listener()
+
+  <div
+    on.keydown={if @listener.press(event, commands.all) is some(order) { commands.run(order) }}
+    style.--minute="{1000 / console.speed.minutes_a_second}ms"
+  >
     <TopBar/>
     <main>
       <Scoreboard/>
@@ -20,7 +28,11 @@ view Page() {
       <History/>
       <Log/>
     </main>
-    if console.inspected is some(id) { <Inspector id={id}/> }
+    match console.dialog {
+      some(:inspector(id)) => <Inspector id={id}/>
+      some(:guide) => <Guide/>
+      none => {}
+    }
     <tooltips.Tooltips/>
   </div>
 }

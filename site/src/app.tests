@@ -1,4 +1,4 @@
-import test_tabs { css, open_tab, wait }
+import test_tabs { css, open_tab, role, wait }
 
 with test_tabs
 
@@ -32,4 +32,21 @@ test "the clock stops when the day is over, and runs again on the next" {
   tab.click("Another day")
   wait(2100ms)
   expect tab.is_visible("Day 2") and tab.texts(css("#time")) == ["09:02"]
+}
+
+test "the keys do what the guide says" {
+  tab = open_tab("/")
+  tab.click("Replay this day")
+  tab.press("n")
+  wait(3s)
+  expect tab.texts(css("#time")) == ["09:01"]
+  tab.press("x")
+  expect tab.count(css(".flakiness")) == 12
+  tab.press("p")
+  wait(2100ms)
+  tab.press("?")
+  wait(3s)
+  expect tab.is_visible("How the lab works") and tab.texts(css("#time")) == ["09:03"]
+  tab.click("Close")
+  expect tab.count(role(:dialog)) == 0
 }

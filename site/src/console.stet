@@ -16,6 +16,8 @@ pub table Speed | minutes_a_second: Int {
   racing        | 16
 }
 
+pub type Dialog = inspector(ChangeId) | guide
+
 pub var scenario = Scenario.ordinary
 pub var day_number = 1
 pub var lab = first_lab()
@@ -26,8 +28,8 @@ pub var speed = Speed.slow
 // flaky.
 pub var has_xray = false
 
-// The clock waits while a change is being looked at.
-pub var inspected: ChangeId? = none
+// The clock waits while a dialog is open.
+pub var dialog: Dialog? = none
 
 pub live is_closed = @lab.is_closed()
 pub live score = Score.of(@lab)
@@ -40,7 +42,7 @@ fn first_lab() -> Lab {
 }
 
 task run_clock {
-  run while @is_playing and not @is_closed and @inspected is none
+  run while @is_playing and not @is_closed and @dialog is none
   restart on @speed
 
   loop {
@@ -84,8 +86,10 @@ pub fn toggle_xray() { @has_xray = not @has_xray }
 
 pub fn set_flakiness(phone: Phone, percent: Percent) { @lab.set_flakiness(phone, percent) }
 
-pub fn inspect(id: ChangeId) { @inspected = id }
+pub fn inspect(id: ChangeId) { @dialog = :inspector(id) }
 
-pub fn close_inspector() { @inspected = none }
+pub fn show_guide() { @dialog = :guide }
+
+pub fn close_dialog() { @dialog = none }
 
 pub fn withdraw(id: ChangeId) { _ = @lab.withdraw(id) }

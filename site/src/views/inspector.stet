@@ -10,7 +10,7 @@ import ../wording
 pub view Inspector(id: ChangeId) {
   change = console.lab.changes.get(id - 1) else return
 
-  <Dialog class="inspector" aria-labelledby="inspector-title" on.close={console.close_inspector()}>
+  <Dialog class="inspector" aria-labelledby="inspector-title" on.close={console.close_dialog()}>
     <hgroup>
       <h2 id="inspector-title">"#{id} {change.submission.title}"</h2>
       <p id="byline">
@@ -29,7 +29,7 @@ pub view Inspector(id: ChangeId) {
       if change.fate == :waiting and not console.is_closed {
         <button class="danger" on.click={console.withdraw(id)}>"Withdraw it"</button>
       }
-      <button autofocus on.click={console.close_inspector()}>"Close"</button>
+      <button autofocus on.click={console.close_dialog()}>"Close"</button>
     </footer>
   </Dialog>
 }

@@ -22,6 +22,9 @@ pub view TopBar() {
         <Icon name={icons.scan_eye}/>
         "X-ray"
       </button>
+      <button class="ghost" on.click={console.show_guide()}>
+        <Icon name={icons.circle_question_mark}/>"Guide"
+      </button>
     </div>
   </header>
 }
