@@ -67,7 +67,7 @@ main {
 }
 
 .panel > header h2 { margin: 0; font-size: 1rem; }
-.panel > header > p { margin: 0 auto 0 0; font-size: 0.82rem; color: var(--muted-foreground); }
+.panel > header > p { flex: 1 1 12rem; margin: 0; font-size: 0.82rem; color: var(--muted-foreground); }
 
 /* The tabs' contents are all about this tall, so that switching doesn't move the page. */
 .panel [role="tabpanel"] { min-height: 23rem; padding: 0.8rem 0 0; }

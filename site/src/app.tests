@@ -4,21 +4,21 @@ with test_tabs
 
 test "the page opens mid-morning with batches under test, and the clock runs until it's paused" {
   tab = open_tab("/")
-  expect tab.texts(css("#time")) == ["10:40"] and tab.count(css(".batch")) > 0
+  expect tab.texts(css("#time")) == ["10:30"] and tab.count(css(".screen.running")) == 9
   wait(3100ms)
-  expect tab.texts(css("#time")) == ["10:43"]
+  expect tab.texts(css("#time")) == ["10:33"]
   tab.click("16×")
   wait(1010ms)
   tab.click("Pause")
   wait(5s)
-  expect tab.texts(css("#time")) == ["10:59"]
+  expect tab.texts(css("#time")) == ["10:49"]
 }
 
 test "a step stops the clock, and a replay goes back to the opening" {
   tab = open_tab("/")
   tab.click("Step one minute")
   wait(5s)
-  expect tab.texts(css("#time")) == ["10:41"]
+  expect tab.texts(css("#time")) == ["10:31"]
   tab.click("Replay this day")
   expect tab.texts(css("#time")) == ["09:00"]
 }
@@ -49,4 +49,27 @@ test "the keys do what the guide says" {
   expect tab.is_visible("How the lab works") and tab.texts(css("#time")) == ["09:03"]
   tab.click("Close")
   expect tab.count(role(:dialog)) == 0
+}
+
+test "the page fits a phone, whichever tab is open" {
+  set_time_limit(120s)
+  tab = open_tab("/")
+  tab.resize(360, 740)
+  tab.click("X-ray")
+  tab.type("Batch size", "12")
+  tab.click("Finish the day")
+  tab.click("Try this day again")
+  wait(30s)
+  tab.click("Pause")
+  for section in ["Runs", "Waits", "Changes", "What if?"] {
+    tab.click(section)
+    expect not tab.overflows_horizontally(css("html"))
+  }
+}
+
+test "clicking about at random breaks nothing" {
+  set_time_limit(120s)
+  tab = open_tab("/")
+  tab.run_random_steps(150)
+  expect tab.count(css("#time")) == 1
 }

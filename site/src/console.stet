@@ -34,10 +34,10 @@ pub var dialog: Dialog? = none
 pub live is_closed = @lab.is_closed()
 pub live score = Score.of(@lab)
 
-// The page opens in the middle of the morning, so that there's something to see.
+// The page opens mid-morning, when every phone is busy and a bug is about to be found.
 fn first_lab() -> Lab {
   var opened = Lab(Day.of(:ordinary, 1))
-  opened.run_until(clock.opening + 100)
+  opened.run_until(clock.opening + 90)
   opened
 }
 

@@ -9,7 +9,7 @@ pub table Stage | title: Str | detail: Str {
   hoping        | "Hoping"   | "It's being tested as if the batches ahead of it had passed."
   halved        | "Split"    | "It's part of a batch that failed."
   retrying      | "Retrying" | "It failed, but that may have been the phone."
-  failed        | "Failed"   | "It will be split when it gets to the front, unless the culprit is found first."
+  failed        | "Failed"   | "It has failed, and will be looked into when it gets to the front."
   on_trial      | "On trial" | "It failed by itself. It takes two different phones to reject it."
   on_hold       | "On hold"  | "A batch ahead of it has failed, so no new runs are started."
 }

@@ -34,12 +34,12 @@ fn row_of(change: Change, lab: Lab) -> Row {
 pub view ChangeTable() {
   live rows = console.lab.changes.map(change => row_of(change, console.lab))
   live columns = [
-    data_table.column("id", "No."),
+    data_table.column("id", "No.", width: 72),
     data_table.column("title", "Title"),
-    data_table.column("author", "Author"),
-    data_table.column("submitted", "Submitted"),
-    data_table.column("wait", "Wait", numeric: true, searchable: false),
-    data_table.column("verdict", "Verdict", filter: true),
+    data_table.column("author", "Author", width: 84),
+    data_table.column("submitted", "Sent", width: 72),
+    data_table.column("wait", "Wait", width: 80, numeric: true, searchable: false),
+    data_table.column("verdict", "Verdict", filter: true, width: 176),
   ]
   live table = data_table.table(@rows, row => "{row.id}", @columns, is_paged: false)
 

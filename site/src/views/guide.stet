@@ -24,6 +24,7 @@ pub view Guide() {
     </ol>
     <h3>"Things to try"</h3>
     <ul>
+      <li>"Allow one retry, and see how much less time goes on chasing flakes."</li>
       <li>"Find a phone with many false alarms, put it in the drawer, and plug in its spare."</li>
       <li>"Set a Dodo to “Front only”, so that it never works on a hope."</li>
       <li>"Get through the Heatwave without rejecting an innocent."</li>

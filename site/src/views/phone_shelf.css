@@ -1,7 +1,7 @@
 .racks {
   display: grid;
-  grid-template-columns: repeat(auto-fit, minmax(min(22rem, 100%), 1fr));
-  gap: 1rem 1.75rem;
+  grid-template-columns: repeat(auto-fit, minmax(min(19.5rem, 100%), 1fr));
+  gap: 1rem 1.5rem;
 }
 
 h3 { margin: 0; font-size: 0.85rem; }
@@ -85,3 +85,9 @@ select {
 .flakiness { display: grid; gap: 0; width: calc(100% - 0.6rem); margin: 0; text-align: center; }
 .flakiness small { color: var(--hunt); font-size: 0.72rem; font-weight: 650; }
 .flakiness input { width: 100%; height: 1.2rem; min-height: 0; margin: 0; }
+
+/* There's room for the duty's name or for the arrow, but not both. */
+@media (max-width: 1250px) {
+  select { padding: 0; background-image: none; text-align: center; }
+  .alarms { font-size: 0.68rem; }
+}

@@ -106,7 +106,7 @@ view Handset(phone: Phone, is_on: Bool) {
 
 fn recent_run(phone: Phone) -> Run? {
   run = try console.lab.runs.last_where(other => other.phone == phone)
-  if console.lab.now < run.end + result_minutes { run } else { none }
+  if console.lab.now < run.end + result_minutes and not console.is_closed { run } else { none }
 }
 
 view Screen(run: Run) {

@@ -11,7 +11,19 @@
 
 h3 { margin: 0; font-size: 0.8rem; font-weight: 550; color: var(--muted-foreground); }
 .chips { display: flex; flex-wrap: wrap; align-items: center; gap: var(--chip-gap); }
-.chips small, .nothing { color: var(--muted-foreground); }
+
+/* These lanes stay one line high, and lose the changes that are furthest from the action. */
+#settled .chips, #unbatched .chips {
+  flex-wrap: nowrap;
+  max-width: calc(round(down, 100%, var(--chip-width) + var(--chip-gap)) + var(--chip-gap));
+  margin-inline: calc(-1 * var(--chip-gap));
+  padding-inline: var(--chip-gap);
+  overflow-x: clip;
+}
+
+#settled .chips { justify-content: flex-end; justify-self: start; }
+
+.lane small, .nothing { color: var(--muted-foreground); }
 
 /* The height doesn't follow the batches, or the rest of the page would jump about. */
 ol {
@@ -43,7 +55,7 @@ li { margin: 0; }
 }
 
 .stair { display: flex; align-items: center; gap: var(--chip-gap); }
-.stair .chips { flex: 0 1 auto; }
+.stair .chips { flex: none; max-width: calc(100% - var(--chip-width) - var(--chip-gap)); }
 
 /* It's as wide as the changes that it stands for, and gives way first when there's no room. */
 .assumed {
@@ -90,7 +102,16 @@ li { margin: 0; }
 
 @media (max-width: 700px) {
   .lane { grid-template-columns: 4.4rem minmax(0, 1fr); gap: 0.35rem 0.5rem; }
+  #unbatched { grid-template-columns: 4.4rem minmax(0, 1fr) auto; }
   .checks { grid-column: 2; }
   .lamp { flex: 0 1 5.4rem; }
   ol { height: 19rem; }
+}
+
+@media (prefers-reduced-motion: no-preference) {
+  .batch, #settled :global(.change) { animation: arrive 0.25s ease-out; }
+}
+
+@keyframes arrive {
+  from { opacity: 0; translate: 0 0.5rem; }
 }

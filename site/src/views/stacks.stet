@@ -8,8 +8,8 @@ import ./report { Report }
 import ./snag_alert { SnagAlert }
 import ./submit_menu { SubmitMenu }
 
-const settled_shown = 18
-const unbatched_shown = 17
+const settled_shown = 21
+const unbatched_shown = 19
 
 // A stair has room for its label when it stands for this many changes.
 const least_labeled = 3
@@ -60,9 +60,9 @@ view Unbatched() {
     <h3>"Up next"</h3>
     <div class="chips">
       for id in @ids[..min(@ids.size, unbatched_shown)] { <Chip id={id}/> }
-      if @ids.size > unbatched_shown { <small>"+{@ids.size - unbatched_shown} more"</small> }
       if @ids.is_empty() { <small>"Nothing is waiting for a batch."</small> }
     </div>
+    if not @ids.is_empty() { <small>"{@ids.size} in line"</small> }
   </div>
 }
 

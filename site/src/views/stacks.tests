@@ -59,5 +59,5 @@ test "dropping a model speeds acceptance, but the last one can't be dropped" {
 test "a long queue is cut short with a count" {
   tab = open_empty_lab()
   submit(tab, ["Ten good ones", "Ten good ones"])
-  expect tab.count(css("#unbatched .change")) == 17 and tab.is_visible("+3 more")
+  expect tab.count(css("#unbatched .change")) == 19 and tab.is_visible("20 in line")
 }

@@ -31,6 +31,11 @@ h1 :global(svg) { color: var(--primary-text); }
 .clock small { font-size: 0.7rem; color: var(--muted-foreground); }
 .clock span { font: 650 1.35rem/1.1 var(--font-figures); }
 
+@media (900px < width < 1260px) {
+  header { column-gap: 0.75rem; }
+  hgroup p { display: none; }
+}
+
 @media (max-width: 900px) {
   header { position: static; }
 }

@@ -13,7 +13,7 @@ pub view WhatIf() {
   <trials.Runner/>
   <p class="intro">
     "Each square replays this whole day, with your shelf as it is now and {@lookahead.with_noun("batch", "batches")} at once. "
-    "It shows the average wait. Click one to adopt it."
+    "It shows the average wait, in which the phones' luck plays a part. Click one to adopt it."
   </p>
   <div class="scroller">
     <div class="map">
