@@ -68,6 +68,10 @@ pub fn Rejection.of(stack: [ChangeId], required: [Model], results: [Result]) -> 
 }
 
 pub fn has_passed(stack: [ChangeId], model: Model, results: [Result]) -> Bool {
+  claim result == any pass in results {
+    pass.is_pass and pass.phone.model == model and pass.stack == stack
+  }
+
   results.any(other => other.is_pass and other.phone.model == model and other.stack == stack)
 }
 

@@ -41,6 +41,14 @@ pub type Ledger {
     old @accepted_count <= @accepted_count
       and @line[..old @accepted_count] == old @line[..old @accepted_count]
   }
+  // No result counts unless it was reported, and no change is lost without a rejection or a
+  // withdrawal.
+  claim every method except [record] {
+    every kept in @results { (old @results).has(kept) }
+  }
+  claim every method except [reject_front, withdraw, remove_at] {
+    every change in old @line { @line.has(change) }
+  }
 
 pub fn Ledger.new() -> Ledger {
   claim result.line.is_empty() and result.results.is_empty()
@@ -102,6 +110,10 @@ pub fn Ledger.accept(edit self, height: Size) -> Bool {
   }
 
   claim if result { @accepted_count == height } else { identical(self, old self) }
+  claim if result {
+    @results == old @results.filter(kept => kept.stack.size > height)
+  }
+
   claim @line == old @line and @required == old @required
 
   acceptance =
