@@ -12,6 +12,9 @@ import ./day { Day, Percent }
 import ./records { Change, Entry, Event, Fate, Outcome, Run }
 import ./truth
 
+// Changes of policy that are this close together count as one.
+const drag_minutes = 5
+
 // A run that a phone is in the middle of, with the exact stack that was installed on it.
 pub data Active { run: Size, phone: Phone, stack: Stack }
 
@@ -66,7 +69,9 @@ pub fn Lab.set_policy(edit self, policy: Policy) {
   @policy = policy
 
   // Dragging a slider makes many changes in a row, and only the last is worth a line in the log.
-  if not @is_closed() and @log.last()?.event is some(:policy_set(_)) { _ = @log.pop() }
+  is_same_drag =
+    @log.last() is some(entry) and entry.event is :policy_set(_) and @now - entry.at <= drag_minutes
+  if is_same_drag and not @is_closed() { _ = @log.pop() }
   @note_setting(:policy_set(policy))
 }
 

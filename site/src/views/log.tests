@@ -1,5 +1,5 @@
 import test_tabs { css }
-import ./helpers { open_empty_lab, open_hunt }
+import ./helpers { open_empty_lab, open_hunt, step }
 
 with test_tabs
 
@@ -25,4 +25,12 @@ test "dragging a slider makes one line" {
     "You kept Lark 2 for the front batch.",
     "You chose batches of 8, 3 at once, with 0 retries.",
   ]
+}
+
+test "a later change of policy doesn't erase an earlier one" {
+  tab = open_empty_lab()
+  tab.type("Retries", "1")
+  step(tab, 6)
+  tab.type("Retries", "2")
+  expect tab.texts(css("#log .at")) == ["09:06", "09:00"]
 }
