@@ -82,6 +82,7 @@ test "withdrawing a change stops the runs that include it, and leaves the batch 
   lab.run_until(clock.opening + 5)
   expect lab.withdraw(3) == 3
   expect lab.active.map(busy => busy.stack) == [[1, 2], [1, 2]]
+  expect lab.plan.batches.map(batch => batch.height) == [2]
   expect lab.withdraw(3) is none and lab.withdraw(99) is none
 
   lab.run_until(clock.midnight)
@@ -95,6 +96,13 @@ test "a run that's unplugged is started again on another phone" {
   lab.run_until(clock.midnight)
   expect lab.change(1).left_at == clock.opening + 15
   expect lab.runs.filter(run => run.is_wasted()).map(run => run.phone) == [:dodo_1]
+}
+
+test "dropping a model frees its phones at once" {
+  var lab = Lab(day_of([:sound]))
+  lab.tick()
+  expect lab.set_required(:dodo, false)
+  expect lab.active.map(busy => busy.phone) == [:lark_1, :heron_1]
 }
 
 test "a bug that gets through on a dropped model isn't blamed on later changes" {

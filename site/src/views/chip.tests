@@ -19,6 +19,9 @@ test "two flaky phones get an innocent change rejected" {
   step(tab, 8)
   expect tab.texts(css(".wronged")) == ["1"]
   expect tab.texts(css("#innocents dd")) == ["1", "Out of 1 rejection"]
+
+  // The lab never found out that these failures were false.
+  expect tab.count(css(".alarms.some")) == 0
 }
 
 test "a retry saves the innocent change, and the flaky phones are shown up" {

@@ -1,5 +1,5 @@
 import test_tabs { css, role }
-import ./helpers { good, open_empty_lab, open_hunt, step, submit }
+import ./helpers { good, open_empty_lab, open_hunt, percent_of, step, submit }
 
 with test_tabs
 
@@ -9,6 +9,7 @@ test "each phone shows the stack that it's testing, and then how that went" {
   expect tab.texts(css(".dodo_1 .screen span")) == ["5 min", "#1–4"]
   expect tab.texts(css(".dodo_2 .screen")) == ["idle"]
     and tab.texts(css(".dodo_4 .screen")) == ["off"]
+  expect percent_of(tab, ".lark_1 .screen", "--done") == "75.0"
   step(tab, 1)
   expect tab.texts(css(".lark_1 .screen span")) == ["failed", "#1–4"]
 }

@@ -1,5 +1,5 @@
 import test_tabs { css }
-import ./helpers { good, open_empty_lab, open_hunt, step, submit }
+import ./helpers { good, open_empty_lab, open_frame_up, open_hunt, percent_of, step, submit }
 
 with test_tabs
 
@@ -60,4 +60,12 @@ test "a long queue is cut short with a count" {
   tab = open_empty_lab()
   submit(tab, ["Ten good ones", "Ten good ones"])
   expect tab.count(css("#unbatched .change")) == 19 and tab.is_visible("20 in line")
+}
+
+test "a lamp counts its model's failures, and fills as its run goes on" {
+  tab = open_frame_up()
+  tab.type("Retries", "2")
+  step(tab, 9)
+  expect tab.texts(css(".lamp.struck")) == ["Failed on Lark 3 ×2"]
+  expect percent_of(tab, ".lamp.struck", "--done") == "25.0"
 }

@@ -1,5 +1,5 @@
 import test_tabs { css, wait }
-import ./helpers { good, open_empty_lab, open_frame_up, open_hunt, submit }
+import ./helpers { good, open_empty_lab, open_frame_up, open_hunt, percent_of, submit }
 
 with test_tabs
 
@@ -9,6 +9,8 @@ test "a square foretells the day, and a click adopts its policy" {
   wait(1s)
   expect tab.count(css("button.square")) == 28
   expect tab.texts(css(".square[aria-pressed=true] :is(b, small)")) == ["17 min", "5 wasted"]
+  expect percent_of(tab, ".square[aria-pressed=true]", "--heat") == "35.0"
+  expect percent_of(tab, ".square:has(.star)", "--heat") == "0.0"
 
   // In batches of one, #1 and #2 pass by 09:08, and #3 has failed twice by then. #4 takes until
   // 09:16.
