@@ -73,14 +73,14 @@ pub fn open_day(chosen: Scenario, number: Int) {
 
 pub fn set_policy(policy: Policy) { @lab.set_policy(policy) }
 
+// The page disables the choices that the lab would refuse, so these two have nothing to report.
 pub fn set_required(model: Model, is_required: Bool) { _ = @lab.set_required(model, is_required) }
+
+pub fn assign(phone: Phone, duty: Duty) { _ = @lab.assign(phone, duty) }
 
 pub fn submit(defect: Defect) { @lab.submit(defect) }
 
 pub fn submit_clashing_pair() { @lab.submit_clashing_pair() }
-
-// Returns false if the phone needs a port and none is free.
-pub fn assign(phone: Phone, duty: Duty) -> Bool { @lab.assign(phone, duty) }
 
 pub fn toggle_xray() { @has_xray = not @has_xray }
 

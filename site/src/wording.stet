@@ -21,7 +21,8 @@ pub fn of_snag(snag: Snag) -> Text {
 }
 
 pub fn of_policy(policy: Policy) -> Text {
-  "batches of {policy.batch_size}, {policy.lookahead} at once, with {policy.retries.with_noun("retry", "retries")}"
+  retries = policy.retries.with_noun("retry", "retries")
+  "batches of {policy.batch_size}, {policy.lookahead} at once, with {retries}"
 }
 
 pub fn of_event(event: Event) -> Text {

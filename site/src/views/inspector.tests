@@ -66,7 +66,7 @@ test "withdrawing a change voids its passes, so the rest of its batch is tested 
 test "the clock waits while a change is open, and then goes on" {
   tab = open_tab("/")
   opened_at = tab.texts(css("#time"))
-  tab.click(css("#settled .change:first-child"))
+  tab.click(css("#settled .change:last-child"))
   wait(5s)
   expect tab.texts(css("#time")) == opened_at
   tab.press("escape")

@@ -55,7 +55,7 @@ view Berth(phone: Phone) {
     <select
       aria-label="Duty of {phone.title}"
       value={@duty}
-      on.change={_ = console.assign(phone, value)}
+      on.change={console.assign(phone, value)}
     >
       for choice in Duty.all {
         is_barred = @needs_port and choice != :drawer

@@ -15,7 +15,8 @@ pub view Settings() {
       amount={@policy.batch_size}
       on.turn={console.set_policy(Policy { ..console.lab.policy, batch_size: BatchSize(value) })}
     >
-      "New batches hold up to {@policy.batch_size.with_noun("change", "changes")}. Big ones take longer to split."
+      "New batches hold up to {@policy.batch_size.with_noun("change", "changes")}. "
+      "Big ones take longer to split."
     </Dial>
     <Dial
       label="Retries"

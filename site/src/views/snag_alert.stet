@@ -11,7 +11,7 @@ pub view SnagAlert() {
   <div class="alert warning row" role="alert">
     <span>{wording.of_snag(snag)}</span>
     if console.lab.shelf.ports_used() < shelf.ports {
-      <button class="small end" on.click={_ = console.assign(spare, :any_batch)}>
+      <button class="small end" on.click={console.assign(spare, :any_batch)}>
         "Plug in {spare.title}"
       </button>
     } else {

@@ -12,7 +12,8 @@ pub view WhatIf() {
 
   <trials.Runner/>
   <p class="intro">
-    "Each square replays this whole day, with your shelf as it is now and {@lookahead.with_noun("batch", "batches")} at once. "
+    "Each square replays this whole day, with your shelf as it is now and "
+    "{@lookahead.with_noun("batch", "batches")} at once. "
     "It shows the average wait, in which the phones' luck plays a part. Click one to adopt it."
   </p>
   <div class="scroller">
