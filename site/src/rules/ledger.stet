@@ -49,9 +49,34 @@ pub type Ledger {
   claim every method except [reject_front, withdraw, remove_at] {
     every change in old @line { @line.has(change) }
   }
+  // Only the owner's choice changes the required models.
+  claim every method except [set_required] { @required == old @required }
+  // Whichever method accepts a stack, it had passed on every model that was required just then.
+  claim every method {
+    if @accepted_count > old @accepted_count {
+      every model in old @required {
+        any kept in old @results {
+          kept.is_pass and kept.phone.model == model and kept.stack == @line[..@accepted_count]
+        }
+      }
+    }
+  }
+  // An acceptance is never rewritten. A new one starts where the last ended, names the models that
+  // were required, and cites only results that counted.
+  claim every method {
+    old @acceptances.size <= @acceptances.size
+      and @acceptances[..old @acceptances.size] == old @acceptances
+      and every made in @acceptances[old @acceptances.size..] {
+        made.first == old @accepted_count
+          and made.stack.size == @accepted_count
+          and made.required == old @required
+          and every pass in made.passes { (old @results).has(pass) }
+      }
+  }
 
 pub fn Ledger.new() -> Ledger {
   claim result.line.is_empty() and result.results.is_empty()
+  claim every model: Model { result.required.has(model) }
 
   Ledger {}
 }
@@ -86,6 +111,7 @@ pub fn Ledger.record(edit self, reported: Result) -> Bool {
 
 // Returns false if that would leave no model required.
 pub fn Ledger.set_required(edit self, model: Model, is_required: Bool) -> Bool {
+  claim result == (is_required or any other in old @required { other != model })
   claim identical(self, Ledger { ..old self, required: @required })
   claim if result { @required.has(model) == is_required } else { @required == old @required }
   claim every other: Model {

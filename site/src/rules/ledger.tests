@@ -43,6 +43,17 @@ test "a model can be dropped, but one is always required" {
   expect ledger.accept(1)
 }
 
+test "a stack needs the models that are required when it's accepted, and its acceptance names them" {
+  var ledger = ledger_of(2)
+  expect ledger.set_required(:dodo, false)
+  for stack in [[1], [1, 2]] { report(edit ledger, stack, [:lark_1, :heron_1], true) }
+  expect ledger.accept(1)
+  expect ledger.set_required(:dodo, true) and not ledger.accept(2)
+  report(edit ledger, [1, 2], [:dodo_1], true)
+  expect ledger.accept(2)
+  expect ledger.acceptances.map(made => made.required) == [[:lark, :heron], [:lark, :heron, :dodo]]
+}
+
 test "one phone can't reject a change, however often it fails" {
   var ledger = ledger_of(2)
   report(edit ledger, [1], [:lark_1, :lark_1, :lark_1], false)

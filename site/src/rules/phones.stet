@@ -24,4 +24,7 @@ pub table Phone | model: Model | title: Str {
 
 pub fn Model.phones(self) -> List<Phone> { Phone.all.filter(phone => phone.model == self) }
 
+// Every claim about a model trusts this table, so a slip in it would get past them all.
+expect Model.lark.phones() == [:lark_1, :lark_2, :lark_3, :lark_4]
 expect Model.heron.phones() == [:heron_1, :heron_2, :heron_3, :heron_4]
+expect Model.dodo.phones() == [:dodo_1, :dodo_2, :dodo_3, :dodo_4]
