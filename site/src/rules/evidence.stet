@@ -78,6 +78,17 @@ pub fn has_passed(stack: [ChangeId], model: Model, results: [Result]) -> Bool {
 // The failures that still stand in a stack's way. A flaky phone only ever fails, so one pass on a
 // model shows that the model's failures were false.
 pub fn strikes(stack: [ChangeId], required: [Model], results: [Result]) -> List<Result> {
+  claim every strike: Result {
+    result.has(strike)
+      == (results.has(strike)
+        and not strike.is_pass
+        and strike.stack == stack
+        and required.has(strike.phone.model)
+        and every pass in results {
+          not pass.is_pass or pass.phone.model != strike.phone.model or pass.stack != stack
+        })
+  }
+
   results.filter(
     other => not other.is_pass
       and other.stack == stack

@@ -23,6 +23,13 @@ pub type Ledger {
   claim every acceptance in @acceptances {
     acceptance.stack.size <= @accepted_count and acceptance.stack == @line[..acceptance.stack.size]
   }
+  // A rejected change is out of the queue, and had only accepted changes under it.
+  claim every rejection in @rejections {
+    rejection.stack.last() is some(change)
+      and @removed.has(change)
+      and rejection.stack.size - 1 <= @accepted_count
+      and rejection.stack == @line[..rejection.stack.size - 1] + [change]
+  }
   // A result that counts is about a stack that could still be accepted.
   claim every kept in @results {
     @accepted_count < kept.stack.size <= @line.size and kept.stack == @line[..kept.stack.size]
@@ -72,6 +79,30 @@ pub type Ledger {
           and made.required == old @required
           and every pass in made.passes { (old @results).has(pass) }
       }
+  }
+  // Nor is a rejection rewritten. A new one is of the front change, cites only results that
+  // counted, and never throws out a change that has earned its acceptance.
+  claim every method {
+    old @rejections.size <= @rejections.size
+      and @rejections[..old @rejections.size] == old @rejections
+      and every made in @rejections[old @rejections.size..] {
+        old @is_current(made.stack)
+          and made.stack.size == old @accepted_count + 1
+          and every failure in made.failures { (old @results).has(failure) }
+          and any model in old @required {
+            not evidence.has_passed(made.stack, model, old @results)
+          }
+      }
+  }
+  // Every change that leaves the line is remembered, which is what keeps it and its results out.
+  claim every method {
+    every change in old @line + old @removed { @line.has(change) or @removed.has(change) }
+  }
+  // Unless it's withdrawn, a change that leaves the line has a rejection to show for it.
+  claim every pub method except [withdraw] {
+    every change in old @line {
+      @line.has(change) or any rejection in @rejections { rejection.stack.last() == change }
+    }
   }
 
 pub fn Ledger.new() -> Ledger {
@@ -155,6 +186,8 @@ pub fn Ledger.has_passed(self, height: Size, model: Model) -> Bool {
 }
 
 pub fn Ledger.strikes(self, height: Size) -> List<Result> {
+  require height <= @line.size
+
   evidence.strikes(@line[..height], @required, @results)
 }
 
@@ -183,6 +216,11 @@ pub fn Ledger.reject_front(edit self) -> Bool {
     @results == old @results.filter(kept => not kept.stack.has(front))
   }
 
+  claim if result {
+    @line == old @line[..old @accepted_count] + old @line[old @accepted_count + 1..]
+      and @rejections.size == old @rejections.size + 1
+  }
+
   claim every other in old @line { other == front or @line.has(other) }
 
   // A change that has earned its acceptance is never thrown out.
@@ -191,8 +229,8 @@ pub fn Ledger.reject_front(edit self) -> Bool {
   }
 
   rejection = Rejection.of(@line[..@accepted_count + 1], @required, @results) else return false
-  @rejections.push(rejection)
   @remove_at(@accepted_count)
+  @rejections.push(rejection)
   true
 }
 
@@ -205,6 +243,7 @@ pub fn Ledger.withdraw(edit self, change: ChangeId) -> Bool {
   }
 
   claim every other in old @line { other == change or @line.has(other) }
+  claim identical(self, Ledger { ..old self, line: @line, results: @results, removed: @removed })
 
   position = @waiting().find(change) else return false
   @remove_at(@accepted_count + position)
