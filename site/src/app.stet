@@ -2,6 +2,8 @@ import widgets/shortcuts
 import widgets/tooltips
 import ./commands
 import ./console
+import ./rules/ledger
+import ./simulation/replay
 import ./views/guide { Guide }
 import ./views/history { History }
 import ./views/inspector { Inspector }
@@ -11,6 +13,11 @@ import ./views/scoreboard { Scoreboard }
 import ./views/settings { Settings }
 import ./views/stacks { Stacks }
 import ./views/top_bar { TopBar }
+
+// These choices are the owner's, so nothing but their own controls can make them. Opening a day
+// carries the required models over, as its own claim says.
+claim never uses ledger.Ledger.set_required except [Settings, replay.Setup.open]
+claim never uses ledger.Ledger.withdraw except [Inspector]
 
 view Page() {
   var listener = shortcuts.Listener()

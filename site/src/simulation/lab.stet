@@ -34,8 +34,14 @@ pub type Lab {
   arrived_count: Size = 0,
   rng: Rng,
 }
+  // The lab never changes the owner's settings by itself.
+  claim every method except [set_required] { @ledger.required == old @ledger.required }
+  claim every method except [set_policy] { @policy == old @policy }
+  claim every method except [assign] { identical(@shelf, old @shelf) }
 
 pub fn Lab.new(take day: Day, policy: Policy = Policy {}, shelf: Shelf = Shelf()) -> Lab {
+  claim every model: Model { result.ledger.required.has(model) }
+
   var lab = Lab { rng: random.stream(day.seed, 1), day, policy, shelf }
   lab.admit_arrivals()
   lab
@@ -86,6 +92,12 @@ pub fn Lab.assign(edit self, phone: Phone, duty: Duty) -> Bool {
 
 // Returns false if that would leave no model required.
 pub fn Lab.set_required(edit self, model: Model, is_required: Bool) -> Bool {
+  claim result == (is_required or any other in old @ledger.required { other != model })
+  claim every other: Model {
+    @ledger.required.has(other)
+      == if result and other == model { is_required } else { old @ledger.required.has(other) }
+  }
+
   if is_required == @ledger.required.has(model) { return true }
   if not @ledger.set_required(model, is_required) { return false }
   @stop_pointless_runs()

@@ -11,10 +11,16 @@ import ./score { Score }
 pub data Setup { day: Day, shelf: Shelf, required: List<Model> }
 
 pub fn Setup.of(lab: Lab) -> Setup {
+  claim result.required == lab.ledger.required
+
   Setup { day: lab.day, shelf: lab.shelf, required: lab.ledger.required }
 }
 
 pub fn Setup.open(self, policy: Policy) -> Lab {
+  claim if not @required.is_empty() {
+    every model: Model { result.ledger.required.has(model) == @required.has(model) }
+  }
+
   var lab = Lab(@day, policy: policy, shelf: @shelf)
   for model in Model.all { _ = lab.set_required(model, @required.has(model)) }
   lab
