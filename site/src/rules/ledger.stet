@@ -13,7 +13,7 @@ pub type Ledger {
   pub readonly rejections: List<Rejection> = [],
   // The changes that were rejected or withdrawn.
   pub readonly removed: List<ChangeId> = [],
-  next_id: ChangeId = 1,
+  pub readonly next_id: ChangeId = 1,
 }
   claim @accepted_count <= @line.size and not @required.is_empty()
   // Every accepted change belongs to an acceptance, whose stack is exactly what was accepted.
@@ -21,7 +21,8 @@ pub type Ledger {
     any acceptance in @acceptances { acceptance.first <= position < acceptance.stack.size }
   }
   claim every acceptance in @acceptances {
-    acceptance.stack.size <= @accepted_count and acceptance.stack == @line[..acceptance.stack.size]
+    acceptance.first < acceptance.stack.size <= @accepted_count
+      and acceptance.stack == @line[..acceptance.stack.size]
   }
   // A rejected change is out of the queue, and had only accepted changes under it.
   claim every rejection in @rejections {

@@ -9,7 +9,7 @@ import ../rules/shelf { Duty, Shelf }
 import ./changes { Defect, Submission, invent }
 import ./clock { Minute }
 import ./day { Day, Percent }
-import ./records { Change, Entry, Event, Fate, Outcome, Run }
+import ./records { Change, Entry, Event, Outcome, Run }
 import ./truth
 
 // Changes of policy that are this close together count as one.
@@ -34,10 +34,28 @@ pub type Lab {
   arrived_count: Size = 0,
   rng: Rng,
 }
+  // The page draws from these records, so there's one for each change, and it tells the truth.
+  claim @changes.size == @ledger.next_id - 1
+  claim every place, change in @changes {
+    change.id == place + 1 and has_true_fate(change, @ledger)
+  }
   // The lab never changes the owner's settings by itself.
   claim every method except [set_required] { @ledger.required == old @ledger.required }
   claim every method except [set_policy] { @policy == old @policy }
   claim every method except [assign] { identical(@shelf, old @shelf) }
+
+// An accepted or a rejected change also points to its own evidence.
+spec fn has_true_fate(change: Change, ledger: Ledger) -> Bool {
+  (change.left_at is none) == (change.fate == :waiting) and match change.fate {
+    :waiting => ledger.waiting().has(change.id)
+    :accepted(index) =>
+      ledger.acceptances.get(index) is some(made) and made.stack[made.first..].has(change.id)
+    :rejected(index) =>
+      ledger.rejections.get(index) is some(made) and made.stack.last() == change.id
+    :withdrawn => ledger.removed.has(change.id)
+      and every made in ledger.rejections { made.stack.last() != change.id }
+  }
+}
 
 pub fn Lab.new(take day: Day, policy: Policy = Policy {}, shelf: Shelf = Shelf()) -> Lab {
   claim every model: Model { result.ledger.required.has(model) }
@@ -130,7 +148,7 @@ pub fn Lab.submit_clashing_pair(edit self) {
 pub fn Lab.withdraw(edit self, id: ChangeId) -> Int? {
   position = try @ledger.line.find(id)
   if @is_closed() or not @ledger.withdraw(id) { return none }
-  @settle(id, :withdrawn)
+  @changes[id - 1].settle(:withdrawn, @now)
   @plan.drop_from(position)
   wasted = @void_runs(id)
   @note(:withdrawn(id, wasted))
@@ -203,7 +221,15 @@ fn Lab.accept(edit self, height: Size) {
   if not @ledger.accept(height) { panic("the plan proposed a stack that hasn't passed") }
 
   for alarm in alarms { @runs[alarm.run].is_false_alarm = true }
-  for id in accepted { @settle(id, :accepted(@ledger.acceptances.size - 1)) }
+  for done, id in accepted {
+    invariant @changes.size == old @changes.size
+    invariant every place, change in @changes {
+      change.id == place + 1 and (has_true_fate(change, @ledger) or accepted[done..].has(change.id))
+    }
+
+    @changes[id - 1].settle(:accepted(@ledger.acceptances.size - 1), @now)
+  }
+
   @plan.drop_accepted(height)
   @stop_pointless_runs()
   @note(:accepted(accepted))
@@ -221,14 +247,9 @@ fn Lab.reject_front(edit self) {
 
   rejection = @ledger.rejections.size - 1
   for failure in @ledger.rejections[rejection].failures { @runs[failure.run].is_conviction = true }
-  @settle(id, :rejected(rejection))
+  @changes[id - 1].settle(:rejected(rejection), @now)
   @plan.drop_from(@ledger.accepted_count)
   @note(:rejected(id, @void_runs(id)))
-}
-
-fn Lab.settle(edit self, id: ChangeId, fate: Fate) {
-  @changes[id - 1].fate = fate
-  @changes[id - 1].left_at = @now
 }
 
 // Marks the runs that included a removed change, and returns how many that wasted.

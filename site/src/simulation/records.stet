@@ -16,6 +16,11 @@ pub data Change {
   left_at: Minute? = none,
 }
 
+pub fn Change.settle(edit self, fate: Fate, now: Minute) {
+  @fate = fate
+  @left_at = now
+}
+
 // How long it waited, or has waited so far.
 pub fn Change.wait(self, now: Minute) -> Int { (@left_at else now) - @submission.at }
 
