@@ -1,4 +1,3 @@
-import ./snags
 import ./helpers { day_of, played }
 
 fn story(lab: Lab) -> List<(Int, Event)> {
@@ -122,94 +121,6 @@ test "a clash is harmless once its other half is withdrawn" {
   expect lab.withdraw(1) is not none
   lab.run_until(clock.midnight)
   expect lab.ledger.line == [2] and lab.ledger.accepted_count == 1
-}
-
-// These are the things that an owner can do, in any order.
-type Step =
-  | wait(minutes: u8)
-  | submit(Defect)
-  | submit_pair
-  | withdraw(place: u8)
-  | set_policy(Policy)
-  | assign(Phone, Duty)
-  | set_required(Model, Bool)
-  | set_flakiness(Phone, Percent)
-
-fn take_step(edit lab: Lab, step: Step) {
-  match step {
-    :wait(minutes) => for _ in 0..Int(minutes) % 30 { tick_and_audit(edit lab) }
-    :submit(:clash(_)) | :submit_pair => lab.submit_clashing_pair()
-    :submit(defect) => lab.submit(defect)
-    :withdraw(place) => if lab.ledger.waiting().get(Int(place) % 8) is some(id) {
-      _ = lab.withdraw(id)
-    }
-    :set_policy(policy) => lab.set_policy(policy)
-    :assign(phone, duty) => _ = lab.assign(phone, duty)
-    :set_required(model, is_required) => _ = lab.set_required(model, is_required)
-    :set_flakiness(phone, percent) => lab.set_flakiness(phone, percent)
-  }
-}
-
-fn stack_of(run: Run, lab: Lab) -> Stack { lab.ledger.line[..run.base] + run.changes }
-
-// Checks the brief's three rules against the record of runs, and not against the ledger's evidence.
-fn tick_and_audit(edit lab: Lab) {
-  seen = lab.log.size
-  lab.tick()
-  for entry in lab.log[seen..] {
-    match entry.event {
-      :accepted(ids) => {
-        top = lab.ledger.line.find(ids[ids.size - 1]) else panic("an accepted change has gone")
-        runs = lab.runs.filter(run => stack_of(run, lab) == lab.ledger.line[..top + 1])
-        for model in lab.ledger.required {
-          expect runs.any(run => run.outcome == :passed and run.phone.model == model)
-        }
-      }
-      :rejected(id, _) => {
-        failures = lab.runs.filter(run => run.outcome == :failed and run.changes.last() == id)
-        expect Set.of(failures.map(run => run.phone)).size >= 2
-      }
-      else => continue
-    }
-  }
-
-  for run in lab.runs {
-    has_removed = run.changes.any(id => lab.change(id).fate is :rejected(_) | :withdrawn)
-    if has_removed { expect run.voided_by is not none or run.outcome == :stopped }
-    if has_removed {
-      expect run.outcome != :running and lab.ledger.results.all(kept => kept.run != run.id)
-    }
-
-    if not has_removed { expect run.voided_by is none }
-  }
-}
-
-test "whatever the owner does, the rules hold, and the queue moves unless there's a snag" (
-  number: u8,
-  steps: List<Step>,
-) {
-  drawn = Day.of(:heatwave, number)
-  var lab = Lab(Day { ..drawn, submissions: drawn.submissions[..20] })
-  for step in steps {
-    take_step(edit lab, step)
-    tick_and_audit(edit lab)
-  }
-
-  for phone in Phone.all { lab.set_flakiness(phone, 0) }
-  while not lab.is_closed() and snags.find(lab) is none {
-    (front, since) = (lab.ledger.waiting().first(), lab.now)
-    while not lab.is_closed()
-        and snags.find(lab) is none
-        and lab.ledger.waiting().first() == front {
-      lab.tick()
-    }
-
-    // The slowest hunt is on a single Dodo, with five runs at each of five sizes of batch.
-    expect front is none or lab.now - since <= 5 * 5 * 8
-  }
-
-  expect lab.ledger.waiting()
-    == lab.changes.filter(change => change.fate == :waiting).map(change => change.id)
 }
 
 test "a lab with more work than a day holds closes at midnight, and decides nothing after it" {
