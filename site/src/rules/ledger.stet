@@ -69,6 +69,16 @@ pub type Ledger {
       }
     }
   }
+  // No failure that still counts afterward can be the accepted changes' fault, since they passed on
+  // its model.
+  claim every method {
+    if @accepted_count > old @accepted_count {
+      every kept in @results {
+        kept.is_pass
+          or evidence.has_passed(@line[..@accepted_count], kept.phone.model, old @results)
+      }
+    }
+  }
   // An acceptance is never rewritten. A new one starts where the last ended, names the models that
   // were required, and cites only results that counted.
   claim every method {
@@ -169,7 +179,9 @@ pub fn Ledger.accept(edit self, height: Size) -> Bool {
 
   claim if result { @accepted_count == height } else { identical(self, old self) }
   claim if result {
-    @results == old @results.filter(kept => kept.stack.size > height)
+    @results == old @results.filter(
+      kept => kept.stack.size > height and (kept.is_pass or (old @required).has(kept.phone.model))
+    )
   }
 
   claim @line == old @line and @required == old @required
@@ -178,7 +190,12 @@ pub fn Ledger.accept(edit self, height: Size) -> Bool {
     Acceptance.of(@line[..height], @accepted_count, @required, @results) else return false
   @acceptances.push(acceptance)
   @accepted_count = height
-  @results.retain(kept => kept.stack.size > height)
+
+  // A failure on a model that isn't required may be the fault of a change that has just got
+  // through. It mustn't count against a later change if that model is required again.
+  @results.retain(
+    kept => kept.stack.size > height and (kept.is_pass or @required.has(kept.phone.model))
+  )
   true
 }
 

@@ -29,6 +29,8 @@ data AuditedRun {
   outcome: Outcome = :running,
   is_reliable: Bool = false,
   voided_by: ChangeId? = none,
+  // It failed, and then changes under it were accepted without its model.
+  is_excused: Bool = false,
 }
 
 pub type Audit {
@@ -62,7 +64,8 @@ pub fn Audit.take_step(edit self, step: Step) {
     :set_policy(policy) => @lab.set_policy(policy)
     :assign(phone, duty) => _ = @lab.assign(phone, duty)
     :set_required(model, is_required) => {
-      chosen = Model.all.filter(other => if other == model { is_required } else { @required.has(other) })
+      chosen =
+        Model.all.filter(other => if other == model { is_required } else { @required.has(other) })
       expect @lab.set_required(model, is_required) == not chosen.is_empty()
       if not chosen.is_empty() { @required = chosen }
     }
@@ -113,9 +116,8 @@ fn Audit.see_results(edit self) {
   for id in 0..@runs.size {
     if @runs[id].outcome != :running or @runs[id].due > @lab.now { continue }
     phone = @runs[id].phone
-    is_bad = @runs[id].stack[@accepted.size..].any(
-      change => @breaks(change, @runs[id].stack, phone.model)
-    )
+    is_bad =
+      @runs[id].stack[@accepted.size..].any(change => @breaks(change, @runs[id].stack, phone.model))
     is_reliable = @lab.day.flakiness[Int(phone)] == 0
     is_pass = not is_bad and (is_reliable or @lab.runs[id].outcome == :passed)
     @runs[id].outcome = if is_pass { :passed } else { :failed }
@@ -151,6 +153,9 @@ fn Audit.see_acceptance(edit self, ids: Stack, at: Minute) {
   @acceptance_count += 1
   @accepted = stack
   @waiting.remove_range(0, ids.size)
+  for edit run in @runs {
+    if run.outcome == :failed and not @required.has(run.phone.model) { run.is_excused = true }
+  }
 }
 
 // The witnesses have to have failed this very stack, on a required model that never passed it.
@@ -163,6 +168,9 @@ fn Audit.see_rejection(edit self, id: ChangeId, at: Minute) {
   )
   expect Set.of(witnesses.map(run => run.phone)).size >= 2
   expect witnesses.size >= @lab.policy.retries + 2
+
+  // Only flaky phones can wrong an innocent change.
+  expect witnesses.all(run => not run.is_reliable or @breaks(id, stack, run.phone.model))
 
   shown = @lab.ledger.rejections[@rejection_count]
   expect shown.failures.sorted_by(failure => failure.run) == witnesses.map(result_of)
@@ -192,10 +200,12 @@ fn Audit.compare_books(self) {
   expect ledger.line == @accepted + @waiting and ledger.accepted_count == @accepted.size
   expect Model.all.filter(model => ledger.required.has(model)) == @required
   expect ledger.acceptances.size == @acceptance_count and ledger.rejections.size == @rejection_count
-  expect ledger.results.sorted_by(kept => kept.run) == @runs.filter(run => @counts(run)).map(result_of)
+  expect ledger.results.sorted_by(kept => kept.run)
+    == @runs.filter(run => @counts(run)).map(result_of)
   expect @lab.changes.map(change => (change.fate, change.left_at)) == @fates
   for run in @runs {
     expect @lab.runs[run.id].outcome == run.outcome and @lab.runs[run.id].voided_by == run.voided_by
+    expect not (@lab.runs[run.id].is_false_alarm and run.is_reliable)
   }
 }
 
@@ -208,7 +218,10 @@ fn Audit.is_wanted(self, run: AuditedRun) -> Bool {
 }
 
 fn Audit.counts(self, run: AuditedRun) -> Bool {
-  run.stack.size > @accepted.size and run.outcome is :passed | :failed and run.voided_by is none
+  run.stack.size > @accepted.size
+    and run.outcome is :passed | :failed
+    and run.voided_by is none
+    and not run.is_excused
 }
 
 // Whether this change makes the stack fail on this model.

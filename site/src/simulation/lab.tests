@@ -1,3 +1,4 @@
+import ../rules/evidence
 import ./helpers { day_of, played }
 
 fn story(lab: Lab) -> List<(Int, Event)> {
@@ -112,6 +113,24 @@ test "a bug that gets through on a dropped model isn't blamed on later changes" 
   lab.submit(:sound)
   lab.run_until(clock.midnight)
   expect lab.ledger.line == [1, 2] and lab.ledger.accepted_count == 2
+}
+
+test "nor are the failures that it caused before its model was dropped" {
+  var lab = Lab(day_of([:broken_on(:lark), :sound]), policy: Policy { batch_size: 1, retries: 3 })
+  expect lab.assign(:dodo_2, :drawer) and lab.assign(:dodo_3, :drawer)
+
+  // By now two Larks have failed #2 on top of #1, and the only Dodo has passed just #1.
+  lab.run_until(clock.opening + 8)
+  expect evidence.has_two_phones(lab.ledger.strikes(2))
+  expect lab.set_required(:lark, false)
+  lab.tick()
+  expect lab.ledger.accepted_count == 1
+
+  expect lab.set_required(:lark, true)
+  lab.set_policy(Policy { retries: 0 })
+  lab.run_until(clock.midnight)
+  expect lab.ledger.line == [1, 2] and lab.ledger.accepted_count == 2
+  expect not lab.runs.any(run => run.is_false_alarm)
 }
 
 test "a clash is harmless once its other half is withdrawn" {
