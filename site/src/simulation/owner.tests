@@ -7,18 +7,72 @@ import ./audit { Audit, Step }
 import ./changes { Defect }
 import ./clock
 import ./day { Day, Percent, Scenario }
-import ./snags
+import ./helpers { day_of }
+import ./lab { Lab }
+import ./snags { Snag }
 
 type Arrival = Int where clock.opening <= it <= clock.last_submission
 
-// Makes the phones reliable, and runs the lab until it closes or reports a snag.
+// The model that the snag says the lab is short of.
+fn short_model(snag: Snag) -> Model {
+  match snag {
+    :no_phone(model) => model
+    :one_witness(_, phone) => phone.model
+  }
+}
+
+// Checks what a snag says, and then leaves a copy of the lab alone for an hour to see that it's
+// stuck. The witness goes on failing there, and every other phone is reliable.
+fn expect_real(snag: Snag, take lab: Lab) {
+  model = short_model(snag)
+  plugged_in = model.phones().filter(phone => lab.shelf.duty(phone) != :drawer)
+  expect lab.ledger.required.has(model)
+  match snag {
+    :no_phone(_) => expect plugged_in.is_empty()
+    :one_witness(change, phone) =>
+      expect plugged_in == [phone] and lab.ledger.waiting()[0] == change
+  }
+
+  (began, settled) = (lab.now, lab.ledger.acceptances.size)
+  for phone in Phone.all {
+    lab.set_flakiness(phone, if phone.model == model { 100 } else { 0 })
+  }
+
+  lab.run_until(began + 60)
+  if snag is :one_witness(change, _) { expect lab.change(change).fate is not :rejected(_) }
+
+  // A stack can still be accepted on a pass that it had before the snag.
+  for made in lab.ledger.acceptances[settled..] {
+    expect made.passes.any(pass => pass.phone.model == model and lab.runs[pass.run].end <= began)
+  }
+}
+
+// Does what the page says: frees a port if there's none, and plugs in the phone that it offers.
+fn apply_remedy(edit audit: Audit, snag: Snag) {
+  spare = snag.remedy(audit.lab)
+  expect spare.model == short_model(snag) and audit.lab.shelf.duty(spare) == :drawer
+  if audit.lab.shelf.ports_used() == shelf.ports {
+    other =
+      Phone.all.first_where(phone => phone.model != spare.model) else panic("there are others")
+    audit.take_step(:assign(other, :drawer))
+  }
+
+  audit.take_step(:assign(spare, :any_batch))
+  expect audit.lab.shelf.duty(spare) == :any_batch and snags.find(audit.lab) != snag
+}
+
+// Makes the phones reliable, and runs the lab until it closes. The owner now does nothing but apply
+// each remedy, so a snag that isn't reported, or a remedy that doesn't work, stops the queue.
 fn drain(edit audit: Audit) {
   for phone in Phone.all { audit.take_step(:set_flakiness(phone, 0)) }
-  while not audit.lab.is_closed() and snags.find(audit.lab) is none {
+  while not audit.lab.is_closed() {
     (front, since) = (audit.lab.ledger.waiting().first(), audit.lab.now)
-    while not audit.lab.is_closed()
-        and snags.find(audit.lab) is none
-        and audit.lab.ledger.waiting().first() == front {
+    while not audit.lab.is_closed() and audit.lab.ledger.waiting().first() == front {
+      if snags.find(audit.lab) is some(snag) {
+        expect_real(snag, audit.lab)
+        apply_remedy(edit audit, snag)
+      }
+
       audit.tick()
     }
 
@@ -27,7 +81,7 @@ fn drain(edit audit: Audit) {
   }
 }
 
-test "whatever the owner does, the rules hold, and the queue moves unless there's a snag" (
+test "whatever the owner does, the rules hold, and the queue moves once each snag's remedy is applied" (
   scenario: Scenario,
   number: u8,
   policy: Policy,
@@ -66,6 +120,11 @@ fn meddle(scenario: Scenario, seed: Int) -> Audit {
   var audit = Audit(Day.of(scenario, seed)), rng = random.new(seed)
   while audit.lab.now < clock.last_submission {
     while rng.below(4) == 0 { audit.take_step(draw_step(edit rng)) }
+    if snags.find(audit.lab) is some(snag) {
+      expect_real(snag, audit.lab)
+      if rng.below(4) == 0 { apply_remedy(edit audit, snag) }
+    }
+
     audit.tick()
   }
 
@@ -83,4 +142,19 @@ test "the meddling owner's days reach every fate, in the late afternoon too" {
   expect late.any(change => change.fate is :accepted(_))
   expect late.any(change => change.fate is :rejected(_))
   expect late.any(change => change.fate == :withdrawn)
+}
+
+test "on any shelf, each snag is real, and the remedies get a bad change rejected" {
+  var audit = Audit(day_of([each(Defect.broken, :broken_on(:lark), :broken_on(:dodo)), :sound]))
+  audit.take_step(:set_policy(Policy { batch_size: each(1, 2), retries: each(0, 3) }))
+  counts = [each(0, 1, 4), each(0, 1, 4), each(0, 1)]
+  for phone in Phone.all { audit.take_step(:assign(phone, :drawer)) }
+  for model in Model.all {
+    for phone in model.phones()[..counts[Int(model)]] {
+      audit.take_step(:assign(phone, :front_only))
+    }
+  }
+
+  drain(edit audit)
+  expect audit.lab.ledger.removed == [1] and audit.lab.ledger.accepted_count == 1
 }

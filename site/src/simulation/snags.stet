@@ -20,6 +20,10 @@ pub fn find(lab: Lab) -> Snag? {
     return none
   }
 
+  // A model that has yet to report may still be the second witness.
+  others = lab.ledger.required.filter(model => model != witness.model)
+  if not others.all(model => lab.ledger.has_passed(front.height, model)) { return none }
+
   :one_witness(lab.ledger.waiting()[0], witness)
 }
 

@@ -24,3 +24,16 @@ test "a bug that only one phone can see waits for a second phone" {
   lab.run_until(clock.opening + 128)
   expect lab.ledger.removed == [1]
 }
+
+test "a second phone isn't asked for while another model has yet to report" {
+  var lab = Lab(day_of([:broken]))
+  expect lab.assign(:lark_2, :drawer) and lab.assign(:lark_3, :drawer)
+  expect lab.set_required(:heron, false) and lab.set_required(:dodo, false)
+  lab.run_until(clock.opening + 8)
+  expect find(lab) == :one_witness(1, :lark_1)
+
+  expect lab.set_required(:dodo, true)
+  expect find(lab) is none
+  lab.run_until(clock.opening + 16)
+  expect lab.ledger.removed == [1]
+}
