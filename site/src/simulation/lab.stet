@@ -67,9 +67,11 @@ pub fn Lab.new(take day: Day, policy: Policy = Policy {}, shelf: Shelf = Shelf()
 
 pub fn Lab.change(self, id: ChangeId) -> read Change { @changes[id - 1] }
 
-// The lab works on after the last submission until its queue is empty, but not past midnight.
+// The lab works on after the last submission until its queue is empty, but not past midnight. In a
+// replay, the last one may have been made by hand after hours.
 pub fn Lab.is_closed(self) -> Bool {
-  @now >= clock.midnight or (@now >= clock.last_submission and @ledger.waiting().is_empty())
+  has_all = @now >= clock.last_submission and @arrived_count == @day.submissions.size
+  @now >= clock.midnight or (has_all and @ledger.waiting().is_empty())
 }
 
 // The lab acts on the owner's settings as a minute begins, so those that are changed while the
@@ -138,8 +140,9 @@ pub fn Lab.submit(edit self, defect: Defect) {
 }
 
 pub fn Lab.submit_clashing_pair(edit self) {
-  // The day's own clashes are numbered upward from 0.
-  clash = Defect.clash(-1 - @changes.size)
+  // The day's own clashes are numbered upward from 0. In a replay, the day may also hold pairs that
+  // were submitted by hand and have yet to arrive.
+  clash = Defect.clash(-1 - @day.submissions.size)
   @submit(clash)
   @submit(clash)
 }

@@ -35,3 +35,24 @@ test "fairness counts for more than speed, and speed for more than waste" {
   ]
   expect best(scores.map(score => Trial { policy: Policy {}, score }))?.score == scores[3]
 }
+
+test "a pair that's submitted during a replay doesn't clash with one from the first time" {
+  var first = Lab(Day.of(:empty, 1))
+  first.run_until(600)
+  first.submit_clashing_pair()
+
+  var again = Setup.of(first).open(Policy {})
+  again.submit_clashing_pair()
+  again.run_until(clock.midnight)
+  expect again.ledger.line == [1, 3]
+}
+
+test "a replay waits for a change that was submitted by hand after 17:00" {
+  var lab = Lab(Day.of(:ordinary, 1), policy: one_at_a_time(0))
+  lab.run_until(23 * 60)
+  lab.submit(:sound)
+
+  var again = Setup.of(lab).open(Policy {})
+  again.run_until(clock.midnight)
+  expect again.changes.size == 221 and again.now == 23 * 60 + 8
+}
