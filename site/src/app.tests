@@ -34,6 +34,19 @@ test "the clock stops when the day is over, and runs again on the next" {
   expect tab.is_visible("Day 2") and tab.texts(css("#time")) == ["09:02"]
 }
 
+test "at the end of a full day, the log, the timeline and the figures agree on the rejections" {
+  tab = open_tab("/")
+  tab.click("Finish the day")
+  logged = tab.texts(css("#log .words"))
+    .reversed()
+    .filter_map(line => line.strip_prefix("Rejected ").map(rest => "{rest.cut(',').0}"))
+
+  // The day has seven bugs and two clashes, and flaky phones may add to them.
+  expect logged.size >= 9 and tab.texts(css(".timeline .verdict span")) == logged
+  expect tab.texts(css("#innocents .note")) == ["Out of {logged.size} rejections"]
+  expect tab.texts(css("#accepted .amount")) == ["{220 - logged.size}"]
+}
+
 test "the keys do what the guide says" {
   tab = open_tab("/")
   tab.click("Replay this day")

@@ -1,5 +1,5 @@
 import test_tabs { css }
-import ./helpers { open_empty_lab, open_frame_up, open_hunt, step }
+import ./helpers { open_empty_lab, open_every_fate, open_frame_up, open_hunt, step }
 
 with test_tabs
 
@@ -11,6 +11,13 @@ test "the table has each change's wait and verdict, and opens its story" {
   expect tab.texts(css("td:nth-child(6)")) == ["Accepted", "Accepted", "Rejected", "Waiting"]
   tab.click(css("td .rejected"))
   expect tab.is_visible("It's broken on every model.")
+}
+
+test "the table tells every fate apart" {
+  tab = open_every_fate()
+  tab.click("Changes")
+  expect tab.texts(css("td:nth-child(6)"))
+    == ["Withdrawn", "Rejected", "Rejected", "Accepted with a bug", "Accepted", "Waiting"]
 }
 
 test "the table marks an innocent" {

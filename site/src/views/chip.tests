@@ -1,5 +1,5 @@
 import test_tabs { css }
-import ./helpers { broken, good, open_empty_lab, open_frame_up, step, submit }
+import ./helpers { broken, good, open_empty_lab, open_every_fate, open_frame_up, step, submit }
 
 with test_tabs
 
@@ -32,4 +32,11 @@ test "a retry saves the innocent change, and the flaky phones are shown up" {
     and tab.texts(css("#innocents .amount")) == ["0"]
   expect tab.texts(css(".lark .alarms"))
     == ["1 false alarm", "1 false alarm", "0 false alarms", "0 false alarms"]
+}
+
+test "a chip is marked with its own fate, and no other" {
+  tab = open_every_fate()
+  expect tab.texts(css(".change.withdrawn")) == ["1"]
+  expect tab.texts(css(".change.rejected")) == ["2", "3"]
+  expect tab.texts(css(".change.accepted")) == ["4", "5"]
 }

@@ -40,6 +40,22 @@ pub fn open_frame_up() -> BrowserTab {
   tab
 }
 
+// #1 is withdrawn at 09:02, #2 is rejected at 09:08 and #3 at 09:14. At 09:20, #4 gets through with
+// a bug, #5 is accepted with it, and #6 is still waiting.
+pub fn open_every_fate() -> BrowserTab {
+  tab = open_empty_lab()
+  tab.type("Batch size", "1")
+  tab.click("Dodo")
+  submit(tab, [good, broken, broken, "One that's broken on the Dodo", good])
+  step(tab, 2)
+  tab.click("Change 1")
+  tab.click("Withdraw it")
+  tab.click("Close")
+  step(tab, 18)
+  submit(tab, [good])
+  tab
+}
+
 // A length that's set on an element's style as a percentage, to the nearest tenth.
 pub fn percent_of(tab: BrowserTab, selector: Str, property: Str) -> Text {
   style = tab.attribute(css(selector), "style") else panic("the element has no style")

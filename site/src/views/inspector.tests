@@ -1,5 +1,5 @@
 import test_tabs { css, open_tab, wait }
-import ./helpers { good, open_empty_lab, open_frame_up, open_hunt, step, submit }
+import ./helpers { good, open_empty_lab, open_every_fate, open_frame_up, open_hunt, step, submit }
 
 with test_tabs
 
@@ -24,6 +24,24 @@ test "a rejected change shows the two phones that it failed on" {
   expect tab.texts(css(".witnesses li")) == ["Lark 3 at 09:16", "Heron 3 at 09:18"]
   expect tab.texts(css("#truth")) == ["It's broken on every model."]
   expect tab.is_visible("It has been in 7 runs")
+}
+
+test "each change shows its own verdict and evidence" {
+  (id, verdict, witnesses): (Int, Str, List<Text>) = each(
+    (1, "You withdrew it at 09:02.", []),
+    (2, "Rejected at 09:08.", ["Lark 1 at 09:06", "Heron 1 at 09:08"]),
+    (3, "Rejected at 09:14.", ["Lark 1 at 09:12", "Heron 1 at 09:14"]),
+    (
+      4,
+      "Accepted at 09:20. The exact stack, #4–5, passed",
+      ["Lark 2 at 09:18", "Heron 2 at 09:20"],
+    ),
+    (6, "It's waiting.", []),
+  )
+  tab = open_every_fate()
+  tab.click("Change {id}")
+  expect tab.texts(css(".inspector .verdict p"))[0].starts_with(verdict)
+  expect tab.texts(css(".witnesses li")) == witnesses
 }
 
 test "the later half of a clash names the earlier" {

@@ -59,3 +59,28 @@ test "unplugging every phone of a required model is explained" {
   tab.click("Dodo")
   expect tab.count(role(:alert)) == 0
 }
+
+test "the phone that's offered for a missing model gets the queue moving" {
+  tab = open_empty_lab()
+  submit(tab, [good])
+  for number in 1..=3 { tab.type("Duty of Heron {number}", "In drawer") }
+  step(tab, 10)
+  tab.click("Plug in Heron 1")
+  step(tab, 6)
+  expect tab.texts(css("#settled .accepted")) == ["1"] and tab.count(role(:alert)) == 0
+}
+
+test "when a second phone is needed and no port is free, the page asks for one to be freed" {
+  tab = open_empty_lab()
+  for phone in ["Lark 1", "Lark 2"] { tab.type("Duty of {phone}", "In drawer") }
+  for phone in ["Heron 4", "Dodo 4"] { tab.type("Duty of {phone}", "Any batch") }
+  submit(tab, ["One that's broken on the Lark"])
+  step(tab, 8)
+  expect tab.is_visible("Put another phone in the drawer to free a port for Lark 1.")
+  expect not tab.is_visible("Plug in Lark 1")
+
+  tab.type("Duty of Dodo 4", "In drawer")
+  tab.click("Plug in Lark 1")
+  step(tab, 4)
+  expect tab.texts(css("#settled .rejected")) == ["1"]
+}
