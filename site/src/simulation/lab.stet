@@ -39,6 +39,14 @@ pub type Lab {
   claim every place, change in @changes {
     change.id == place + 1 and has_true_fate(change, @ledger)
   }
+  // The ledger holds nothing but what the phones really reported, in runs that are on record.
+  claim every cited: Result {
+    not is_held(cited, @ledger) or is_on_record(cited, @runs, @ledger)
+  }
+  claim every busy in @active { is_under_way(busy, @runs, @ledger) }
+  claim every later in 0..@active.size {
+    every earlier in 0..later { @active[earlier].run != @active[later].run }
+  }
   // The lab never changes the owner's settings by itself.
   claim every method except [set_required] { @ledger.required == old @ledger.required }
   claim every method except [set_policy] { @policy == old @policy }
@@ -55,6 +63,30 @@ spec fn has_true_fate(change: Change, ledger: Ledger) -> Bool {
     :withdrawn => ledger.removed.has(change.id)
       and every made in ledger.rejections { made.stack.last() != change.id }
   }
+}
+
+spec fn is_held(cited: Result, ledger: Ledger) -> Bool {
+  ledger.results.has(cited)
+    or (any made in ledger.acceptances { made.passes.has(cited) })
+    or (any made in ledger.rejections { made.failures.has(cited) })
+}
+
+spec fn is_on_record(cited: Result, runs: [Run], ledger: Ledger) -> Bool {
+  runs.get(cited.run) is some(run)
+    and is_run_of(run, cited.phone, cited.stack, ledger)
+    and run.outcome == if cited.is_pass { :passed } else { :failed }
+}
+
+spec fn is_under_way(busy: Active, runs: [Run], ledger: Ledger) -> Bool {
+  runs.get(busy.run) is some(run)
+    and is_run_of(run, busy.phone, busy.stack, ledger)
+    and run.outcome == :running
+}
+
+spec fn is_run_of(run: Run, phone: Phone, stack: Stack, ledger: Ledger) -> Bool {
+  run.phone == phone
+    and run.base <= ledger.accepted_count
+    and stack == ledger.line[..run.base] + run.changes
 }
 
 pub fn Lab.new(take day: Day, policy: Policy = Policy {}, shelf: Shelf = Shelf()) -> Lab {
@@ -190,17 +222,20 @@ fn Lab.start_run(edit self, phone: Phone, height: Size) {
 }
 
 fn Lab.collect_results(edit self) {
-  finished = @active.filter(busy => @runs[busy.run].end <= @now)
-  @active.retain(busy => @runs[busy.run].end > @now)
-  for Active { run, phone, stack } in take finished {
-    is_broken = truth.breaks(stack, @ledger.accepted_count, phone.model, @changes)
-    is_flake = not is_broken and @rng.below(100) < @day.flakiness[Int(phone)]
-    is_pass = not is_broken and not is_flake
-    @runs[run].outcome = if is_pass { :passed } else { :failed }
-    @runs[run].is_flake = is_flake
-    if not @ledger.record(Result { run, phone, stack, is_pass }) {
-      panic("a stale run wasn't stopped")
-    }
+  while @active.find_where(busy => @runs[busy.run].end <= @now) is some(place) {
+    @finish_run(place)
+  }
+}
+
+fn Lab.finish_run(edit self, place: Size) {
+  Active { run, phone, stack } = @active.remove(place)
+  is_broken = truth.breaks(stack, @ledger.accepted_count, phone.model, @changes)
+  is_flake = not is_broken and @rng.below(100) < @day.flakiness[Int(phone)]
+  is_pass = not is_broken and not is_flake
+  @runs[run].outcome = if is_pass { :passed } else { :failed }
+  @runs[run].is_flake = is_flake
+  if not @ledger.record(Result { run, phone, stack, is_pass }) {
+    panic("a stale run wasn't stopped")
   }
 }
 
