@@ -82,8 +82,7 @@ pub type Ledger {
   // An acceptance is never rewritten. A new one starts where the last ended, names the models that
   // were required, and cites only results that counted.
   claim every method {
-    old @acceptances.size <= @acceptances.size
-      and @acceptances[..old @acceptances.size] == old @acceptances
+    @acceptances.starts_with(old @acceptances)
       and every made in @acceptances[old @acceptances.size..] {
         made.first == old @accepted_count
           and made.stack.size == @accepted_count
@@ -94,16 +93,12 @@ pub type Ledger {
   // Nor is a rejection rewritten. A new one is of the front change, cites only results that
   // counted, and never throws out a change that has earned its acceptance.
   claim every method {
-    old @rejections.size <= @rejections.size
-      and @rejections[..old @rejections.size] == old @rejections
-      and every made in @rejections[old @rejections.size..] {
-        old @is_current(made.stack)
-          and made.stack.size == old @accepted_count + 1
-          and every failure in made.failures { (old @results).has(failure) }
-          and any model in old @required {
-            not evidence.has_passed(made.stack, model, old @results)
-          }
-      }
+    @rejections.starts_with(old @rejections) and every made in @rejections[old @rejections.size..] {
+      old @is_current(made.stack)
+        and made.stack.size == old @accepted_count + 1
+        and every failure in made.failures { (old @results).has(failure) }
+        and any model in old @required { not evidence.has_passed(made.stack, model, old @results) }
+    }
   }
   // Every change that leaves the line is remembered, which is what keeps it and its results out.
   claim every method {

@@ -47,6 +47,22 @@ pub type Lab {
   claim every later in 0..@active.size {
     every earlier in 0..later { @active[earlier].run != @active[later].run }
   }
+  // The record of runs shows what a removal voided: every run that included the change, unless it
+  // had been stopped, and no other.
+  claim every run in @runs {
+    match run.voided_by {
+      some(id) => run.changes.has(id) and @ledger.removed.has(id)
+      none => run.outcome == :stopped or every id in run.changes { not @ledger.removed.has(id) }
+    }
+  }
+  // No verdict is taken back, and a new acceptance is on the models that the owner required.
+  claim every method {
+    @ledger.acceptances.starts_with(old @ledger.acceptances)
+      and @ledger.rejections.starts_with(old @ledger.rejections)
+      and every made in @ledger.acceptances[old @ledger.acceptances.size..] {
+        made.required == old @ledger.required
+      }
+  }
   // The lab never changes the owner's settings by itself.
   claim every method except [set_required] { @ledger.required == old @ledger.required }
   claim every method except [set_policy] { @policy == old @policy }
@@ -65,6 +81,7 @@ spec fn has_true_fate(change: Change, ledger: Ledger) -> Bool {
   }
 }
 
+// Whether the result still counts, or a verdict rests on it.
 spec fn is_held(cited: Result, ledger: Ledger) -> Bool {
   ledger.results.has(cited)
     or (any made in ledger.acceptances { made.passes.has(cited) })
@@ -181,11 +198,19 @@ pub fn Lab.submit_clashing_pair(edit self) {
 
 // Returns how many runs that wasted, or none if the change can't be withdrawn.
 pub fn Lab.withdraw(edit self, id: ChangeId) -> Int? {
+  claim (result is not none) == (not old @is_closed() and old @ledger.waiting().has(id))
+  claim if result is none {
+    identical(self, old self)
+  } else {
+    @ledger.removed == old @ledger.removed + [id]
+  }
+
   position = try @ledger.line.find(id)
   if @is_closed() or not @ledger.withdraw(id) { return none }
   @changes[id - 1].settle(:withdrawn, @now)
   @plan.drop_from(position)
-  wasted = @void_runs(id)
+  wasted = void_runs(edit @runs, id)
+  @stop_pointless_runs()
   @note(:withdrawn(id, wasted))
   wasted
 }
@@ -287,13 +312,15 @@ fn Lab.reject_front(edit self) {
   for failure in @ledger.rejections[rejection].failures { @runs[failure.run].is_conviction = true }
   @changes[id - 1].settle(:rejected(rejection), @now)
   @plan.drop_from(@ledger.accepted_count)
-  @note(:rejected(id, @void_runs(id)))
+  wasted = void_runs(edit @runs, id)
+  @stop_pointless_runs()
+  @note(:rejected(id, wasted))
 }
 
 // Marks the runs that included a removed change, and returns how many that wasted.
-fn Lab.void_runs(edit self, removed: ChangeId) -> Int {
+fn void_runs(edit runs: [Run], removed: ChangeId) -> Int {
   var wasted = 0
-  for edit run in @runs {
+  for edit run in runs {
     if run.voided_by is not none or run.outcome == :stopped or not run.changes.has(removed) {
       continue
     }
@@ -302,7 +329,6 @@ fn Lab.void_runs(edit self, removed: ChangeId) -> Int {
     if run.is_wasted() { wasted += 1 }
   }
 
-  @stop_pointless_runs()
   wasted
 }
 
