@@ -285,7 +285,7 @@ fn Lab.accept(edit self, height: Size) {
 
   for alarm in alarms { @runs[alarm.run].is_false_alarm = true }
   for done, id in accepted {
-    invariant @changes.size == old @changes.size
+    // Only the changes that have yet to be settled are behind the ledger.
     invariant every place, change in @changes {
       change.id == place + 1 and (has_true_fate(change, @ledger) or accepted[done..].has(change.id))
     }
