@@ -91,3 +91,18 @@ test "the clock waits while a change is open, and then goes on" {
   wait(2s)
   expect tab.texts(css("#time")) != opened_at
 }
+
+test "a stack's name leaves out a change that was withdrawn from its middle" {
+  tab = open_hunt()
+  step(tab, 2)
+  tab.click("Change 3")
+  tab.click("Withdraw it")
+  tab.click("Close")
+  tab.click("Finish the day")
+  tab.click("Change 4")
+  expect tab.texts(css(".verdict p"))
+    == ["Accepted at 09:10. The exact stack, #1–2, #4, passed on every required model."]
+  expect tab.texts(css(".runs li > :nth-child(3)"))
+    == ["#1–4", "#1–4", "#1–4", "#1–2, #4", "#1–2, #4", "#1–2, #4"]
+  expect tab.texts(css("#log .words"))[0] == "Accepted 3 changes, #1–2, #4."
+}
