@@ -7,10 +7,20 @@ import ./simulation/score
 import ./simulation/snags { Snag }
 import ./simulation/truth
 
-// Names a batch by its ends. Any numbers that are missing between them were removed earlier.
+// Names exactly these changes, as in "#1–2, #4" once #3 has been withdrawn.
 pub fn span(ids: [ChangeId]) -> Text {
-  first = ids.first() else return ""
-  if ids.size == 1 { "#{first}" } else { "#{first}–{ids[ids.size - 1]}" }
+  var ranges = List<(ChangeId, ChangeId)>()
+  for id in ids {
+    if ranges.last() is some((first, last)) and id == last + 1 {
+      ranges[ranges.size - 1] = (first, id)
+    } else {
+      ranges.push((id, id))
+    }
+  }
+
+  ranges
+    .map(((first, last)) => if first == last { "#{first}" } else { "#{first}–{last}" })
+    .join(", ")
 }
 
 pub fn of_snag(snag: Snag) -> Text {

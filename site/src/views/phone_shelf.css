@@ -58,6 +58,17 @@ li { display: grid; align-content: start; justify-items: center; gap: 0.25rem; m
   white-space: nowrap;
 }
 
+/* A stack with gaps in it has a longer name, which the change's own dialog gives in full. */
+.stack-name {
+  display: -webkit-box;
+  overflow: hidden;
+  line-height: 1.2;
+  text-align: center;
+  white-space: normal;
+  -webkit-box-orient: vertical;
+  -webkit-line-clamp: 3;
+}
+
 .screen :global(svg) { width: 1.7rem; height: 1.7rem; stroke-width: 3; }
 .figure { font-size: 0.85rem; }
 
