@@ -1,5 +1,5 @@
 import test_tabs { css, wait }
-import ./helpers { good, open_empty_lab, open_hunt, submit }
+import ./helpers { good, open_empty_lab, open_hunt, step, submit }
 
 with test_tabs
 
@@ -37,4 +37,18 @@ test "a queue that never moves is reported at midnight" {
   expect tab.is_visible("The lab closed at 24:00.")
   expect tab.texts(css("#yours b")) == ["15 h 00"]
   expect tab.texts(css("#yours .danger")) == ["1 still waiting at midnight"]
+}
+
+test "setting up for the next day doesn't change the figures of one that closed at midnight" {
+  tab = open_empty_lab()
+  step(tab, 1)
+  for number in 2..=3 { tab.type("Duty of Lark {number}", "In drawer") }
+  submit(tab, ["One that's broken on the Lark"])
+  tab.click("Finish the day")
+
+  // Lark 1 has failed #1 every 4 minutes since 09:01, so it's in the middle of a run.
+  expect tab.texts(css("#waste dd")) == ["0", "0% of 226 runs"]
+  if each(true, false) { tab.click("Lark") } else { tab.type("Duty of Lark 1", "In drawer") }
+  expect tab.texts(css("#waste dd")) == ["0", "0% of 226 runs"]
+  expect tab.texts(css("#yours p"))[1] == "0 wasted runs"
 }
