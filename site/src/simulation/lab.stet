@@ -63,6 +63,20 @@ pub type Lab {
         made.required == old @ledger.required
       }
   }
+  // Once the lab has closed, it stays closed, and all that the day is scored on is final.
+  claim every pub method {
+    if old @is_closed() {
+      @is_closed()
+        and @now == old @now
+        and @changes == old @changes
+        and @runs == old @runs
+        and @log == old @log
+        and @ledger.line == old @ledger.line
+        and @ledger.acceptances == old @ledger.acceptances
+        and @ledger.rejections == old @ledger.rejections
+        and @ledger.accepted_count == old @ledger.accepted_count
+    }
+  }
   // The lab never changes the owner's settings by itself.
   claim every method except [set_required] { @ledger.required == old @ledger.required }
   claim every method except [set_policy] { @policy == old @policy }
