@@ -52,6 +52,7 @@ pub fn Audit.new(day: Day, policy: Policy = Policy {}) -> Audit {
 }
 
 pub fn Audit.take_step(edit self, step: Step) {
+  was_open = not @lab.is_closed()
   match step {
     :wait(minutes) => @run_until(@lab.now + Int(minutes) % 30)
     :submit(:clash(_)) | :submit_pair => @lab.submit_clashing_pair()
@@ -73,7 +74,7 @@ pub fn Audit.take_step(edit self, step: Step) {
   }
 
   @see_arrivals()
-  @stop_runs()
+  if was_open { @stop_runs() }
   @compare_books()
 }
 

@@ -156,20 +156,20 @@ pub fn Lab.run_until(edit self, minute: Minute) {
 pub fn Lab.set_policy(edit self, policy: Policy) {
   if policy == @policy { return }
   @policy = policy
+  if @is_closed() { return }
 
   // Dragging a slider makes many changes in a row, and only the last is worth a line in the log.
   is_same_drag =
     @log.last() is some(entry) and entry.event is :policy_set(_) and @now - entry.at <= drag_minutes
-  if is_same_drag and not @is_closed() { _ = @log.pop() }
-  @note_setting(:policy_set(policy))
+  if is_same_drag { _ = @log.pop() }
+  @note(:policy_set(policy))
 }
 
 // Returns false if the phone needs a port and none is free.
 pub fn Lab.assign(edit self, phone: Phone, duty: Duty) -> Bool {
   if duty == @shelf.duty(phone) { return true }
   if not @shelf.assign(phone, duty) { return false }
-  @stop_pointless_runs()
-  @note_setting(:duty_set(phone, duty))
+  @apply_setting(:duty_set(phone, duty))
   true
 }
 
@@ -183,8 +183,7 @@ pub fn Lab.set_required(edit self, model: Model, is_required: Bool) -> Bool {
 
   if is_required == @ledger.required.has(model) { return true }
   if not @ledger.set_required(model, is_required) { return false }
-  @stop_pointless_runs()
-  @note_setting(:required_set(model, is_required))
+  @apply_setting(:required_set(model, is_required))
   true
 }
 
@@ -360,6 +359,8 @@ fn Lab.stop_pointless_runs(edit self) {
 fn Lab.note(edit self, take event: Event) { @log.push(Entry { at: @now, event }) }
 
 // A setting that's changed after closing is for the next day, so it isn't part of this one's story.
-fn Lab.note_setting(edit self, take event: Event) {
-  if not @is_closed() { @note(event) }
+fn Lab.apply_setting(edit self, take event: Event) {
+  if @is_closed() { return }
+  @stop_pointless_runs()
+  @note(event)
 }
