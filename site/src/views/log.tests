@@ -34,3 +34,15 @@ test "a later change of policy doesn't erase an earlier one" {
   tab.type("Retries", "2")
   expect tab.texts(css("#log .at")) == ["09:06", "09:00"]
 }
+
+test "a new day's log doesn't repeat a choice that was made the day before" {
+  tab = open_empty_lab()
+  tab.click("Waits")
+  tab.click("Dodo")
+  expect tab.texts(css("#log .words")) == ["You stopped requiring the Dodo."]
+  expect tab.count(css(".field .setting")) == 2
+
+  tab.click(each("Another day", "Replay this day"))
+  expect tab.is_visible("Nothing has happened yet.") and tab.count(css(".field .setting")) == 0
+  expect not tab.is_checked("Dodo")
+}
