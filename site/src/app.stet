@@ -3,7 +3,7 @@ import widgets/tooltips
 import ./commands
 import ./console
 import ./rules/ledger
-import ./simulation/replay
+import ./simulation/lab
 import ./views/guide { Guide }
 import ./views/history { History }
 import ./views/inspector { Inspector }
@@ -11,12 +11,16 @@ import ./views/log { Log }
 import ./views/phone_shelf { PhoneShelf }
 import ./views/scoreboard { Scoreboard }
 import ./views/settings { Settings }
+import ./views/snag_alert { SnagAlert }
 import ./views/stacks { Stacks }
 import ./views/top_bar { TopBar }
+import ./views/what_if { WhatIf }
 
-// These choices are the owner's, so nothing but their own controls can make them. Opening a day
-// carries the required models over, as its own claim says.
-claim never uses ledger.Ledger.set_required except [Settings, replay.Setup.open]
+// These choices are the owner's, and the log says "You" of each, so nothing but their own controls
+// can make them.
+claim never uses ledger.Ledger.set_required except [Settings]
+claim never uses lab.Lab.set_policy except [Settings, WhatIf]
+claim never uses lab.Lab.assign except [PhoneShelf, SnagAlert]
 claim never uses ledger.Ledger.withdraw except [Inspector]
 
 view Page() {
