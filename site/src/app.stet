@@ -4,6 +4,7 @@ import ./commands
 import ./console
 import ./rules/ledger
 import ./simulation/lab
+import ./simulation/replay
 import ./views/guide { Guide }
 import ./views/history { History }
 import ./views/inspector { Inspector }
@@ -22,6 +23,9 @@ claim never uses ledger.Ledger.set_required except [Settings]
 claim never uses lab.Lab.set_policy except [Settings, WhatIf]
 claim never uses lab.Lab.assign except [PhoneShelf, SnagAlert]
 claim never uses ledger.Ledger.withdraw except [Inspector]
+
+// Every day after the first is opened from a setup, whose required models it keeps.
+claim never uses lab.Lab.new except [console.first_lab, replay.Setup.open]
 
 view Page() {
   var listener = shortcuts.Listener()

@@ -7,7 +7,7 @@ pub type Ledger {
   // The accepted changes, and then the waiting ones. A stack is some of these, from the bottom.
   pub readonly line: Stack = [],
   pub readonly accepted_count: Size = 0,
-  pub readonly required: List<Model> = [:lark, :heron, :dodo],
+  pub readonly required: List<Model>,
   pub readonly results: List<Result> = [],
   pub readonly acceptances: List<Acceptance> = [],
   pub readonly rejections: List<Rejection> = [],
@@ -111,11 +111,12 @@ pub type Ledger {
     }
   }
 
-pub fn Ledger.new() -> Ledger {
+pub fn Ledger.new(required: [Model] = Model.all) -> Ledger {
+  require not required.is_empty()
   claim result.line.is_empty() and result.results.is_empty()
-  claim every model: Model { result.required.has(model) }
+  claim result.required == required
 
-  Ledger {}
+  Ledger { required }
 }
 
 pub fn Ledger.waiting(self) -> [ChangeId] { @line[@accepted_count..] }

@@ -23,7 +23,7 @@ pub type Lab {
   pub readonly policy: Policy,
   pub readonly shelf: Shelf,
   pub readonly now: Minute = clock.opening,
-  pub readonly ledger: Ledger = Ledger(),
+  pub readonly ledger: Ledger,
   pub readonly plan: Plan = Plan(),
   pub readonly changes: List<Change> = [],
   pub readonly runs: List<Run> = [],
@@ -120,10 +120,23 @@ spec fn is_run_of(run: Run, phone: Phone, stack: Stack, ledger: Ledger) -> Bool 
     and stack == ledger.line[..run.base] + run.changes
 }
 
-pub fn Lab.new(take day: Day, policy: Policy = Policy {}, shelf: Shelf = Shelf()) -> Lab {
-  claim every model: Model { result.ledger.required.has(model) }
+pub fn Lab.new(
+  take day: Day,
+  policy: Policy = Policy {},
+  shelf: Shelf = Shelf(),
+  required: [Model] = Model.all,
+) -> Lab {
+  require not required.is_empty()
+  claim result.ledger.required == required
 
-  var lab = Lab { rng: random.stream(day.seed, 1), day, policy, shelf }
+  var lab = Lab {
+    rng: random.stream(day.seed, 1),
+    day,
+    policy,
+    shelf,
+    ledger: Ledger(required: required),
+  }
+
   lab.admit_arrivals()
   lab
 }

@@ -8,7 +8,7 @@ import ./lab { Lab }
 import ./score { Score }
 
 // Everything that a lab starts its day with, apart from its policy.
-pub data Setup { day: Day, shelf: Shelf, required: List<Model> }
+pub data Setup { day: Day, shelf: Shelf, required: List<Model> } where not required.is_empty()
 
 pub fn Setup.of(lab: Lab) -> Setup {
   claim result.required == lab.ledger.required
@@ -17,13 +17,9 @@ pub fn Setup.of(lab: Lab) -> Setup {
 }
 
 pub fn Setup.open(self, policy: Policy) -> Lab {
-  claim if not @required.is_empty() {
-    every model: Model { result.ledger.required.has(model) == @required.has(model) }
-  }
+  claim result.ledger.required == @required
 
-  var lab = Lab(@day, policy: policy, shelf: @shelf)
-  for model in Model.all { _ = lab.set_required(model, @required.has(model)) }
-  lab
+  Lab(@day, policy: policy, shelf: @shelf, required: @required)
 }
 
 pub fn Setup.replay(self, policy: Policy) -> Score {
