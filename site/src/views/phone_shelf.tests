@@ -84,3 +84,16 @@ test "when a second phone is needed and no port is free, the page asks for one t
   step(tab, 4)
   expect tab.texts(css("#settled .rejected")) == ["1"]
 }
+
+test "the warning about a missing model allows for a stack that has already passed on it" {
+  tab = open_empty_lab()
+  submit(tab, [good])
+  step(tab, 5)
+  submit(tab, [good])
+  for number in 1..=3 { tab.type("Duty of Lark {number}", "In drawer") }
+  warnings = tab.texts(css("[role=alert] > span"))
+  step(tab, 20)
+  expect tab.texts(css("#settled .accepted")) == ["1"]
+  expect warnings
+    == ["No Lark is plugged in, so a stack that hasn't passed on one yet can't be accepted."]
+}
