@@ -55,7 +55,9 @@ test "a change that fails on the only phone of its model waits, and the page off
 test "unplugging every phone of a required model is explained" {
   tab = open_empty_lab()
   for number in 1..=3 { tab.type("Duty of Dodo {number}", "In drawer") }
-  expect tab.is_visible("Nothing can be accepted, because no Dodo is plugged in.")
+  expect tab.is_visible(
+    "No Dodo is plugged in, so a stack that hasn't passed on one yet can't be accepted."
+  )
   tab.click("Dodo")
   expect tab.count(role(:alert)) == 0
 }
