@@ -96,3 +96,11 @@ test "an accepted change can't be withdrawn" {
   report(edit ledger, [1], [:lark_1, :heron_1, :dodo_1], true)
   expect ledger.accept(1) and not ledger.withdraw(1)
 }
+
+// A lone witness piles up failures all day, and they're counted many times a minute. With this
+// many, counting them in quadratic time runs past the test's limit.
+test "one phone's pile of failures is counted quickly" {
+  var ledger = ledger_of(1)
+  report(edit ledger, [1], List.filled(200_000, Phone.lark_1), false)
+  expect ledger.strikes(1).size == 200_000
+}
