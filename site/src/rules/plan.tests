@@ -78,3 +78,14 @@ test "a rejection takes two more failures than there are retries" (retries: Retr
   bench.report(1, [:heron_1], false)
   expect bench.verdict() == :reject_front
 }
+
+// As in ledger.tests, anything quadratic in this many results runs past the test's limit.
+test "a minute's planning keeps up with a pile of failures, on any model and any batch" {
+  var bench = bench_of(2, Policy { batch_size: 1 })
+  expect bench.work(:lark_1) == 1 and bench.work(:lark_2, busy_with: [1]) == 2
+  (height, witness) = (each(1, 2), each(Phone.lark_1, :dodo_3))
+  bench.report(height, List.filled(150_000, witness), false)
+  expect bench.verdict() is none
+  expect bench.work(witness) == if height == 1 { none } else { 1 }
+  expect bench.work(:heron_1) == 1
+}
