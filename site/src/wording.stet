@@ -25,7 +25,8 @@ pub fn span(ids: [ChangeId]) -> Text {
 
 pub fn of_snag(snag: Snag) -> Text {
   match snag {
-    :no_phone(model) => "No {model.title} is plugged in, so a stack that hasn't passed on one yet can't be accepted."
+    :no_phone(model) =>
+      "No {model.title} is plugged in, so a stack that hasn't passed on one yet can't be accepted."
     :one_witness(change, phone) => "#{change} keeps failing, but only on {phone.title}. It can't be rejected without a second phone."
   }
 }

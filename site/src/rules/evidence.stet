@@ -89,11 +89,9 @@ pub fn strikes(stack: [ChangeId], required: [Model], results: [Result]) -> List<
         })
   }
 
+  unpassed = required.filter(model => not has_passed(stack, model, results))
   results.filter(
-    other => not other.is_pass
-      and other.stack == stack
-      and required.has(other.phone.model)
-      and not has_passed(stack, other.phone.model, results)
+    other => not other.is_pass and unpassed.has(other.phone.model) and other.stack == stack
   )
 }
 
