@@ -41,3 +41,21 @@ test "the squares start over when the day or the shelf changes" {
   wait(1s)
   expect tab.texts(css(".square b")) == List.filled(28, "6 min")
 }
+
+test "the legend says that the star puts finishing the queue before sparing the innocent" {
+  tab = open_empty_lab()
+  tab.click("X-ray")
+  for phone in ["Lark 2", "Lark 3"] { tab.type("Duty of {phone}", "In drawer") }
+  for phone in ["Lark 1", "Heron 1"] { tab.type("Flakiness of {phone}", "100") }
+  submit(tab, [good])
+  tab.click("What if?")
+  wait(1s)
+
+  // With two retries or more, another Heron passes #1 in time, and then it's stuck on the only
+  // Lark.
+  expect tab.texts(css(".harm"))
+    == List<Text>.filled(14, "1 innocent") + List<Text>.filled(14, "1 unfinished")
+  expect tab.texts(css(".square:has(.star) .harm")) == ["1 innocent"]
+  expect tab.texts(css(".legend span"))[2]
+    == "The fewest unfinished, then the fewest innocents, then the shortest wait, then the least waste"
+}
