@@ -46,14 +46,23 @@ pub fn trial_policies(lookahead: plan.Lookahead) -> List<Policy> {
   }))
 }
 
-// The best policy gets through the queue, then wrongs the fewest people, and then is the fastest.
+// What makes a policy the best, with what matters most first.
+pub table Aim | words: Str {
+  finishing   | "fewest unfinished"
+  fairness    | "fewest innocents"
+  speed       | "shortest wait"
+  thrift      | "least waste"
+}
+
+fn Aim.shortfall(self, score: Score) -> Int {
+  match self {
+    :finishing => score.waiting
+    :fairness => score.innocents
+    :speed => score.average_wait
+    :thrift => score.wasted_runs
+  }
+}
+
 pub fn best(trials: [Trial]) -> Trial? {
-  trials.min_by(
-    trial => (
-      trial.score.waiting,
-      trial.score.innocents,
-      trial.score.average_wait,
-      trial.score.wasted_runs,
-    )
-  )
+  trials.min_by(trial => Aim.all.map(aim => aim.shortfall(trial.score)))
 }
