@@ -3,7 +3,7 @@ import icons { Icon }
 import ../console
 import ../rules/plan { Policy }
 import ../simulation/clock
-import ../simulation/replay { Trial }
+import ../simulation/replay { Aim, Trial }
 import ../trials
 import ../wording
 
@@ -31,7 +31,7 @@ pub view WhatIf() {
   <div class="legend">
     <span><i class="ramp"></i>"Short waits to long ones"</span>
     <span><i class="yours"></i>"Your policy"</span>
-    <span><Icon name={icons.star}/>"The fastest of those that wrong the fewest innocents"</span>
+    <span><Icon name={icons.star}/>"The {Aim.all.map(aim => aim.words).join(", then the ")}"</span>
   </div>
 }
 
