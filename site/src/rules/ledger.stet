@@ -57,6 +57,18 @@ pub type Ledger {
   claim every method except [reject_front, withdraw, remove_at] {
     every change in old @line { @line.has(change) }
   }
+  // A result goes on counting until one of its changes is removed or all of them are accepted. The
+  // one exception is a failure on a model that an acceptance didn't require.
+  claim every method {
+    every kept in old @results {
+      @results.has(kept)
+        or (any change in @removed { kept.stack.has(change) })
+        or kept.stack.size <= @accepted_count
+        or (@accepted_count > old @accepted_count
+          and not kept.is_pass
+          and not (old @required).has(kept.phone.model))
+    }
+  }
   // Only the owner's choice changes the required models.
   claim every method except [set_required] { @required == old @required }
   // Whichever method accepts a stack, it had passed on every model that was required just then.

@@ -63,6 +63,12 @@ pub type Lab {
         made.required == old @ledger.required
       }
   }
+  // No run is dropped from the record, and one that's over keeps its outcome. So a run can't escape
+  // being voided by passing for one that was stopped.
+  claim every method {
+    @runs.size >= old @runs.size
+      and every id, run in old @runs { run.outcome == :running or @runs[id].outcome == run.outcome }
+  }
   // Once the lab has closed, it stays closed, and all that the day is scored on is final.
   claim every pub method {
     if old @is_closed() {
