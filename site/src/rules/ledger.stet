@@ -103,7 +103,7 @@ pub type Ledger {
       }
   }
   // Nor is a rejection rewritten. A new one is of the front change, cites only results that
-  // counted, and never throws out a change that has earned its acceptance.
+  // counted, and never throws out a change that has passed there on every required model.
   claim every method {
     @rejections.starts_with(old @rejections) and every made in @rejections[old @rejections.size..] {
       old @is_current(made.stack)
@@ -249,7 +249,7 @@ pub fn Ledger.reject_front(edit self) -> Bool {
 
   claim every other in old @line { other == front or @line.has(other) }
 
-  // A change that has earned its acceptance is never thrown out.
+  // A change that has passed there on every required model is never thrown out.
   claim if result {
     any model in old @required { not evidence.has_passed(alone, model, old @results) }
   }

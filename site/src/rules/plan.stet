@@ -43,6 +43,15 @@ pub fn Policy.strikes_to_reject(self) -> Int { @retries + 2 }
 
 // The tallest stack that has passed is accepted first, since that settles every batch under it.
 pub fn Plan.next_verdict(self, ledger: Ledger, policy: Policy) -> Verdict? {
+  // The ledger would reject a change that has failed alone, even if a taller stack could save it.
+  claim if result == :reject_front {
+    every batch in @batches {
+      any model in ledger.required {
+        not evidence.has_passed(ledger.line[..batch.height], model, ledger.results)
+      }
+    }
+  }
+
   passed = @batches.last_where(
     batch => ledger.required.all(model => ledger.has_passed(batch.height, model))
   )

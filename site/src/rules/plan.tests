@@ -70,6 +70,15 @@ test "a taller stack that passes overrules a failure under it" {
   expect bench.verdict() == :accept(8)
 }
 
+test "a taller stack that passes saves a change that has failed alone on two phones" {
+  var bench = bench_of(2, Policy { batch_size: 1 })
+  expect bench.work(:lark_1) == 1 and bench.work(:lark_2, busy_with: [1]) == 2
+  bench.report(1, [:lark_1, :dodo_1], false)
+  expect bench.verdict() == :reject_front
+  bench.report(2, [:lark_2, :heron_2, :dodo_2], true)
+  expect bench.verdict() == :accept(2)
+}
+
 test "a rejection takes two more failures than there are retries" (retries: Retries) {
   var bench = bench_of(1, Policy { retries })
   expect bench.work(:lark_1) == 1

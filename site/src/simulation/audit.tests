@@ -170,6 +170,14 @@ fn Audit.see_rejection(edit self, id: ChangeId, at: Minute) {
   expect Set.of(witnesses.map(run => run.phone)).size >= 2
   expect witnesses.size >= @lab.policy.retries + 2
 
+  // Every stack that counts has this change in it, and none of them has earned its acceptance.
+  passes = @runs.filter(run => @counts(run) and run.outcome == :passed)
+  expect not passes.any(
+    run => @required.all(
+      model => passes.any(other => other.stack == run.stack and other.phone.model == model)
+    )
+  )
+
   // Only flaky phones can wrong an innocent change.
   expect witnesses.all(run => not run.is_reliable or @breaks(id, stack, run.phone.model))
 
