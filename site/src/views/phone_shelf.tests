@@ -26,12 +26,24 @@ test "a spare phone needs a free port" {
   expect tab.texts(css(".dodo_4 .stack-name")) == ["#1"]
 }
 
-test "the shelf and the policy carry over to another day" {
+test "the shelf and the policy carry over, whichever way a day is opened" {
   tab = open_empty_lab()
   tab.type("Duty of Heron 2", "In drawer")
   tab.type("Batch size", "7")
   tab.click("Dodo")
-  tab.type("Kind of day", "Heatwave")
+  tab.click("Finish the day")
+  match each(
+    "Kind of day",
+    "Another day",
+    "Replay this day",
+    "Open the next day",
+    "Try this day again",
+  ) {
+    "Kind of day" => tab.type("Kind of day", "Heatwave")
+    button => tab.click(button)
+  }
+
+  expect tab.texts(css("#time")) == ["09:00"]
   expect tab.value("Duty of Heron 2") == "drawer" and tab.value("Batch size") == "7"
   expect not tab.is_checked("Dodo") and tab.is_checked("Heron")
 }

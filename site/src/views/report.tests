@@ -52,3 +52,14 @@ test "setting up for the next day doesn't change the figures of one that closed 
   expect tab.texts(css("#waste dd")) == ["0", "0% of 226 runs"]
   expect tab.texts(css("#yours p"))[1] == "0 wasted runs"
 }
+
+test "the report's replays need only the models that the owner requires" {
+  tab = open_empty_lab()
+  submit(tab, [good, good, good])
+  tab.click("Dodo")
+  tab.click("Finish the day")
+  wait(1s)
+
+  // Singly, the Herons pass them after 6, 12 and 18 minutes.
+  expect tab.texts(css(".outcome b")) == ["6 min", "12 min", "6 min"]
+}

@@ -59,3 +59,17 @@ test "the legend says that the star puts finishing the queue before sparing the 
   expect tab.texts(css(".legend span"))[2]
     == "The fewest unfinished, then the fewest innocents, then the shortest wait, then the least waste"
 }
+
+test "the squares use as many batches at once as the owner does" {
+  tab = open_empty_lab()
+  submit(tab, [good, good, good])
+  tab.type("Batch size", "1")
+  tab.click("What if?")
+  wait(1s)
+  expect tab.texts(css(".square[aria-pressed=true] b")) == ["8 min"]
+
+  // The three now wait 8, 16 and 24 minutes.
+  tab.type("Batches at once", "1")
+  wait(1s)
+  expect tab.texts(css(".square[aria-pressed=true] b")) == ["16 min"]
+}
