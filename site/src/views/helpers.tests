@@ -19,6 +19,12 @@ pub fn step(tab: BrowserTab, minutes: Int) {
   for _ in 0..minutes { tab.click("Step one minute") }
 }
 
+pub fn withdraw(tab: BrowserTab, id: Int) {
+  tab.click("Change {id}")
+  tab.click("Withdraw it")
+  tab.click("Close")
+}
+
 pub const good = "A good one"
 pub const broken = "One that's broken everywhere"
 
@@ -48,9 +54,7 @@ pub fn open_every_fate() -> BrowserTab {
   tab.click("Dodo")
   submit(tab, [good, broken, broken, "One that's broken on the Dodo", good])
   step(tab, 2)
-  tab.click("Change 1")
-  tab.click("Withdraw it")
-  tab.click("Close")
+  withdraw(tab, 1)
   step(tab, 18)
   submit(tab, [good])
   tab

@@ -1,5 +1,5 @@
-import test_tabs { css, wait }
-import ./helpers { good, open_empty_lab, open_hunt, step, submit }
+import test_tabs { css, open_tab, wait }
+import ./helpers { broken, good, open_empty_lab, open_hunt, step, submit, withdraw }
 
 with test_tabs
 
@@ -62,4 +62,45 @@ test "the report's replays need only the models that the owner requires" {
 
   // Singly, the Herons pass them after 6, 12 and 18 minutes.
   expect tab.texts(css(".outcome b")) == ["6 min", "12 min", "6 min"]
+}
+
+test "nothing that's set for tomorrow alters the report of an ordinary day" {
+  set_time_limit(120s)
+  tab = open_tab("/")
+  tab.click("Finish the day")
+  wait(1s)
+  expect tab.texts(css(".outcome b")) == ["1 h 05", "8 h 26", "25 min"]
+  expect tab.texts(css("#best small")) == ["batches of 4, 3 at once, with 1 retry"]
+
+  cards = tab.texts(css(".outcome"))
+  tab.click("Dodo")
+  for number in 1..=3 { tab.type("Duty of Lark {number}", "In drawer") }
+  tab.type("Batches at once", "1")
+  expect tab.count(css("dialog")) == 0 and not tab.is_checked("Dodo")
+  wait(1s)
+  expect tab.texts(css(".outcome")) == cards
+}
+
+test "the report's replays drop a model at the minute that the owner did" {
+  tab = open_empty_lab()
+  submit(tab, [good, good, good])
+  step(tab, 10)
+  tab.click("Dodo")
+  tab.click("Finish the day")
+  wait(1s)
+
+  // Singly, they're accepted at 09:08, 09:14 and 09:20, and the Dodo's run of #2 is stopped.
+  expect tab.texts(css(".outcome b")) == ["8 min", "14 min", "8 min"]
+  expect tab.texts(css("#singly p"))[1] == "1 wasted run"
+}
+
+test "the report's replays don't test the changes that were withdrawn" {
+  tab = open_empty_lab()
+  submit(tab, [broken, broken, broken, good])
+  for id in 1..=3 { withdraw(tab, id) }
+  tab.click("Finish the day")
+  wait(1s)
+  for card in ["yours", "singly", "best"] {
+    expect tab.texts(css("#{card} p"))[..2] == ["8 min average wait", "0 wasted runs"]
+  }
 }
