@@ -1,35 +1,39 @@
 // Replays the day under many policies, one at a time so that the page stays responsive.
 import ./console
-import ./rules/plan { Lookahead }
-import ./simulation/replay { Setup, Trial }
+import ./rules/plan { Policy }
+import ./simulation/replay { Script, Trial }
 
-data Basis { setup: Setup, lookahead: Lookahead }
+// Trials are kept under their script, so those of another day or another shelf are never shown.
+var finished = Map<Script, List<Trial>>()
 
-// What `finished` was worked out from.
-var tried_basis: Basis? = none
-var finished: List<Trial> = []
+pub live as_set = Script.as_set(console.lab)
+pub live as_played = Script.as_played(console.lab)
 
-live basis = Basis { setup: Setup.of(console.lab), lookahead: console.lab.policy.lookahead }
-live policies = replay.trial_policies(@basis.lookahead)
+// These two are for "What if?", and the third is for the closing report.
+pub live current = trials_of(@as_set)
+pub live best = best_of(@as_set)
+pub live hindsight = best_of(@as_played)
 
-// Trials of another day or another shelf are never shown.
-pub live current: List<Trial> = if @tried_basis == @basis { @finished } else { [] }
-pub live best = if @current.size == @policies.size { replay.best(@current) } else { none }
+fn trials_of(script: Script) -> List<Trial> { @finished.get(script) else [] }
+
+fn next_policy(script: Script) -> Policy? {
+  replay.trial_policies(script.lookahead).get(trials_of(script).size)
+}
+
+fn best_of(script: Script) -> Trial? {
+  if next_policy(script) is none { replay.best(trials_of(script)) } else { none }
+}
 
 // The replays take a while, so they only run while a view that shows them has drawn this.
-pub view Runner() {
+pub view Runner(script: Script) {
   task run_trials {
-    restart on @basis
+    restart on script
 
-    if @tried_basis != @basis {
-      @tried_basis = @basis
-      @finished = []
-    }
-
+    @finished.retain((tried, _) => tried == @as_set or tried == @as_played)
     loop {
       await sleep(10ms)
-      policy = @policies.get(@finished.size) else return
-      @finished.push(Trial { policy, score: @basis.setup.replay(policy) })
+      policy = next_policy(script) else return
+      @finished.get_or_insert(script, []).push(Trial { policy, score: script.replay(policy) })
     }
   }
 }

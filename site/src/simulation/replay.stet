@@ -22,8 +22,19 @@ pub fn Setup.open(self, policy: Policy) -> Lab {
   Lab(@day, policy: policy, shelf: @shelf, required: @required)
 }
 
-pub fn Setup.replay(self, policy: Policy) -> Score {
-  var lab = @open(policy)
+// A day to replay under other policies. Its trials all have `lookahead` batches at once.
+pub data Script { setup: Setup, lookahead: plan.Lookahead }
+
+// The day with the settings as they are now, which is what "What if?" replays.
+pub fn Script.as_set(lab: Lab) -> Script {
+  Script { setup: Setup.of(lab), lookahead: lab.policy.lookahead }
+}
+
+// The day that the closing report replays.
+pub fn Script.as_played(lab: Lab) -> Script { Script.as_set(lab) }
+
+pub fn Script.replay(self, policy: Policy) -> Score {
+  var lab = @setup.open(policy)
   lab.run_until(clock.midnight)
   Score.of(lab)
 }

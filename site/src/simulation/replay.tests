@@ -5,7 +5,7 @@ test "a day that's left alone comes out the same when it's replayed" {
   var lab = Lab(Day.of(:heatwave, 3), policy: policy)
   expect lab.set_required(:heron, false) and lab.assign(:dodo_2, :front_only)
   lab.run_until(clock.midnight)
-  expect Setup.of(lab).replay(policy) == Score.of(lab)
+  expect Script.as_set(lab).replay(policy) == Score.of(lab)
 }
 
 test "a replay includes the changes that were submitted by hand" {
@@ -13,14 +13,14 @@ test "a replay includes the changes that were submitted by hand" {
   lab.run_until(600)
   lab.submit(:broken)
   lab.submit_clashing_pair()
-  score = Setup.of(lab).replay(Policy {})
+  score = Script.as_set(lab).replay(Policy {})
   expect (score.accepted, score.rejected) == (1, 2)
 }
 
 test "changes come faster than the shelf can test them singly, and batches keep up better" {
-  setup = Setup.of(Lab(Day.of(each(Scenario.ordinary, :crunch, :heatwave, :refactor), 1)))
-  singly = setup.replay(one_at_a_time(0))
-  batched = setup.replay(Policy {})
+  script = Script.as_set(Lab(Day.of(each(Scenario.ordinary, :crunch, :heatwave, :refactor), 1)))
+  singly = script.replay(one_at_a_time(0))
+  batched = script.replay(Policy {})
   expect singly.waiting > 0 and batched.waiting == 0
   expect batched.average_wait * 2 < singly.average_wait
 }

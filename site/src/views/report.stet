@@ -1,21 +1,21 @@
 // How the owner's day compares with testing singly, and with the best fixed policy.
 import ../console
 import ../simulation/clock { duration_text }
-import ../simulation/replay { Setup }
+import ../simulation/replay
 import ../simulation/score { Score }
 import ../trials
 import ../wording
 
 pub view Report() {
-  live singly = Setup.of(console.lab).replay(replay.one_at_a_time(1))
+  live singly = trials.as_played.replay(replay.one_at_a_time(1))
 
-  <trials.Runner/>
+  <trials.Runner script={trials.as_played}/>
   <div class="report">
     <h3 role="status">"The lab closed at {clock.time_text(console.lab.now)}."</h3>
     <div class="cards">
       <Card id="yours" title="Your day" detail="as you played it" score={console.score}/>
       <Card id="singly" title="One at a time" detail="no batches, with 1 retry" score={@singly}/>
-      if trials.best is some(best) {
+      if trials.hindsight is some(best) {
         <Card
           id="best"
           title="In hindsight"

@@ -10,7 +10,7 @@ import ../wording
 pub view WhatIf() {
   live lookahead = console.lab.policy.lookahead
 
-  <trials.Runner/>
+  <trials.Runner script={trials.as_set}/>
   <p class="intro">
     "Each square replays this whole day, with your shelf as it is now and "
     "{@lookahead.with_noun("batch", "batches")} at once. "
