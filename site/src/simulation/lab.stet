@@ -10,6 +10,7 @@ import ./changes { Defect, Submission, invent }
 import ./clock { Minute }
 import ./day { Day, Percent }
 import ./records { Change, Entry, Event, Outcome, Run }
+import ./replay { Script }
 import ./truth
 
 // Changes of policy that are this close together count as one.
@@ -82,6 +83,10 @@ pub type Lab {
         and @ledger.rejections == old @ledger.rejections
         and @ledger.accepted_count == old @ledger.accepted_count
     }
+  }
+  // So is the day that its report replays, whatever is then set for the next one.
+  claim every pub method {
+    if old @is_closed() { Script.as_played(self) == Script.as_played(old self) }
   }
   // The lab never changes the owner's settings by itself.
   claim every method except [set_required] { @ledger.required == old @ledger.required }

@@ -1,14 +1,17 @@
 // Whole days with an owner who interferes, each followed by the auditor.
 import random { Rng }
+import ../rules/evidence { ChangeId }
 import ../rules/phones { Model, Phone }
 import ../rules/plan { BatchSize, Lookahead, Policy, Retries }
 import ../rules/shelf { Duty }
 import ./audit { Audit, Step }
 import ./changes { Defect }
-import ./clock
+import ./clock { Minute }
 import ./day { Day, Percent, Scenario }
 import ./helpers { day_of }
 import ./lab { Lab }
+import ./replay { Script }
+import ./score { Score }
 import ./snags { Snag }
 
 type Arrival = Int where clock.opening <= it <= clock.last_submission
@@ -157,4 +160,77 @@ test "on any shelf, each snag is real, and the remedies get a bad change rejecte
 
   drain(edit audit)
   expect audit.lab.ledger.removed == [1] and audit.lab.ledger.accepted_count == 1
+}
+
+// What the owner did while the day was open, and when. A withdrawal names the change that it took.
+type Deed = step(Step) | withdrawal(ChangeId)
+
+// Takes steps at random until the lab closes, through the evening too. It returns the deeds.
+fn play_out(edit audit: Audit, seed: Int, may_set_policy: Bool) -> List<(Minute, Deed)> {
+  var deeds = List<(Minute, Deed)>(), rng = random.new(seed)
+  while not audit.lab.is_closed() {
+    if rng.below(2) == 0 {
+      audit.run_until(audit.lab.now + rng.between(1, 20))
+      continue
+    }
+
+    step = draw_step(edit rng)
+    if step is :set_policy(_) and not may_set_policy { continue }
+    removed_count = audit.lab.ledger.removed.size
+    audit.take_step(step)
+    deeds.push(
+      (
+        audit.lab.now,
+        match audit.lab.ledger.removed.get(removed_count) {
+          some(id) => :withdrawal(id)
+          none => :step(step)
+        },
+      )
+    )
+  }
+
+  deeds
+}
+
+test "if the policy never changed, the report's replay under it has exactly the day's figures" (
+  scenario: Scenario,
+  seed: u16,
+  policy: Policy,
+  after_closing: List<Step>,
+) {
+  var audit = Audit(Day.of(scenario, seed), policy: policy)
+  _ = play_out(edit audit, seed, false)
+  for step in after_closing { audit.take_step(step) }
+  expect Script.as_played(audit.lab).replay(policy) == Score.of(audit.lab)
+}
+
+test "the report's replay is the day that the same deeds would have made under another policy" (
+  scenario: Scenario,
+  seed: u16,
+  policy: Policy,
+  after_closing: List<Step>,
+) {
+  day = Day.of(scenario, seed)
+  var audit = Audit(day)
+  deeds = play_out(edit audit, seed, true)
+  lookahead = audit.lab.policy.lookahead
+  for step in after_closing { audit.take_step(step) }
+
+  var twin = Lab(Day { ..day, submissions: audit.lab.day.submissions }, policy: policy)
+  while not twin.is_closed() {
+    for (_, deed) in deeds.filter(((at, _)) => at == twin.now) {
+      match deed {
+        :withdrawal(id) => if twin.change(id).fate == :waiting { _ = twin.withdraw(id) }
+        :step(:assign(phone, duty)) => _ = twin.assign(phone, duty)
+        :step(:set_required(model, is_required)) => _ = twin.set_required(model, is_required)
+        :step(:set_flakiness(phone, percent)) => twin.set_flakiness(phone, percent)
+        :step(_) => {}
+      }
+    }
+
+    twin.tick()
+  }
+
+  script = Script.as_played(audit.lab)
+  expect script.replay(policy) == Score.of(twin) and script.lookahead == lookahead
 }
