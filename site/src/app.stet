@@ -18,11 +18,11 @@ import ./views/top_bar { TopBar }
 import ./views/what_if { WhatIf }
 
 // These choices are the owner's, and the log says "You" of each, so nothing but their own controls
-// can make them.
-claim never uses ledger.Ledger.set_required except [Settings]
+// can make them. A replay repeats them in a lab of its own, and gives back only a score.
+claim never uses ledger.Ledger.set_required except [Settings, replay.Script.replay]
 claim never uses lab.Lab.set_policy except [Settings, WhatIf]
-claim never uses lab.Lab.assign except [PhoneShelf, SnagAlert]
-claim never uses ledger.Ledger.withdraw except [Inspector]
+claim never uses lab.Lab.assign except [PhoneShelf, SnagAlert, replay.Script.replay]
+claim never uses ledger.Ledger.withdraw except [Inspector, replay.Script.replay]
 
 // Every day after the first is opened from a setup, whose required models it keeps.
 claim never uses lab.Lab.new except [console.first_lab, replay.Setup.open]

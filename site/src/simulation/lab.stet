@@ -9,7 +9,7 @@ import ../rules/shelf { Duty, Shelf }
 import ./changes { Defect, Submission, invent }
 import ./clock { Minute }
 import ./day { Day, Percent }
-import ./records { Change, Entry, Event, Outcome, Run }
+import ./records { Change, Choice, Entry, Event, Move, Opening, Outcome, Run }
 import ./replay { Script }
 import ./truth
 
@@ -30,6 +30,8 @@ pub type Lab {
   pub readonly runs: List<Run> = [],
   pub readonly active: List<Active> = [],
   pub readonly log: List<Entry> = [],
+  pub readonly opening: Opening,
+  pub readonly moves: List<Move> = [],
   // The phones take turns, so the one that started a run most recently is last.
   turns: List<Phone> = Phone.all,
   arrived_count: Size = 0,
@@ -142,6 +144,7 @@ pub fn Lab.new(
 
   var lab = Lab {
     rng: random.stream(day.seed, 1),
+    opening: Opening { policy, shelf, required, flakiness: day.flakiness },
     day,
     policy,
     shelf,
@@ -180,6 +183,7 @@ pub fn Lab.run_until(edit self, minute: Minute) {
 pub fn Lab.set_policy(edit self, policy: Policy) {
   if policy == @policy { return }
   @policy = policy
+  @record_move(:set_policy(policy))
   if @is_closed() { return }
 
   // Dragging a slider makes many changes in a row, and only the last is worth a line in the log.
@@ -193,6 +197,7 @@ pub fn Lab.set_policy(edit self, policy: Policy) {
 pub fn Lab.assign(edit self, phone: Phone, duty: Duty) -> Bool {
   if duty == @shelf.duty(phone) { return true }
   if not @shelf.assign(phone, duty) { return false }
+  @record_move(:assign(phone, duty))
   @apply_setting(:duty_set(phone, duty))
   true
 }
@@ -207,17 +212,21 @@ pub fn Lab.set_required(edit self, model: Model, is_required: Bool) -> Bool {
 
   if is_required == @ledger.required.has(model) { return true }
   if not @ledger.set_required(model, is_required) { return false }
+  @record_move(:set_required(model, is_required))
   @apply_setting(:required_set(model, is_required))
   true
 }
 
 pub fn Lab.set_flakiness(edit self, phone: Phone, percent: Percent) {
+  if percent == @day.flakiness[Int(phone)] { return }
   @day.flakiness[Int(phone)] = percent
+  @record_move(:set_flakiness(phone, percent))
 }
 
 // Adds a change to the day, so that a replay of the day has it too.
 pub fn Lab.submit(edit self, defect: Defect) {
   if @is_closed() { return }
+  @record_move(:submit)
 
   // The phones' luck comes from stream 1, and drawing from that would change the rest of the day.
   var rng = random.stream(@day.seed, 2 + @changes.size)
@@ -245,6 +254,9 @@ pub fn Lab.withdraw(edit self, id: ChangeId) -> Int? {
   position = try @ledger.line.find(id)
   if @is_closed() or not @ledger.withdraw(id) { return none }
   @changes[id - 1].settle(:withdrawn, @now)
+
+  // This may have just closed the lab, but it was open when the owner made the move.
+  @moves.push(Move { at: @now, choice: :withdraw(id) })
   @plan.drop_from(position)
   wasted = void_runs(edit @runs, id)
   @stop_pointless_runs()
@@ -381,6 +393,10 @@ fn Lab.stop_pointless_runs(edit self) {
 }
 
 fn Lab.note(edit self, take event: Event) { @log.push(Entry { at: @now, event }) }
+
+fn Lab.record_move(edit self, choice: Choice) {
+  if not @is_closed() { @moves.push(Move { at: @now, choice }) }
+}
 
 // A setting that's changed after closing is for the next day, so it isn't part of this one's story.
 fn Lab.apply_setting(edit self, take event: Event) {

@@ -1,10 +1,11 @@
-// What the lab remembers about each change and each run, and its log.
+// What the lab remembers about each change and each run, and its log, and how the owner played.
 import ../rules/evidence { ChangeId }
 import ../rules/phones { Model, Phone }
 import ../rules/plan { Policy }
-import ../rules/shelf { Duty }
+import ../rules/shelf { Duty, Shelf }
 import ./changes { Submission }
 import ./clock { Minute }
+import ./day { Percent }
 
 // An acceptance and a rejection give their places in the ledger's lists, where their evidence is.
 pub type Fate = waiting | accepted(acceptance: Size) | rejected(rejection: Size) | withdrawn
@@ -63,3 +64,18 @@ pub type Event =
   | required_set(Model, Bool)
 
 pub data Entry { at: Minute, event: Event }
+
+// The owner's settings at 09:00, before any move.
+pub data Opening { policy: Policy, shelf: Shelf, required: List<Model>, flakiness: List<Percent> }
+  where not required.is_empty()
+
+pub type Choice =
+  | submit
+  | withdraw(ChangeId)
+  | set_policy(Policy)
+  | assign(Phone, Duty)
+  | set_required(Model, Bool)
+  | set_flakiness(Phone, Percent)
+
+// Something that the owner did while the day was open. Unlike the log, the moves leave nothing out.
+pub data Move { at: Minute, choice: Choice }

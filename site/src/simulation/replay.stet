@@ -5,6 +5,7 @@ import ../rules/shelf { Shelf }
 import ./clock
 import ./day { Day }
 import ./lab { Lab }
+import ./records { Move, Opening }
 import ./score { Score }
 
 // Everything that a lab starts its day with, apart from its policy.
@@ -23,18 +24,43 @@ pub fn Setup.open(self, policy: Policy) -> Lab {
 }
 
 // A day to replay under other policies. Its trials all have `lookahead` batches at once.
-pub data Script { setup: Setup, lookahead: plan.Lookahead }
+pub data Script { setup: Setup, moves: List<Move> = [], lookahead: plan.Lookahead }
 
 // The day with the settings as they are now, which is what "What if?" replays.
 pub fn Script.as_set(lab: Lab) -> Script {
   Script { setup: Setup.of(lab), lookahead: lab.policy.lookahead }
 }
 
-// The day that the closing report replays.
-pub fn Script.as_played(lab: Lab) -> Script { Script.as_set(lab) }
+// The day as the owner played it, which is what the closing report replays.
+pub fn Script.as_played(lab: Lab) -> Script {
+  Opening { policy, shelf, required, flakiness } = lab.opening
+  last_policy = match lab.moves.last_where(move => move.choice is :set_policy(_))?.choice {
+    some(:set_policy(chosen)) => chosen
+    else => policy
+  }
+
+  Script {
+    setup: Setup { day: Day { ..lab.day, flakiness }, shelf, required },
+    moves: lab.moves,
+    lookahead: last_policy.lookahead,
+  }
+}
 
 pub fn Script.replay(self, policy: Policy) -> Score {
   var lab = @setup.open(policy)
+  for move in @moves {
+    lab.run_until(move.at)
+    match move.choice {
+      // The day already has what was submitted, and the policy is the one thing that differs.
+      :submit | :set_policy(_) => {}
+      // The lab refuses this if the change has been settled by now.
+      :withdraw(id) => _ = lab.withdraw(id)
+      :assign(phone, duty) => _ = lab.assign(phone, duty)
+      :set_required(model, is_required) => _ = lab.set_required(model, is_required)
+      :set_flakiness(phone, percent) => lab.set_flakiness(phone, percent)
+    }
+  }
+
   lab.run_until(clock.midnight)
   Score.of(lab)
 }

@@ -56,3 +56,17 @@ test "a replay waits for a change that was submitted by hand after 17:00" {
   again.run_until(clock.midnight)
   expect again.changes.size == 221 and again.now == 23 * 60 + 8
 }
+
+test "a withdrawal that closes the lab is replayed, unless the change has been settled by then" {
+  var lab = Lab(Day.of(:empty, 1), policy: one_at_a_time(0))
+  lab.run_until(clock.last_submission - 1)
+  lab.submit(:sound)
+  lab.submit(:sound)
+  lab.run_until(clock.last_submission + 10)
+  expect lab.withdraw(2) is not none and lab.is_closed()
+
+  // In one batch, both are accepted at 17:07.
+  script = Script.as_played(lab)
+  expect script.replay(lab.policy) == Score.of(lab) and Score.of(lab).accepted == 1
+  expect script.replay(Policy {}).accepted == 2
+}

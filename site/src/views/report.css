@@ -1,7 +1,7 @@
 .report {
   display: grid;
   flex: 1;
-  grid-template-rows: auto 1fr auto;
+  grid-template-rows: auto 1fr auto auto;
   gap: 0.7rem;
   margin-top: 0.3rem;
   padding-top: 0.8rem;

@@ -26,6 +26,10 @@ pub view Report() {
         <div class="outcome skeleton"></div>
       }
     </div>
+    <p id="replayed" class="muted">
+      "Both replays keep your day's withdrawals, duties, required models and flakiness, each from "
+      "the minute that you chose it. Only the policy differs."
+    </p>
     <div class="row">
       <button class="primary" on.click={console.open_day(console.scenario, console.day_number + 1)}>
         "Open the next day"

@@ -104,3 +104,25 @@ test "the report's replays don't test the changes that were withdrawn" {
     expect tab.texts(css("#{card} p"))[..2] == ["8 min average wait", "0 wasted runs"]
   }
 }
+
+test "the report says what it replays, and \"What if?\" and a second try use the settings of now" {
+  tab = open_empty_lab()
+  submit(tab, [good, good])
+  withdraw(tab, 2)
+  tab.type("Batch size", "1")
+  tab.type("Batches at once", "2")
+  tab.click("Finish the day")
+  tab.click("Dodo")
+  tab.type("Batches at once", "1")
+  tab.click("What if?")
+  wait(1s)
+  expect tab.has_text(css("#replayed"), "Only the policy differs.")
+  expect tab.texts(css(".outcome b")) == ["8 min", "8 min", "8 min"]
+  expect tab.texts(css("#best small")) == ["batches of 1, 2 at once, with 0 retries"]
+
+  // With #2 back and no Dodo, the two wait 6 and 12 minutes.
+  expect tab.texts(css(".square[aria-pressed=true] b")) == ["9 min"]
+  tab.click("Try this day again")
+  tab.click("Finish the day")
+  expect tab.texts(css("#yours b")) == ["9 min"]
+}
