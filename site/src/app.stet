@@ -1,3 +1,4 @@
+import widgets/dialog
 import widgets/shortcuts
 import widgets/tooltips
 import ./commands
@@ -26,6 +27,13 @@ claim never uses ledger.Ledger.withdraw except [Inspector, replay.Script.replay]
 
 // Every day after the first is opened from a setup, whose required models it keeps.
 claim never uses lab.Lab.new except [console.first_lab, replay.Setup.open]
+
+// A day that's being played is never replaced unless the owner has said yes.
+claim before console.replace_lab {
+  lab.Lab.is_being_played returned false or dialog.confirm returned true
+}
+
+claim never uses replay.Setup.open except [console.replace_lab, replay.Script.replay]
 
 view Page() {
   var listener = shortcuts.Listener()

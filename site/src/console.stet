@@ -62,14 +62,16 @@ pub fn step() {
 
 pub fn finish_day() { @lab.run_until(clock.midnight) }
 
-// The owner's settings carry over to whichever day is opened next.
-pub fn replay_day() { @lab = Setup.of(@lab).open(@lab.policy) }
+pub fn replay_day() { replace_lab(@lab.day) }
 
 pub fn open_day(chosen: Scenario, number: Int) {
   @scenario = chosen
   @day_number = number
-  @lab = Setup { ..Setup.of(@lab), day: Day.of(chosen, number) }.open(@lab.policy)
+  replace_lab(Day.of(chosen, number))
 }
+
+// The owner's settings carry over to whichever day is opened next.
+fn replace_lab(take day: Day) { @lab = Setup { ..Setup.of(@lab), day }.open(@lab.policy) }
 
 pub fn set_policy(policy: Policy) { @lab.set_policy(policy) }
 

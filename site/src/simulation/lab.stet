@@ -90,6 +90,17 @@ pub type Lab {
   claim every pub method {
     if old @is_closed() { Script.as_played(self) == Script.as_played(old self) }
   }
+  // While the lab is open, no setting changes and nothing is submitted without a move to show for
+  // it. No move is forgotten.
+  claim every pub method {
+    old @is_closed()
+      or @moves.size > old @moves.size
+      or (@day == old @day
+        and @policy == old @policy
+        and identical(@shelf, old @shelf)
+        and @ledger.required == old @ledger.required)
+  }
+  claim every method { @moves.starts_with(old @moves) }
   // The lab never changes the owner's settings by itself.
   claim every method except [set_required] { @ledger.required == old @ledger.required }
   claim every method except [set_policy] { @policy == old @policy }
@@ -164,9 +175,14 @@ pub fn Lab.is_closed(self) -> Bool {
   @now >= clock.midnight or (has_all and @ledger.waiting().is_empty())
 }
 
+// Whether leaving the day now would lose something that the owner has done in it.
+pub fn Lab.is_being_played(self) -> Bool { not @is_closed() and not @moves.is_empty() }
+
 // The lab acts on the owner's settings as a minute begins, so those that are changed while the
 // clock is stopped take effect together.
 pub fn Lab.tick(edit self) {
+  claim @moves == old @moves
+
   if @is_closed() { return }
   @reach_verdicts()
   @dispatch()
@@ -249,6 +265,7 @@ pub fn Lab.withdraw(edit self, id: ChangeId) -> Int? {
     identical(self, old self)
   } else {
     @ledger.removed == old @ledger.removed + [id]
+      and @moves == old @moves + [Move { at: @now, choice: :withdraw(id) }]
   }
 
   position = try @ledger.line.find(id)
