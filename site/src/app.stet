@@ -54,8 +54,9 @@ view Page() {
     match console.dialog {
       some(:inspector(id)) => <Inspector id={id}/>
       some(:guide) => <Guide/>
-      none => {}
+      some(:question) | none => {}
     }
+    <dialog.ConfirmDialog/>
     <tooltips.Tooltips/>
   </div>
 }

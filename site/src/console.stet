@@ -1,4 +1,5 @@
 // The page's state, and everything that the owner can do to it.
+import widgets/dialog { confirm }
 import ./rules/evidence { ChangeId }
 import ./rules/phones { Model, Phone }
 import ./rules/plan { Policy }
@@ -16,7 +17,7 @@ pub table Speed | minutes_a_second: Int {
   racing        | 16
 }
 
-pub type Dialog = inspector(ChangeId) | guide
+pub type Dialog = inspector(ChangeId) | guide | question
 
 pub var scenario = Scenario.ordinary
 pub var day_number = 1
@@ -62,9 +63,31 @@ pub fn step() {
 
 pub fn finish_day() { @lab.run_until(clock.midnight) }
 
-pub fn replay_day() { replace_lab(@lab.day) }
+// Returns true if the owner goes ahead. `decline` is the harmless answer, and has the focus.
+fn ask(title: Str, detail: Str, accept: Str, decline: Str) -> Bool {
+  @dialog = :question
+  answer =
+    await confirm(title, detail: detail, accept: accept, decline: decline, is_destructive: true)
+  @dialog = none
+  answer
+}
 
-pub fn open_day(chosen: Scenario, number: Int) {
+fn may_leave_day(title: Str, detail: Str) -> Bool {
+  not @lab.is_being_played() or await ask(title, detail, "Leave it", "Keep this day")
+}
+
+pub action replay_day() {
+  skip if running
+
+  detail = "It starts again at 09:00, with your settings and the changes that you submitted. Its runs, verdicts and log will be lost."
+  if await may_leave_day("Leave this day, and replay it?", detail) { replace_lab(@lab.day) }
+}
+
+pub action open_day(chosen: Scenario, number: Int) {
+  skip if running
+
+  detail = "Your settings carry over, but this day's changes, runs, verdicts and log will be lost."
+  if not await may_leave_day("Leave this day for {chosen.title}, Day {number}?", detail) { return }
   @scenario = chosen
   @day_number = number
   replace_lab(Day.of(chosen, number))

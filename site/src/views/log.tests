@@ -43,6 +43,7 @@ test "a new day's log doesn't repeat a choice that was made the day before" {
   expect tab.count(css(".field .setting")) == 2
 
   tab.click(each("Another day", "Replay this day"))
+  tab.click("Leave it")
   expect tab.is_visible("Nothing has happened yet.") and tab.count(css(".field .setting")) == 0
   expect not tab.is_checked("Dodo")
 }
