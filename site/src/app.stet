@@ -5,6 +5,7 @@ import ./commands
 import ./console
 import ./rules/ledger
 import ./simulation/lab
+import ./simulation/objections
 import ./simulation/replay
 import ./views/guide { Guide }
 import ./views/history { History }
@@ -34,6 +35,13 @@ claim before console.replace_lab {
 }
 
 claim never uses replay.Setup.open except [console.replace_lab, replay.Script.replay]
+
+// Nor is a model dropped without a yes, while a failure on it counts against a waiting stack.
+claim before console.apply_required(model, is_required) {
+  is_required or objections.find(_, model) returned [] or dialog.confirm returned true
+}
+
+claim never uses ledger.Ledger.set_required except [console.apply_required, replay.Script.replay]
 
 view Page() {
   var listener = shortcuts.Listener()

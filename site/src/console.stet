@@ -98,8 +98,10 @@ fn replace_lab(take day: Day) { @lab = Setup { ..Setup.of(@lab), day }.open(@lab
 
 pub fn set_policy(policy: Policy) { @lab.set_policy(policy) }
 
+pub fn set_required(model: Model, is_required: Bool) { apply_required(model, is_required) }
+
 // The page disables the choices that the lab would refuse, so these two have nothing to report.
-pub fn set_required(model: Model, is_required: Bool) { _ = @lab.set_required(model, is_required) }
+fn apply_required(model: Model, is_required: Bool) { _ = @lab.set_required(model, is_required) }
 
 pub fn assign(phone: Phone, duty: Duty) { _ = @lab.assign(phone, duty) }
 
