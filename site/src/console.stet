@@ -8,8 +8,10 @@ import ./simulation/changes { Defect }
 import ./simulation/clock
 import ./simulation/day { Day, Percent, Scenario }
 import ./simulation/lab { Lab }
+import ./simulation/objections
 import ./simulation/replay { Setup }
 import ./simulation/score { Score }
+import ./wording
 
 pub table Speed | minutes_a_second: Int {
   slow          | 1
@@ -98,7 +100,18 @@ fn replace_lab(take day: Day) { @lab = Setup { ..Setup.of(@lab), day }.open(@lab
 
 pub fn set_policy(policy: Policy) { @lab.set_policy(policy) }
 
-pub fn set_required(model: Model, is_required: Bool) { apply_required(model, is_required) }
+pub action set_required(model: Model, is_required: Bool) {
+  skip if running
+
+  if is_required or await may_drop(model) { apply_required(model, is_required) }
+}
+
+fn may_drop(model: Model) -> Bool {
+  failures = objections.find(@lab, model)
+  if failures.is_empty() { return true }
+  detail = wording.of_objection(failures, @lab.ledger.accepted_count)
+  await ask("Stop requiring the {model.title}?", detail, "Drop it", "Keep requiring it")
+}
 
 // The page disables the choices that the lab would refuse, so these two have nothing to report.
 fn apply_required(model: Model, is_required: Bool) { _ = @lab.set_required(model, is_required) }

@@ -1,5 +1,6 @@
 // The sentences in which the console tells what the lab has done.
-import ./rules/evidence { ChangeId }
+import ./rules/evidence { ChangeId, Result }
+import ./rules/phones { Phone }
 import ./rules/plan { Policy }
 import ./simulation/lab { Lab }
 import ./simulation/records { Change, Event, Run }
@@ -29,6 +30,14 @@ pub fn of_snag(snag: Snag) -> Text {
       "No {model.title} is plugged in, so a stack that hasn't passed on one yet can't be accepted."
     :one_witness(change, phone) => "#{change} keeps failing, but only on {phone.title}. It can't be rejected without a second phone."
   }
+}
+
+// The failures are all of one stack on one model, and `base` of its changes have been accepted.
+pub fn of_objection(failures: [Result], base: Size) -> Text {
+  stack = span(failures[0].stack[base..])
+  phones = Phone.all.filter(phone => failures.any(failure => failure.phone == phone))
+  "The stack {stack} has failed on {phones.map(phone => phone.title).join(" and ")}. "
+    + "Without this model it may be accepted, even if it has a bug."
 }
 
 pub fn of_policy(policy: Policy) -> Text {

@@ -1,5 +1,5 @@
-import test_tabs { BrowserTab, css }
-import ./helpers { open_empty_lab, step, submit }
+import test_tabs { BrowserTab, css, wait }
+import ./helpers { good, open_empty_lab, open_frame_up, step, submit }
 
 with test_tabs
 
@@ -39,4 +39,45 @@ test "a model that has failed nothing is dropped at once" {
   tab = open_dodo_bug(minutes)
   tab.click(model)
   expect tab.count(css("dialog")) == 0 and not tab.is_checked(model)
+}
+
+test "the question names the shortest stack that has failed, and each of its phones once" {
+  tab = open_empty_lab()
+  submit(tab, [good])
+  step(tab, 8)
+  tab.type("Batch size", "2")
+  tab.type("Retries", "3")
+  tab.type("Duty of Lark 3", "In drawer")
+  submit(tab, [good, "One that's broken on the Lark", good])
+
+  // Each Lark fails one of the two stacks at 09:12, the other at 09:16, and one again at 09:20.
+  step(tab, 12)
+  expect tab.texts(css(".lamp.struck small")) == ["×3", "×3"]
+  tab.click("Lark")
+  expect tab.has_text(css("dialog"), "The stack #2–3 has failed on Lark 1 and Lark 2. ")
+}
+
+test "a failure that a pass has overruled raises no question" {
+  tab = open_frame_up()
+  tab.type("Retries", "1")
+  tab.type("Flakiness of Lark 2", "0")
+  for number in 1..=3 { tab.type("Duty of Dodo {number}", "In drawer") }
+  step(tab, 4)
+  tab.click("Lark")
+  tab.click("Keep requiring it")
+  step(tab, 4)
+  tab.click("Lark")
+  expect tab.count(css("dialog")) == 0 and not tab.is_checked("Lark")
+  expect tab.texts(css("#waiting .amount")) == ["1"]
+}
+
+test "the clock waits for the answer about a model" {
+  tab = open_dodo_bug(8)
+  tab.click("Play")
+  tab.click("Dodo")
+  wait(10s)
+  tab.press("escape")
+  expect tab.texts(css("#time")) == ["09:08"]
+  wait(2100ms)
+  expect tab.texts(css("#time")) == ["09:10"]
 }
