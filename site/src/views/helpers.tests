@@ -27,6 +27,7 @@ pub fn withdraw(tab: BrowserTab, id: Int) {
 
 pub const good = "A good one"
 pub const broken = "One that's broken everywhere"
+pub const pair = "Two that only fail together"
 
 // One batch of four, whose third change is broken. It's split at 09:04, #1 and #2 are accepted at
 // 09:12, #3 is rejected at 09:18, and #4 is accepted at 09:26.

@@ -1,5 +1,7 @@
-import test_tabs { css, open_tab, wait }
-import ./helpers { good, open_empty_lab, open_every_fate, open_frame_up, open_hunt, step, submit }
+import test_tabs { BrowserTab, css, open_tab, wait }
+import ./helpers {
+  good, open_empty_lab, open_every_fate, open_frame_up, open_hunt, pair, step, submit,
+}
 
 with test_tabs
 
@@ -105,4 +107,32 @@ test "a stack's name leaves out a change that was withdrawn from its middle" {
   expect tab.texts(css(".runs li > :nth-child(3)"))
     == ["#1–4", "#1–4", "#1–4", "#1–2, #4", "#1–2, #4", "#1–2, #4"]
   expect tab.texts(css("#log .words"))[0] == "Accepted 3 changes, #1–2, #4."
+}
+
+fn truth_of(tab: BrowserTab, id: Int) -> List<Text> {
+  tab.click("Change {id}")
+  truth = tab.texts(css("#truth"))
+  tab.click("Close")
+  truth
+}
+
+fn open_one_at_a_time(choices: [Str]) -> BrowserTab {
+  tab = open_empty_lab()
+  tab.type("Batch size", "1")
+  tab.type("Batches at once", "1")
+  submit(tab, choices)
+  tab
+}
+
+test "half of a clash names the other only under the X-ray, or once both are settled" {
+  tab = open_one_at_a_time([pair])
+  step(tab, 8)
+  expect truth_of(tab, 1) == ["It's fine by itself."]
+  tab.click("X-ray")
+  expect truth_of(tab, 1) == ["It's fine by itself, but fails together with #2."]
+  tab.click("X-ray")
+
+  step(tab, 6)
+  expect truth_of(tab, 1) == ["It's fine by itself, but fails together with #2."]
+  expect truth_of(tab, 2) == ["It's fine by itself, but fails together with #1."]
 }
