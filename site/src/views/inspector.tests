@@ -1,6 +1,6 @@
 import test_tabs { BrowserTab, css, open_tab, wait }
 import ./helpers {
-  good, open_empty_lab, open_every_fate, open_frame_up, open_hunt, pair, step, submit,
+  good, open_empty_lab, open_every_fate, open_frame_up, open_hunt, pair, step, submit, withdraw,
 }
 
 with test_tabs
@@ -135,4 +135,52 @@ test "half of a clash names the other only under the X-ray, or once both are set
   step(tab, 6)
   expect truth_of(tab, 1) == ["It's fine by itself, but fails together with #2."]
   expect truth_of(tab, 2) == ["It's fine by itself, but fails together with #1."]
+}
+
+type Ending = accepted | framed | withdrawn | other_withdrawn | other_stuck
+
+// Settles one of #1 and #2, and gives all that the page then shows of them without the X-ray.
+fn all_that_shows(choices: [Str], ending: Ending) -> List<Text> {
+  tab = open_one_at_a_time(choices)
+  match ending {
+    :accepted => step(tab, 8)
+    :framed => {
+      tab.click("X-ray")
+      for phone in ["Lark 1", "Lark 2"] { tab.type("Flakiness of {phone}", "100") }
+      tab.click("X-ray")
+      step(tab, 8)
+    }
+    :withdrawn => withdraw(tab, 1)
+    :other_withdrawn => withdraw(tab, 2)
+    :other_stuck => {
+      step(tab, 8)
+      for model in ["Lark", "Heron", "Dodo"] {
+        for number in 1..=3 { tab.type("Duty of {model} {number}", "In drawer") }
+      }
+
+      tab.click("Finish the day")
+      wait(1s)
+    }
+  }
+
+  expect tab.texts(css("#waiting .amount")) == ["1"]
+  var shown: List<Text> = [tab.screen()]
+  for id in tab.texts(css(".change")) {
+    shown.push(tab.attribute(css(".change", text: id), "class") else "")
+    tab.click("Change {id}")
+    shown.push(tab.screen())
+    tab.click("Close")
+  }
+
+  tab.close()
+  shown
+}
+
+test "while its other half waits, nothing tells half of a clash from a good change" {
+  ending = Ending.all[each(0..Ending.all.size)]
+  shown = all_that_shows([pair], ending)
+  expect shown == all_that_shows([good, good], ending)
+
+  // That would be untrue of the half.
+  expect not shown.any(screen => screen.contains("nothing wrong"))
 }
