@@ -87,18 +87,30 @@ pub fn of_outcome(run: Run, has_xray: Bool) -> Text {
   words
 }
 
-// What the simulation knows about a change.
-pub fn of_truth(change: Change, lab: Lab) -> Text {
-  if score.is_wronged(change, lab) { return "It was innocent. There was nothing wrong with it." }
-  match change.submission.defect {
-    :sound => "There's nothing wrong with it."
+// What the simulation knows about a change. Without the X-ray, a clash is a secret until both
+// halves are settled, so a good change and a secret half get the same words, which are true of
+// both.
+pub fn of_truth(change: Change, lab: Lab, has_xray: Bool) -> Text {
+  is_wronged = score.is_wronged(change, lab)
+  if is_wronged and has_xray and change.submission.defect == :sound {
+    return "It was innocent. There was nothing wrong with it."
+  }
+
+  words = match change.submission.defect {
+    :sound if has_xray => "There's nothing wrong with it."
     :broken => "It's broken on every model."
     :broken_on(model) if score.is_shipped_bug(change) =>
       "It's broken on the {model.title}, which wasn't required, so the bug got through."
     :broken_on(model) => "It's broken, but only on the {model.title}."
-    :clash(_) => match truth.partner_of(change.id, lab.changes) {
-      some(partner) => "It's fine by itself, but fails together with #{partner}."
-      none => "It's fine by itself, but will fail together with a change that's yet to come."
-    }
+    :clash(_)
+      if has_xray or truth.is_pair_settled(change.id, lab.changes) => match truth.partner_of(
+        change.id, lab.changes,
+      ) {
+        some(partner) => "It's fine by itself, but fails together with #{partner}."
+        none => "It's fine by itself, but will fail together with a change that's yet to come."
+      }
+    :sound | :clash(_) => "It's fine by itself."
   }
+
+  if is_wronged { "It was innocent. {words}" } else { words }
 }

@@ -1,3 +1,7 @@
+import ./simulation/changes { Submission }
+import ./simulation/clock
+import ./simulation/day { Day }
+
 // The numbers that a reader would take a name such as "#1–2, #4" to mean.
 fn read_back(name: Str) -> List<ChangeId> {
   var ids = List<ChangeId>()
@@ -18,4 +22,35 @@ test "a name stands for exactly the changes that it was given" (first: u8, are_k
   }
 
   expect read_back(span(ids)) == ids
+}
+
+test "without the X-ray, a settled half names the other only once that has come and been settled" (
+  number: u8,
+) {
+  var lab = Lab(Day.of(:refactor, number))
+  while not lab.is_closed() {
+    lab.run_until(lab.now + 5)
+    for half in lab.changes {
+      if half.submission.defect is not :clash(_) or half.fate == :waiting { continue }
+      other = lab.changes.first_where(
+        change => change.id != half.id and change.submission.defect == half.submission.defect
+      )
+      words = of_truth(half, lab, false)
+      if other is some(partner) and partner.fate != :waiting {
+        expect words.ends_with("fails together with #{partner.id}.")
+      } else {
+        good = Change { ..half, submission: Submission { ..half.submission, defect: :sound } }
+        expect words == of_truth(good, lab, false)
+      }
+    }
+  }
+}
+
+test "a half whose other is yet to come says so only under the X-ray" {
+  half = Submission { at: clock.opening, title: "", author: "", defect: :clash(0) }
+  var lab = Lab(Day { submissions: [half, Submission { ..half, at: 600 }] })
+  lab.run_until(590)
+  expect of_truth(lab.change(1), lab, false) == "It's fine by itself."
+  expect of_truth(lab.change(1), lab, true)
+    == "It's fine by itself, but will fail together with a change that's yet to come."
 }

@@ -22,6 +22,12 @@ pub fn partner_of(id: ChangeId, changes: [Change]) -> ChangeId? {
   changes.first_where(other => other.id != id and other.submission.defect == defect)?.id
 }
 
+// Whether this change and the one that it clashes with have both been submitted and settled.
+pub fn is_pair_settled(id: ChangeId, changes: [Change]) -> Bool {
+  partner = partner_of(id, changes) else return false
+  changes[id - 1].fate != :waiting and changes[partner - 1].fate != :waiting
+}
+
 // Whether there's nothing wrong with the change on top of the stack, on any model.
 pub fn is_innocent(stack: [ChangeId], changes: [Change]) -> Bool {
   not Model.all.any(model => breaks(stack, stack.size - 1, model, changes))

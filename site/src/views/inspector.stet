@@ -21,7 +21,8 @@ pub view Inspector(id: ChangeId) {
     <Verdict change={change}/>
     if console.has_xray or change.fate != :waiting {
       <p class="truth">
-        <Icon name={icons.scan_eye}/><span id="truth">{wording.of_truth(change, console.lab)}</span>
+        <Icon name={icons.scan_eye}/>
+        <span id="truth">{wording.of_truth(change, console.lab, console.has_xray)}</span>
       </p>
     }
     <Runs id={id}/>

@@ -137,6 +137,19 @@ test "half of a clash names the other only under the X-ray, or once both are set
   expect truth_of(tab, 2) == ["It's fine by itself, but fails together with #1."]
 }
 
+test "an innocent half of a clash is called one, and names the other once that's settled too" {
+  tab = open_frame_up()
+  withdraw(tab, 1)
+  tab.click("X-ray")
+  tab.type("Batch size", "1")
+  tab.type("Batches at once", "1")
+  submit(tab, [pair])
+  step(tab, 8)
+  expect truth_of(tab, 2) == ["It was innocent. It's fine by itself."]
+  withdraw(tab, 3)
+  expect truth_of(tab, 2) == ["It was innocent. It's fine by itself, but fails together with #3."]
+}
+
 type Ending = accepted | framed | withdrawn | other_withdrawn | other_stuck
 
 // Settles one of #1 and #2, and gives all that the page then shows of them without the X-ray.
@@ -158,8 +171,9 @@ fn all_that_shows(choices: [Str], ending: Ending) -> List<Text> {
         for number in 1..=3 { tab.type("Duty of {model} {number}", "In drawer") }
       }
 
+      // This doesn't wait for "In hindsight", whose replays test the other half, and rightly
+      // differ.
       tab.click("Finish the day")
-      wait(1s)
     }
   }
 
