@@ -198,3 +198,21 @@ test "while its other half waits, nothing tells half of a clash from a good chan
   // That would be untrue of the half.
   expect not shown.any(screen => screen.contains("nothing wrong"))
 }
+
+// Opens a change and withdraws it, by the keyboard alone.
+fn withdraw_by_keys(tab: BrowserTab, chip: Str) {
+  tab.press_in(chip, "enter")
+  tab.press("shift+tab")
+  expect tab.is_focused("Withdraw it")
+  tab.press("enter")
+}
+
+test "after a withdrawal the focus goes to Close, and then to the change's chip" {
+  tab = open_empty_lab()
+  submit(tab, [good, good, good])
+  step(tab, 2)
+  withdraw_by_keys(tab, "Change 2")
+  expect tab.is_focused("Close")
+  tab.press("enter")
+  expect tab.is_focused("Change 2")
+}
