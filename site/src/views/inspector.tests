@@ -216,3 +216,53 @@ test "after a withdrawal the focus goes to Close, and then to the change's chip"
   tab.press("enter")
   expect tab.is_focused("Change 2")
 }
+
+type Place = batch | up_next | changes_table | last_of_the_day
+
+test "wherever a change is withdrawn from, and however its dialog closes, its chip gets the focus" {
+  set_time_limit(120s)
+  place = Place.all[each(0..Place.all.size)]
+  tab = open_empty_lab()
+  submit(tab, [good, good])
+  match place {
+    :batch => step(tab, 2)
+    :up_next => {}
+    :changes_table => tab.click("Changes")
+    :last_of_the_day => {
+      withdraw(tab, 1)
+      for number in 1..=3 { tab.type("Duty of Dodo {number}", "In drawer") }
+      tab.click("16×")
+      tab.click("Play")
+      wait(31s)
+      tab.click("Pause")
+    }
+  }
+
+  chip = css(if place == :changes_table { "td .change" } else { ".stacks .change" }, text: "2")
+  withdraw_by_keys(tab, chip)
+  expect tab.is_focused("Close")
+  tab.press(each("enter", "escape"))
+  expect tab.is_focused(chip) and tab.count(css(".report")) == Int(place == :last_of_the_day)
+}
+
+test "the queue gets the focus if the withdrawn change's chip isn't shown" {
+  set_time_limit(120s)
+
+  // The lane puts a minute's withdrawals in the order of their numbers. It holds 21, and at 390
+  // wide it has room for 6.
+  (width, others) = each((1440, 21), (390, 6))
+  tab = open_empty_lab()
+  tab.resize(width, 900)
+  submit(tab, ["Ten good ones", "Ten good ones", "Ten good ones"])
+  for id in 2..2 + others { withdraw(tab, id) }
+  withdraw_by_keys(tab, "Change 1")
+  tab.press("enter")
+  expect tab.is_focused(css("section.stacks"))
+}
+
+test "closing a change without withdrawing it gives the focus back to its chip" {
+  tab = open_hunt()
+  tab.press_in("Change 3", "enter")
+  tab.press(each("enter", "escape"))
+  expect tab.is_focused("Change 3")
+}
