@@ -1,5 +1,6 @@
 // One change's file: its verdict, the evidence for that, and every run that included it.
 import icons { Icon }
+import page
 import widgets/dialog { Dialog }
 import ../console
 import ../rules/evidence { ChangeId, Result }
@@ -10,7 +11,7 @@ import ../wording
 pub view Inspector(id: ChangeId) {
   change = console.lab.changes.get(id - 1) else return
 
-  <Dialog class="inspector" aria-labelledby="inspector-title" on.close={console.close_dialog()}>
+  <Dialog class="inspector" aria-labelledby="inspector-title" on.close={close(id)}>
     <hgroup>
       <h2 id="inspector-title">"#{id} {change.submission.title}"</h2>
       <p id="byline">
@@ -28,11 +29,35 @@ pub view Inspector(id: ChangeId) {
     <Runs id={id}/>
     <footer>
       if change.fate == :waiting and not console.is_closed {
-        <button class="danger" on.click={console.withdraw(id)}>"Withdraw it"</button>
+        <button class="danger" on.click={withdraw_and_refocus(id)}>"Withdraw it"</button>
       }
-      <button autofocus on.click={console.close_dialog()}>"Close"</button>
+      <button id="inspector-close" autofocus on.click={close(id)}>"Close"</button>
     </footer>
   </Dialog>
+}
+
+fn withdraw_and_refocus(id: ChangeId) {
+  console.withdraw(id)
+  Window.focus("inspector-close")
+}
+
+// The browser gives the focus back to the chip that opened the dialog, unless a withdrawal has
+// taken that away.
+action close(id: ChangeId) {
+  restart if running
+
+  console.close_dialog()
+  await next_draw()
+  chip = ".change[aria-label='Change {id}']"
+  if Window.find(chip, "").any(((_, has_focus)) => has_focus) { return }
+  settled = "#settled {chip}"
+  if is_in_sight(settled) { Window.focus_match(settled, 0) } else { Window.focus("queue") }
+}
+
+// The lane of settled changes always has room for its last chip, and clips others at its left end.
+fn is_in_sight(chip: Str) -> Bool {
+  if not Window.find("{chip}:last-child", "").is_empty() { return true }
+  page.rect(chip) is some(box) and page.rect("#settled .chips") is some(lane) and box.x >= lane.x
 }
 
 view Verdict(change: Change) {

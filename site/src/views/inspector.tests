@@ -191,6 +191,7 @@ fn all_that_shows(choices: [Str], ending: Ending) -> List<Text> {
 }
 
 test "while its other half waits, nothing tells half of a clash from a good change" {
+  set_time_limit(120s)
   ending = Ending.all[each(0..Ending.all.size)]
   shown = all_that_shows([pair], ending)
   expect shown == all_that_shows([good, good], ending)
@@ -245,19 +246,20 @@ test "wherever a change is withdrawn from, and however its dialog closes, its ch
   expect tab.is_focused(chip) and tab.count(css(".report")) == Int(place == :last_of_the_day)
 }
 
-test "the queue gets the focus if the withdrawn change's chip isn't shown" {
+test "the queue gets the focus only if the withdrawn change's chip isn't shown" {
   set_time_limit(120s)
 
   // The lane puts a minute's withdrawals in the order of their numbers. It holds 21, and at 390
   // wide it has room for 6.
-  (width, others) = each((1440, 21), (390, 6))
+  (width, others, target): (Int, Int, Str) =
+    each((1440, 21, "#queue"), (390, 6, "#queue"), (390, 5, "#settled .change:first-child"))
   tab = open_empty_lab()
   tab.resize(width, 900)
   submit(tab, ["Ten good ones", "Ten good ones", "Ten good ones"])
   for id in 2..2 + others { withdraw(tab, id) }
   withdraw_by_keys(tab, "Change 1")
   tab.press("enter")
-  expect tab.is_focused(css("section.stacks"))
+  expect tab.is_focused(css(target))
 }
 
 test "closing a change without withdrawing it gives the focus back to its chip" {

@@ -15,7 +15,7 @@ const unbatched_shown = 19
 const least_labeled = 3
 
 pub view Stacks() {
-  <section class="panel stacks" aria-labelledby="stacks-title">
+  <section id="queue" tabindex="-1" class="panel stacks" aria-labelledby="stacks-title">
     <header>
       <h2 id="stacks-title">"The queue"</h2>
       <p>"Each batch is tested on top of the ones ahead of it. Click a change for its story."</p>
