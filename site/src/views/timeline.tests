@@ -1,4 +1,4 @@
-import test_tabs { css }
+import test_tabs { BoundingBox, css, open_tab }
 import ./helpers { open_empty_lab, open_frame_up, open_hunt, percent_of, step }
 
 with test_tabs
@@ -36,4 +36,25 @@ test "flakes are marked only under the X-ray" {
   expect tab.count(css(".track .flake")) == 2
   tab.click("X-ray")
   expect tab.count(css(".track .flake")) == 0
+}
+
+test "the labels of #192 and #201 don't run together" {
+  set_time_limit(120s)
+  tab = open_tab("/")
+  tab.resize(each(1440, 390), 900)
+  tab.click("Finish the day")
+  first = tab.bounding_box(css(".plot .verdict span", text: "#192"))
+  second = tab.bounding_box(css(".plot .verdict span", text: "#201"))
+  expect are_apart(first, second)
+}
+
+// Labels that share a row need a clear space between them, or they read as one.
+fn are_apart(one: BoundingBox, other: BoundingBox) -> Bool {
+  not BoundingBox {
+    ..one,
+    x: one.x - 4.0,
+    y: one.y - 0.5,
+    width: one.width + 8.0,
+    height: one.height + 1.0,
+  }.overlaps(other)
 }
