@@ -1,4 +1,5 @@
 import test_tabs { BoundingBox, css, open_tab }
+import ../rules/phones { Phone }
 import ./helpers { open_empty_lab, open_frame_up, open_hunt, percent_of, step }
 
 with test_tabs
@@ -57,4 +58,46 @@ fn are_apart(one: BoundingBox, other: BoundingBox) -> Bool {
     width: one.width + 8.0,
     height: one.height + 1.0,
   }.overlaps(other)
+}
+
+test "at any width, each rejection has its own label, whole and at its line, and none touch" {
+  set_time_limit(120s)
+  tab = open_tab("/")
+  tab.click("Pause")
+  match each("morning", "ordinary", "Heatwave", "every phone fails") {
+    "morning" => {}
+    "ordinary" => tab.click("Finish the day")
+    "Heatwave" => {
+      tab.type("Kind of day", "Heatwave")
+      tab.click("Finish the day")
+    }
+    else => {
+      tab.type("Batch size", "1")
+      tab.click("X-ray")
+      for phone in Phone.all { tab.type("Flakiness of {phone.title}", "100") }
+      tab.click("Finish the day")
+    }
+  }
+
+  rejections = tab.texts(css("#log .words")).count(line => line.starts_with("Rejected"))
+  for width in [1440, 1010, 390, 320] {
+    tab.resize(width, 900)
+    plot = tab.bounding_box(css(".timeline .plot"))
+    top_track = tab.bounding_boxes(css(".track"))[0]
+    labels = tab.bounding_boxes(css(".plot .verdict span"))
+    lines = tab.bounding_boxes(css(".plot .verdict"))
+    expect labels.size == rejections and lines.size == rejections
+    for place, label in labels {
+      expect labels[..place].all(other => are_apart(label, other))
+      expect plot.x <= label.x and label.x + label.width <= plot.x + plot.width
+      expect plot.y <= label.y and label.y + label.height <= top_track.y
+
+      // The line starts at its label, which is off its middle only at the ends of the plot.
+      expect label.x - 8.0 <= lines[place].x <= label.x + label.width + 8.0
+      expect label.y <= lines[place].y <= label.y + label.height + 2.0
+    }
+
+    // The phones' names keep level with their lanes, however many rows the labels take.
+    expect (tab.bounding_boxes(css(".names span"))[0].y - top_track.y).abs() < 8.0
+  }
 }
