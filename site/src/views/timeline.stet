@@ -37,13 +37,15 @@ pub view Timeline() {
     </div>
     <div class="plot">
       <TimeGrid period={@period}/>
-      for phone in @phones {
-        <div class="track {phone.name}">
-          for run in @runs if run.phone == phone { <Bar run={run} period={@period}/> }
-        </div>
-      }
-      <Rejections period={@period}/>
-      <div class="now" style.left="{@period.place(@now)}%"></div>
+      <div class="lanes">
+        <Rejections period={@period}/>
+        <div class="now" style.left="{@period.place(@now)}%"></div>
+        for phone in @phones {
+          <div class="track {phone.name}">
+            for run in @runs if run.phone == phone { <Bar run={run} period={@period}/> }
+          </div>
+        }
+      </div>
     </div>
   </div>
 }
@@ -59,10 +61,18 @@ view Bar(run: Run, period: Period) {
   ></div>
 }
 
+// Each label has a slot in a grid of minutes, so the browser finds it a row where it touches no
+// other.
 view Rejections(period: Period) {
-  for change in console.lab.changes {
-    if change.fate is :rejected(_) and change.left_at is some(at) and at >= period.start {
-      <div class="verdict" style.left="{period.place(at)}%"><span>"#{change.id}"</span></div>
+  <div class="rejections" style.--minutes={period.end - period.start}>
+    for change in console.lab.changes {
+      if change.fate is :rejected(_) and change.left_at is some(at) and at >= period.start {
+        label = "#{change.id}"
+
+        <div class="slot" style.--at={at - period.start} style.--letters={label.size}>
+          <div class="verdict" style.left="{period.place(at)}%"><span>{label}</span></div>
+        </div>
+      }
     }
-  }
+  </div>
 }
