@@ -1,4 +1,4 @@
-import test_tabs { css }
+import test_tabs { css, open_tab }
 import ./helpers { good, open_empty_lab, open_frame_up, open_hunt, percent_of, step, submit }
 
 with test_tabs
@@ -68,4 +68,11 @@ test "a lamp counts its model's failures, and fills as its run goes on" {
   step(tab, 9)
   expect tab.texts(css(".lamp.struck")) == ["Failed on Lark 3 ×2"]
   expect percent_of(tab, ".lamp.struck", "--done") == "25.0"
+}
+
+test "on the opening screen at 390 wide, what a batch assumes isn't cut off" {
+  tab = open_tab("/")
+  tab.click("Pause")
+  tab.resize(390, 800)
+  expect tab.count(css(".assumed")) == 2 and not tab.overflows_horizontally(css(".assumed"))
 }
