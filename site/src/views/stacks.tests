@@ -76,3 +76,22 @@ test "on the opening screen at 390 wide, what a batch assumes isn't cut off" {
   tab.resize(390, 800)
   expect tab.count(css(".assumed")) == 2 and not tab.overflows_horizontally(css(".assumed"))
 }
+
+test "no words in the queue are cut off, whatever the width and the size of the batches" {
+  set_time_limit(120s)
+  tab = open_tab("/")
+  tab.click("Pause")
+  tab.click("Replay this day")
+  tab.type("Batch size", each("3", "5", "12"))
+  tab.type("Batches at once", "4")
+  submit(tab, ["Ten good ones", "Ten good ones", "Ten good ones", "Ten good ones"])
+  step(tab, 5)
+  expect tab.count(css(".assumed")) >= 2
+
+  for width in [1440, 1010, 720, 390, 360] {
+    tab.resize(width, 900)
+    expect not tab.overflows_horizontally(
+      css("#queue :is(ol, h3, p, small, .stage, .stair, .assumed, .lamp)")
+    )
+  }
+}
