@@ -54,23 +54,24 @@ li { margin: 0; }
   text-align: center;
 }
 
-.stair { display: flex; align-items: center; gap: var(--chip-gap); }
-.stair .chips { flex: none; max-width: calc(100% - var(--chip-width) - var(--chip-gap)); }
+.stair { --room-for-words: 4.6rem; display: flex; align-items: center; gap: var(--chip-gap); }
+.stair .chips { flex: none; max-width: calc(100% - var(--room-for-words) - var(--chip-gap)); }
+.stair .chips:first-child { max-width: calc(100% - var(--chip-width) - var(--chip-gap)); }
 
-/* It's as wide as the changes that it stands for, and gives way first when there's no room. */
+/* It's as wide as the changes that it stands for. When there's no room it gives way first, and its
+   words take two lines. */
 .assumed {
-  overflow: hidden;
+  display: grid;
   flex: 0 1000 calc(var(--count) * (var(--chip-width) + var(--chip-gap)) - var(--chip-gap));
-  min-width: var(--chip-width);
-  height: 1.85rem;
+  place-items: center;
+  min-height: 1.85rem;
   border: 1px dashed color-mix(in oklab, var(--idle) 60%, transparent);
   border-radius: 6px;
   color: var(--muted-foreground);
   font-size: 0.72rem;
-  line-height: 1.75rem;
+  line-height: 0.8rem;
   text-align: center;
-  text-overflow: ellipsis;
-  white-space: nowrap;
+  text-wrap: balance;
 }
 
 .checks { display: flex; gap: 0.3rem; }
