@@ -1,5 +1,7 @@
 import test_tabs { css, open_tab }
-import ./helpers { good, open_empty_lab, open_frame_up, open_hunt, percent_of, step, submit }
+import ./helpers {
+  broken, good, open_empty_lab, open_frame_up, open_hunt, percent_of, step, submit,
+}
 
 with test_tabs
 
@@ -94,4 +96,16 @@ test "no words in the queue are cut off, whatever the width and the size of the 
       css("#queue :is(ol, h3, p, small, .stage, .stair, .assumed, .lamp)")
     )
   }
+}
+
+test "a split that makes four rows of three batches at once is explained" {
+  tab = open_empty_lab()
+  tab.type("Batch size", "2")
+  submit(tab, [broken, good, good, good, good, good])
+  step(tab, 3)
+  expect tab.count(css(".batch")) == 3 and tab.count(css("#extra-rows")) == 0
+  step(tab, 1)
+  expect tab.count(css(".batch")) == 4
+  expect tab.texts(css("#extra-rows"))
+    == ["4 rows: a split adds one, and “Batches at once” (3) only holds back new batches."]
 }
