@@ -109,3 +109,21 @@ test "a split that makes four rows of three batches at once is explained" {
   expect tab.texts(css("#extra-rows"))
     == ["4 rows: a split adds one, and “Batches at once” (3) only holds back new batches."]
 }
+
+test "extra rows are explained whenever there are any, and a split is blamed only if there was one" {
+  set_time_limit(120s)
+  tab = open_empty_lab()
+  tab.type("Batch size", each("1", "4"))
+  submit(tab, [good, broken, "Ten good ones"])
+  lowered = each(1, 2, 3)
+  for minute in 0..24 {
+    limit = if minute < 2 or minute > 16 { 3 } else { lowered }
+    tab.type("Batches at once", "{limit}")
+    rows = tab.count(css(".batch"))
+    notes = tab.texts(css("#extra-rows"))
+    expect notes.size == Int(rows > limit)
+    expect notes.all(note => note.starts_with("{rows} rows") and note.contains("({limit})"))
+    if tab.value("Batch size") == "1" { expect not notes.any(note => note.contains("split")) }
+    step(tab, 1)
+  }
+}
