@@ -26,15 +26,17 @@ h3 { margin: 0; font-size: 0.8rem; font-weight: 550; color: var(--muted-foregrou
 .lane small, .nothing { color: var(--muted-foreground); }
 
 /* The height doesn't follow the batches, or the rest of the page would jump about. */
-ol {
+.under-test {
+  display: flex;
   flex: 1 0 auto;
+  flex-direction: column;
   height: 14.6rem;
   margin: 0.3rem 0;
-  padding: 0.3rem 0;
-  overflow-y: auto;
   border-block: 1px dashed var(--border);
-  list-style: none;
 }
+
+ol { flex: 1 1 0; min-height: 0; margin: 0; padding: 0.3rem 0; overflow-y: auto; list-style: none; }
+#extra-rows { margin: 0 0 0.3rem; font-size: 0.8rem; color: var(--muted-foreground); }
 
 li { margin: 0; }
 .nothing { display: grid; place-items: center; height: 100%; }
@@ -106,7 +108,7 @@ li { margin: 0; }
   #unbatched { grid-template-columns: 4.4rem minmax(0, 1fr) auto; }
   .checks { grid-column: 2; }
   .lamp { flex: 0 1 5.4rem; }
-  ol { height: 19rem; }
+  .under-test { height: 21rem; }
 }
 
 @media (prefers-reduced-motion: no-preference) {

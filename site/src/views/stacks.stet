@@ -35,10 +35,29 @@ pub view Stacks() {
 view Batches() {
   live batches = progress.of_batches(console.lab)
 
-  <ol id="batches">
-    for batch in @batches { <BatchRow batch={batch}/> }
-    if @batches.is_empty() { <li class="nothing">"No batch is being tested."</li> }
-  </ol>
+  <div class="under-test">
+    <ol id="batches">
+      for batch in @batches { <BatchRow batch={batch}/> }
+      if @batches.is_empty() { <li class="nothing">"No batch is being tested."</li> }
+    </ol>
+    <ExtraRows/>
+  </div>
+}
+
+view ExtraRows() {
+  (batches, limit) = (console.lab.plan.batches, console.lab.policy.lookahead)
+
+  if batches.size <= limit { return }
+
+  rule = "“Batches at once” ({limit}) only holds back new batches"
+
+  <p id="extra-rows">
+    if batches.any(batch => batch.is_split) {
+      "{batches.size} rows: a split adds one, and {rule}."
+    } else {
+      "{batches.size} rows: {rule}, and these were cut before you lowered it."
+    }
+  </p>
 }
 
 view Settled() {
