@@ -262,6 +262,16 @@ test "the queue gets the focus only if the withdrawn change's chip isn't shown" 
   expect tab.is_focused(css(target))
 }
 
+test "the queue's chip gets the focus if the withdrawal takes the change out of the table" {
+  tab = open_hunt()
+  tab.click("Changes")
+  tab.type(css("input[type=search]"), "Waiting")
+  wait(1s)
+  withdraw_by_keys(tab, css("td .change", text: "2"))
+  tab.press("enter")
+  expect tab.count(css("td .change")) == 3 and tab.is_focused(css("#settled .change"))
+}
+
 test "closing a change without withdrawing it gives the focus back to its chip" {
   tab = open_hunt()
   tab.press_in("Change 3", "enter")
