@@ -68,3 +68,14 @@ pub fn percent_of(tab: BrowserTab, selector: Str, property: Str) -> Text {
     style.replace(" ", "").cut_text("{property}:") else panic("the property isn't set")
   (rest.cut('%').0.to_float() else panic("the property isn't a percentage")).to_fixed(1)
 }
+
+// Each of the timeline's hours is clear of the one before, and ends inside the plot.
+pub fn expect_whole_hours(tab: BrowserTab) {
+  expect not tab.overflows_horizontally(css(".timeline"))
+  var left = tab.bounding_box(css(".timeline")).x
+  plot = tab.bounding_box(css(".timeline .plot"))
+  for hour in tab.bounding_boxes(css(".tick span")) {
+    expect left < hour.x and hour.x + hour.width <= plot.x + plot.width
+    left = hour.x + hour.width
+  }
+}

@@ -1,14 +1,18 @@
-.tick {
+.tick { position: absolute; inset: 0; pointer-events: none; }
+
+.tick::before {
+  content: "";
   position: absolute;
-  inset-block: 0;
+  inset-block: 0 0.95rem;
+  left: var(--at);
   border-left: 1px solid var(--border);
-  pointer-events: none;
 }
 
+/* An hour is centered under its line, unless that would take it past the end of the plot. */
 span {
   position: absolute;
   bottom: 0;
-  left: 0.25rem;
+  left: min(var(--at) - 2.5ch, 100% - 5ch - 1px);
   color: var(--muted-foreground);
   font: 0.7rem var(--font-figures);
 }

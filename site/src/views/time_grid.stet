@@ -4,6 +4,6 @@ import ../simulation/clock
 
 pub view TimeGrid(period: Period) {
   for tick in period.ticks() {
-    <div class="tick" style.left="{period.place(tick)}%"><span>{clock.time_text(tick)}</span></div>
+    <div class="tick" style.--at="{period.place(tick)}%"><span>{clock.time_text(tick)}</span></div>
   }
 }

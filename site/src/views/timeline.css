@@ -5,7 +5,7 @@
 .timeline { display: grid; grid-template-columns: auto minmax(0, 1fr); gap: 0.6rem; --lane: 1.75rem; }
 .names, .plot { padding-bottom: 1.2rem; }
 .names { display: grid; grid-auto-rows: var(--lane); align-content: end; align-items: center; font-size: 0.76rem; }
-.plot { position: relative; overflow: hidden; }
+.plot { position: relative; }
 .lanes { position: relative; container-type: inline-size; isolation: isolate; overflow: clip; }
 .track { position: relative; z-index: -1; height: var(--lane); }
 

@@ -1,6 +1,6 @@
 import test_tabs { BoundingBox, css, open_tab }
 import ../rules/phones { Phone }
-import ./helpers { open_empty_lab, open_frame_up, open_hunt, percent_of, step }
+import ./helpers { expect_whole_hours, open_empty_lab, open_frame_up, open_hunt, percent_of, step }
 
 with test_tabs
 
@@ -99,5 +99,28 @@ test "at any width, each rejection has its own label, whole and at its line, and
 
     // The phones' names keep level with their lanes, however many rows the labels take.
     expect (tab.bounding_boxes(css(".names span"))[0].y - top_track.y).abs() < 8.0
+  }
+}
+
+test "every hour is whole, however near the end of the plot it falls" {
+  set_time_limit(120s)
+  tab = open_tab("/")
+  tab.click("Pause")
+  last_hour = each("11:00", "19:00", "23:00")
+  if last_hour == "11:00" {
+    // At 10:51 the plot ends at 11:01.
+    step(tab, 21)
+  } else {
+    if last_hour == "23:00" {
+      for dial in ["Batch size", "Batches at once"] { tab.type(dial, "1") }
+    }
+
+    tab.click("Finish the day")
+  }
+
+  expect tab.texts(css(".tick span")).last() == last_hour
+  for width in [1440, 390] {
+    tab.resize(width, 900)
+    expect_whole_hours(tab)
   }
 }
