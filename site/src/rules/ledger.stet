@@ -1,7 +1,7 @@
 // The ledger says which changes are accepted, which are waiting, and which results still count.
 // Nothing else can accept or remove a change, so the lab's rules hold whatever its scheduler does.
 import ./evidence { Acceptance, ChangeId, Rejection, Result, Stack }
-import ./phones { Model }
+import ./phones { Model, Phone }
 
 pub type Ledger {
   // The accepted changes, and then the waiting ones. A stack is some of these, from the bottom.
@@ -58,8 +58,9 @@ pub type Ledger {
     every change in old @line { @line.has(change) }
   }
   // A result goes on counting until one of its changes is removed or all of them are accepted. The
-  // one exception is a failure on a model that an acceptance didn't require.
-  claim every method {
+  // exceptions are a failure on a model that an acceptance didn't require, and one that's
+  // forgotten.
+  claim every method except [forget_failures] {
     every kept in old @results {
       @results.has(kept)
         or (any change in @removed { kept.stack.has(change) })
@@ -205,6 +206,15 @@ pub fn Ledger.accept(edit self, height: Size) -> Bool {
     kept => kept.stack.size > height and (kept.is_pass or @required.has(kept.phone.model))
   )
   true
+}
+
+// The phone is no longer trusted, so its failures stop counting. A flaky phone never passes a bad
+// stack, so its passes stay.
+pub fn Ledger.forget_failures(edit self, phone: Phone) {
+  claim identical(self, Ledger { ..old self, results: @results })
+  claim @results == old @results.filter(kept => kept.is_pass or kept.phone != phone)
+
+  @results.retain(kept => kept.is_pass or kept.phone != phone)
 }
 
 pub fn Ledger.has_passed(self, height: Size, model: Model) -> Bool {

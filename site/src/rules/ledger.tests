@@ -71,6 +71,15 @@ test "a failure is no evidence once its model has passed, or is no longer requir
   expect not ledger.reject_front()
 }
 
+test "forgetting a phone's failures leaves its passes, and other phones' failures" {
+  var ledger = ledger_of(2)
+  report(edit ledger, [1], [:lark_1, :heron_1], false)
+  report(edit ledger, [1, 2], [:lark_1], true)
+  ledger.forget_failures(:lark_1)
+  expect not ledger.reject_front() and ledger.has_passed(2, :lark)
+  expect ledger.strikes(1).map(strike => strike.phone) == [:heron_1]
+}
+
 test "a batch's failures don't convict its first change" {
   var ledger = ledger_of(2)
   report(edit ledger, [1, 2], [:lark_1, :heron_1], false)

@@ -1,0 +1,110 @@
+// Which phones have been set aside for their false alarms, and which spares stand in for them. It's
+// laid over the shelf, so the owner's duties are never rewritten.
+import ./phones { Model, Phone }
+import ./shelf { Duty, Shelf }
+
+pub const max_limit = 5
+
+// How many false alarms put a phone in quarantine.
+pub type Limit = Int where 1 <= it <= max_limit
+
+// A stand-in uses the port and the duty of `lender`. That's the phone that it replaces, unless that
+// one was standing in too.
+data Loan { replaced: Phone, lender: Phone }
+
+// `pardoned` is how many false alarms the phone had when it was last released.
+data Standing { is_held: Bool = false, loan: Loan? = none, pardoned: Int = 0 }
+
+// Its methods take `alarms`, which has each phone's false alarms so far today, in shelf order.
+pub type Quarantine { standings: List<Standing> }
+  claim @standings.size == Phone.all.size
+
+pub fn Quarantine.new() -> Quarantine {
+  Quarantine { standings: List.filled(Phone.all.size, Standing {}) }
+}
+
+pub fn Quarantine.has(self, phone: Phone) -> Bool { @standings[Int(phone)].is_held }
+
+// The phone that this one is standing in for.
+pub fn Quarantine.replaced_by(self, phone: Phone) -> Phone? {
+  @standings[Int(phone)].loan?.replaced
+}
+
+pub fn Quarantine.stand_in(self, phone: Phone) -> Phone? {
+  Phone.all.first_where(other => @replaced_by(other) == phone)
+}
+
+// The duty that the phone really has. Without a port, or in quarantine, it's as if in the drawer.
+pub fn Quarantine.duty(self, phone: Phone, shelf: Shelf) -> Duty {
+  if @has(phone) { :drawer } else { shelf.duty(@lender(phone)) }
+}
+
+fn Quarantine.lender(self, phone: Phone) -> Phone { @standings[Int(phone)].loan?.lender else phone }
+
+pub fn Quarantine.working(self, model: Model, shelf: Shelf) -> List<Phone> {
+  model.phones().filter(phone => @duty(phone, shelf) != :drawer)
+}
+
+// The false alarms that count towards the phone's next quarantine.
+pub fn Quarantine.charges(self, phone: Phone, alarms: [Int]) -> Int {
+  alarms[Int(phone)] - @standings[Int(phone)].pardoned
+}
+
+// The working phones that have reached the limit, with the most false alarms first.
+pub fn Quarantine.suspects(self, limit: Limit, shelf: Shelf, alarms: [Int]) -> List<Phone> {
+  Phone.all
+    .filter(phone => @duty(phone, shelf) != :drawer and @charges(phone, alarms) >= limit)
+    .sorted_by(phone => -@charges(phone, alarms))
+}
+
+fn Quarantine.spare(self, model: Model, shelf: Shelf, alarms: [Int]) -> Phone? {
+  model.phones().first_where(
+    phone => shelf.duty(phone) == :drawer
+      and alarms[Int(phone)] == 0
+      and @replaced_by(phone) is none
+      and not @has(phone)
+  )
+}
+
+// Whether the phone is working, and its model could do without it.
+pub fn Quarantine.can_admit(self, phone: Phone, shelf: Shelf, alarms: [Int]) -> Bool {
+  @duty(phone, shelf) != :drawer
+    and (@spare(phone.model, shelf, alarms) is not none or @working(phone.model, shelf).size > 2)
+}
+
+// Returns the spare that stands in, if there's one.
+pub fn Quarantine.admit(edit self, phone: Phone, shelf: Shelf, alarms: [Int]) -> Phone? {
+  require @can_admit(phone, shelf, alarms)
+
+  spare = @spare(phone.model, shelf, alarms)
+  if spare is some(chosen) {
+    @standings[Int(chosen)].loan = Loan { replaced: phone, lender: @lender(phone) }
+  }
+
+  @standings[Int(phone)].is_held = true
+  spare
+}
+
+// Returns false if the phone isn't in quarantine. If it was standing in before, it is again.
+pub fn Quarantine.release(edit self, phone: Phone, alarms: [Int]) -> Bool {
+  if not @has(phone) { return false }
+  for other in @successors(phone) { @standings[Int(other)].loan = none }
+  @standings[Int(phone)].is_held = false
+  @standings[Int(phone)].pardoned = alarms[Int(phone)]
+  true
+}
+
+// The owner has given the phone a duty, and so a port, of its own.
+pub fn Quarantine.end_loan(edit self, phone: Phone) {
+  @standings[Int(phone)].loan = none
+  for other in @successors(phone) {
+    if edit @standings[Int(other)].loan is some(loan) { loan.lender = phone }
+  }
+}
+
+// The phone's stand-in, that one's stand-in, and so on.
+fn Quarantine.successors(self, phone: Phone) -> List<Phone> {
+  var found = List<Phone>()
+  while @stand_in(found.last() else phone) is some(next) { found.push(next) }
+  found
+}
