@@ -59,8 +59,17 @@ pub fn of_event(event: Event) -> Text {
     :duty_set(phone, :drawer) => "You put {phone.title} in the drawer."
     :required_set(model, true) => "You required the {model.title} again."
     :required_set(model, false) => "You stopped requiring the {model.title}."
+    :limit_set(some(limit)) => "You chose to quarantine a phone after {of_alarms(limit)}."
+    :limit_set(none) => "You chose never to quarantine a phone."
+    :quarantined(phone, alarms) => "Quarantined {phone.title} after {of_alarms(alarms)}."
+    :stood_in(phone, replaced) => "{phone.title} stands in for {replaced.title}."
+    :released(phone, some(stand_in)) =>
+      "You released {phone.title}, and {stand_in.title} stopped standing in."
+    :released(phone, none) => "You released {phone.title}."
   }
 }
+
+pub fn of_alarms(count: Int) -> Text { count.with_noun("false alarm", "false alarms") }
 
 // `base` is how many of the stack's changes had been accepted already.
 pub fn of_stack(stack: [ChangeId], base: Size) -> Text {

@@ -3,7 +3,7 @@
 import ./ledger { Ledger }
 import ./evidence
 import ./phones { Model, Phone }
-import ./shelf { Shelf }
+import ./shelf { Duty }
 
 pub const max_batch_size = 12
 pub const max_retries = 3
@@ -91,25 +91,25 @@ pub fn Plan.drop_from(edit self, position: Size) {
 pub fn Plan.top(self, ledger: Ledger) -> Size { @batches.last()?.height else ledger.accepted_count }
 
 // Returns the height of the stack that an idle phone should test, and cuts a new batch if it has
-// to.
+// to. `duties` are those that the phones really have, in shelf order.
 pub fn Plan.find_work(
   edit self,
   phone: Phone,
   jobs: [Job],
   ledger: Ledger,
-  shelf: Shelf,
+  duties: [Duty],
   policy: Policy,
 ) -> Size? {
   if not ledger.required.has(phone.model) { return none }
   for place, batch in @batches {
-    if not shelf.allows(phone, place) { return none }
+    if not duties[Int(phone)].allows(place) { return none }
     has_failed = is_failed(ledger, batch.height, policy)
     is_on_trial = place == 0 and batch.size() == 1
     is_needed = not ledger.has_passed(batch.height, phone.model)
       and not jobs.has(Job { height: batch.height, model: phone.model })
     if is_needed
         and (is_on_trial or not has_failed)
-        and is_freshest(phone, ledger.strikes(batch.height), shelf, place) {
+        and is_freshest(phone, ledger.strikes(batch.height), duties, place) {
       return batch.height
     }
 
@@ -117,7 +117,7 @@ pub fn Plan.find_work(
     if has_failed { return none }
   }
 
-  if not shelf.allows(phone, @batches.size) { return none }
+  if not duties[Int(phone)].allows(@batches.size) { return none }
   @cut_batch(ledger, policy)
 }
 
@@ -130,11 +130,11 @@ fn Plan.cut_batch(edit self, ledger: Ledger, policy: Policy) -> Size? {
 }
 
 // A retry waits for the phone that has failed this stack least, since the other may be flaky.
-fn is_freshest(phone: Phone, strikes: [evidence.Result], shelf: Shelf, place: Size) -> Bool {
+fn is_freshest(phone: Phone, strikes: [evidence.Result], duties: [Duty], place: Size) -> Bool {
   own = strikes.count(strike => strike.phone == phone)
   own == 0
     or phone.model.phones().all(
-      other => not shelf.allows(other, place)
+      other => not duties[Int(other)].allows(place)
         or strikes.count(strike => strike.phone == other) >= own
     )
 }

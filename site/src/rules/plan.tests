@@ -1,3 +1,5 @@
+import ./shelf { Shelf }
+
 // A queue with nothing accepted, so that a stack's height is the number of its top change.
 type Bench { ledger: Ledger, plan: Plan = Plan(), shelf: Shelf = Shelf(), policy: Policy }
 
@@ -9,7 +11,7 @@ fn bench_of(count: Int, policy: Policy) -> Bench {
 
 fn Bench.work(edit self, phone: Phone, busy_with: [Size] = []) -> Size? {
   jobs = busy_with.map(height => Job { height, model: phone.model })
-  @plan.find_work(phone, jobs, @ledger, @shelf, @policy)
+  @plan.find_work(phone, jobs, @ledger, Phone.all.map(other => @shelf.duty(other)), @policy)
 }
 
 fn Bench.report(edit self, height: Size, phones: [Phone], is_pass: Bool) {

@@ -10,6 +10,15 @@ pub table Duty | title: Str {
   drawer       | "In drawer"
 }
 
+// Whether a phone may test the batch at this place in the queue, where 0 is the front.
+pub fn Duty.allows(self, place: Size) -> Bool {
+  match self {
+    :any_batch => true
+    :front_only => place == 0
+    :drawer => false
+  }
+}
+
 pub type Shelf { duties: List<Duty> }
   claim @duties.size == Phone.all.size
   claim @duties.count(duty => duty != :drawer) <= ports
@@ -31,15 +40,6 @@ pub fn Shelf.ports_used(self) -> Int { @duties.count(duty => duty != :drawer) }
 
 pub fn Shelf.plugged_in(self, model: Model) -> List<Phone> {
   model.phones().filter(phone => @duty(phone) != :drawer)
-}
-
-// Whether the phone may test the batch at this place in the queue, where 0 is the front.
-pub fn Shelf.allows(self, phone: Phone, place: Size) -> Bool {
-  match @duty(phone) {
-    :any_batch => true
-    :front_only => place == 0
-    :drawer => false
-  }
 }
 
 // Returns false if the phone needs a port and none is free.

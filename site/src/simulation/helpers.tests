@@ -1,3 +1,4 @@
+import ../rules/phones { Phone }
 import ../rules/plan { Policy }
 import ./changes { Defect, Submission }
 import ./clock
@@ -20,4 +21,19 @@ pub fn played(day: Day, policy: Policy) -> Lab {
   var lab = Lab(day, policy: policy)
   lab.run_until(clock.midnight)
   lab
+}
+
+// An empty lab that quarantines after one false alarm, in which these phones fail everything.
+pub fn lab_with_flaky(phones: [Phone]) -> Lab {
+  var lab = Lab(Day {}, alarm_limit: 1)
+  for phone in phones { lab.set_flakiness(phone, 100) }
+  lab
+}
+
+// The minutes are counted from 09:00.
+pub fn submit_at(edit lab: Lab, minutes: [Int], defect: Defect = :sound) {
+  for minute in minutes {
+    lab.run_until(clock.opening + minute)
+    lab.submit(defect)
+  }
 }

@@ -5,6 +5,7 @@ import ../rules/evidence { ChangeId, Result, Stack }
 import ../rules/ledger { Ledger }
 import ../rules/phones { Model, Phone }
 import ../rules/plan { Job, Plan, Policy }
+import ../rules/quarantine { Limit, Quarantine }
 import ../rules/shelf { Duty, Shelf }
 import ./changes { Defect, Submission, invent }
 import ./clock { Minute }
@@ -23,6 +24,9 @@ pub type Lab {
   pub readonly day: Day,
   pub readonly policy: Policy,
   pub readonly shelf: Shelf,
+  // This is "Quarantine after", and none is "Never".
+  pub readonly alarm_limit: Limit?,
+  pub readonly quarantine: Quarantine = Quarantine(),
   pub readonly now: Minute = clock.opening,
   pub readonly ledger: Ledger,
   pub readonly plan: Plan = Plan(),
@@ -149,16 +153,18 @@ pub fn Lab.new(
   policy: Policy = Policy {},
   shelf: Shelf = Shelf(),
   required: [Model] = Model.all,
+  alarm_limit: Limit? = none,
 ) -> Lab {
   require not required.is_empty()
   claim result.ledger.required == required
 
   var lab = Lab {
     rng: random.stream(day.seed, 1),
-    opening: Opening { policy, shelf, required, flakiness: day.flakiness },
+    opening: Opening { policy, shelf, required, flakiness: day.flakiness, alarm_limit },
     day,
     policy,
     shelf,
+    alarm_limit,
     ledger: Ledger(required: required),
   }
 
@@ -167,6 +173,19 @@ pub fn Lab.new(
 }
 
 pub fn Lab.change(self, id: ChangeId) -> read Change { @changes[id - 1] }
+
+// The duty that the phone really has, which differs from the shelf's in quarantine or standing in.
+pub fn Lab.duty(self, phone: Phone) -> Duty { @quarantine.duty(phone, @shelf) }
+
+// Each phone's false alarms so far today, in shelf order.
+pub fn Lab.false_alarms(self) -> List<Int> {
+  var alarms = List.filled(Phone.all.size, 0)
+  for run in @runs {
+    if run.is_false_alarm { alarms[Int(run.phone)] += 1 }
+  }
+
+  alarms
+}
 
 // The lab works on after the last submission until its queue is empty, but not past midnight. In a
 // replay, the last one may have been made by hand after hours.
@@ -213,6 +232,7 @@ pub fn Lab.set_policy(edit self, policy: Policy) {
 pub fn Lab.assign(edit self, phone: Phone, duty: Duty) -> Bool {
   if duty == @shelf.duty(phone) { return true }
   if not @shelf.assign(phone, duty) { return false }
+  @quarantine.end_loan(phone)
   @record_move(:assign(phone, duty))
   @apply_setting(:duty_set(phone, duty))
   true
@@ -237,6 +257,22 @@ pub fn Lab.set_flakiness(edit self, phone: Phone, percent: Percent) {
   if percent == @day.flakiness[Int(phone)] { return }
   @day.flakiness[Int(phone)] = percent
   @record_move(:set_flakiness(phone, percent))
+}
+
+pub fn Lab.set_alarm_limit(edit self, limit: Limit?) {
+  if limit == @alarm_limit { return }
+  @alarm_limit = limit
+  @record_move(:set_alarm_limit(limit))
+  @apply_setting(:limit_set(limit))
+}
+
+// Returns false if the phone isn't in quarantine, or the day is over.
+pub fn Lab.release(edit self, phone: Phone) -> Bool {
+  stand_in = @quarantine.stand_in(phone)
+  if @is_closed() or not @quarantine.release(phone, @false_alarms()) { return false }
+  @record_move(:release(phone))
+  @apply_setting(:released(phone, stand_in))
+  true
 }
 
 // Adds a change to the day, so that a replay of the day has it too.
@@ -295,9 +331,10 @@ fn Lab.enqueue(edit self, take submission: Submission) {
 // A phone that's kept for the front batch chooses first, which leaves the others free for the rest.
 fn Lab.dispatch(edit self) {
   idle = @turns.filter(phone => not @active.any(busy => busy.phone == phone))
-  for phone in idle.sorted_by(phone => @shelf.duty(phone) != :front_only) {
+  duties = Phone.all.map(phone => @duty(phone))
+  for phone in idle.sorted_by(phone => @duty(phone) != :front_only) {
     jobs = @active.map(busy => Job { height: busy.stack.size, model: busy.phone.model })
-    if @plan.find_work(phone, jobs, @ledger, @shelf, @policy) is some(height) {
+    if @plan.find_work(phone, jobs, @ledger, duties, @policy) is some(height) {
       @start_run(phone, height)
     }
   }
@@ -333,7 +370,10 @@ fn Lab.finish_run(edit self, place: Size) {
 fn Lab.reach_verdicts(edit self) {
   while @plan.next_verdict(@ledger, @policy) is some(verdict) {
     match verdict {
-      :accept(height) => @accept(height)
+      :accept(height) => {
+        @accept(height)
+        @quarantine_suspects()
+      }
       :reject_front => @reject_front()
       :split_front => @split_front()
     }
@@ -362,6 +402,22 @@ fn Lab.accept(edit self, height: Size) {
   @plan.drop_accepted(height)
   @stop_pointless_runs()
   @note(:accepted(accepted))
+}
+
+fn Lab.quarantine_suspects(edit self) {
+  limit = @alarm_limit else return
+  alarms = @false_alarms()
+  for phone in @quarantine.suspects(limit, @shelf, alarms) {
+    if @quarantine.can_admit(phone, @shelf, alarms) { @quarantine_phone(phone, alarms) }
+  }
+}
+
+fn Lab.quarantine_phone(edit self, phone: Phone, alarms: [Int]) {
+  stand_in = @quarantine.admit(phone, @shelf, alarms)
+  @ledger.forget_failures(phone)
+  @stop_pointless_runs()
+  @note(:quarantined(phone, @quarantine.charges(phone, alarms)))
+  if stand_in is some(spare) { @note(:stood_in(spare, phone)) }
 }
 
 fn Lab.split_front(edit self) {
@@ -400,7 +456,7 @@ fn void_runs(edit runs: [Run], removed: ChangeId) -> Int {
 
 fn Lab.stop_pointless_runs(edit self) {
   for busy in @active {
-    is_wanted = @shelf.duty(busy.phone) != :drawer and @ledger.required.has(busy.phone.model)
+    is_wanted = @duty(busy.phone) != :drawer and @ledger.required.has(busy.phone.model)
     if is_wanted and @ledger.is_current(busy.stack) { continue }
     @runs[busy.run].outcome = :stopped
     @runs[busy.run].end = @now

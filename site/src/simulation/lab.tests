@@ -1,5 +1,6 @@
 import ../rules/evidence
-import ./helpers { day_of, played }
+import ./score
+import ./helpers { day_of, lab_with_flaky, played, submit_at }
 
 fn story(lab: Lab) -> List<(Int, Event)> {
   lab.log.map(entry => (entry.at - clock.opening, entry.event))
@@ -150,4 +151,91 @@ test "a lab with more work than a day holds closes at midnight, and decides noth
   expect lab.withdraw(80) is none and lab.change(80).fate == :waiting
   lab.submit(:sound)
   expect lab.changes.size == 80
+}
+
+fn starts_of(lab: Lab, phone: Phone) -> List<Int> {
+  lab.runs.filter(run => run.phone == phone).map(run => run.start - clock.opening)
+}
+
+test "a phone is quarantined when its failure proves false, and a spare takes its turns" {
+  var lab = lab_with_flaky([:lark_1])
+  submit_at(edit lab, [0, 10, 20])
+  lab.run_until(clock.midnight)
+  expect story(lab)[..3]
+    == [(8, :accepted([1])), (8, :quarantined(:lark_1, 1)), (8, :stood_in(:lark_4, :lark_1))]
+  expect starts_of(lab, :lark_1) == [0] and starts_of(lab, :lark_4) == [20]
+  expect lab.shelf == Shelf()
+}
+
+test "a released phone works until it raises another false alarm" {
+  var lab = lab_with_flaky([:lark_1])
+  submit_at(edit lab, [0, 10])
+  expect lab.release(:lark_1) and lab.duty(:lark_4) == :drawer
+  submit_at(edit lab, [20])
+  lab.run_until(clock.midnight)
+  expect story(lab)[3..] == [
+    (10, :released(:lark_1, :lark_4)),
+    (18, :accepted([2])),
+    (28, :accepted([3])),
+    (28, :quarantined(:lark_1, 1)),
+    (28, :stood_in(:lark_4, :lark_1)),
+  ]
+  expect starts_of(lab, :lark_1) == [0, 20] and not lab.release(:lark_1)
+}
+
+test "a release stops the stand-in's run, and so does putting the quarantined phone in the drawer" {
+  var lab = lab_with_flaky([:lark_1])
+  submit_at(edit lab, [0, 10, 20])
+  lab.tick()
+  expect if each(true, false) { lab.release(:lark_1) } else { lab.assign(:lark_1, :drawer) }
+  expect lab.runs.filter(run => run.outcome == :stopped).map(run => run.phone) == [:lark_4]
+}
+
+test "a lower limit waits for the next acceptance, and Never releases nobody" {
+  var lab = lab_with_flaky([:lark_1])
+  lab.set_alarm_limit(2)
+  submit_at(edit lab, [0, 10])
+  lab.set_alarm_limit(1)
+  lab.run_until(clock.opening + 17)
+  expect not lab.quarantine.has(:lark_1)
+  lab.tick()
+  lab.set_alarm_limit(none)
+  submit_at(edit lab, [20, 30])
+  expect lab.quarantine.has(:lark_1) and starts_of(lab, :lark_1) == [0]
+}
+
+test "a quarantined phone's failure is forgotten before it can split a batch" {
+  var lab = lab_with_flaky([:heron_1, :dodo_2])
+  var never_lab = copy lab
+  never_lab.set_alarm_limit(none)
+  submit_at(edit lab, [0, 0, 0, 1, 1, 1])
+  lab.run_until(clock.midnight)
+  expect story(lab).has((26, :quarantined(:heron_1, 1)))
+  expect story(lab).filter(((at, _)) => at >= 48) == [
+    (48, :accepted([4])),
+    (48, :quarantined(:dodo_2, 1)),
+    (48, :stood_in(:dodo_4, :dodo_2)),
+    (56, :accepted([5, 6])),
+  ]
+  expect lab.ledger.acceptances.last()?.passes.any(pass => pass.phone == :dodo_4) == true
+  expect lab.ledger.accepted_count == 6 and score.Score.of(lab).average_wait == 38
+
+  submit_at(edit never_lab, [0, 0, 0, 1, 1, 1])
+  never_lab.run_until(clock.opening + 40)
+  expect never_lab.change(4).fate is :rejected(_) and never_lab.change(4).left_at == never_lab.now
+}
+
+test "the phone with most false alarms goes first, and the last two of a model work on" {
+  var lab = lab_with_flaky([:lark_1, :lark_2, :lark_4])
+  lab.set_policy(Policy { batch_size: 1 })
+  submit_at(edit lab, [0, 0, 0, 10])
+  lab.run_until(clock.midnight)
+  expect story(lab)[1..] == [
+    (8, :accepted([1, 2, 3])),
+    (8, :quarantined(:lark_2, 2)),
+    (8, :stood_in(:lark_4, :lark_2)),
+    (8, :quarantined(:lark_1, 1)),
+    (18, :accepted([4])),
+  ]
+  expect lab.false_alarms()[Int(Phone.lark_4)] == 1 and lab.duty(:lark_4) == :any_batch
 }

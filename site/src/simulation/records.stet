@@ -2,6 +2,7 @@
 import ../rules/evidence { ChangeId }
 import ../rules/phones { Model, Phone }
 import ../rules/plan { Policy }
+import ../rules/quarantine { Limit }
 import ../rules/shelf { Duty, Shelf }
 import ./changes { Submission }
 import ./clock { Minute }
@@ -62,12 +63,21 @@ pub type Event =
   | policy_set(Policy)
   | duty_set(Phone, Duty)
   | required_set(Model, Bool)
+  | limit_set(Limit?)
+  | quarantined(phone: Phone, alarms: Int)
+  | stood_in(phone: Phone, replaced: Phone)
+  | released(phone: Phone, stand_in: Phone?)
 
 pub data Entry { at: Minute, event: Event }
 
 // The owner's settings at 09:00, before any move.
-pub data Opening { policy: Policy, shelf: Shelf, required: List<Model>, flakiness: List<Percent> }
-  where not required.is_empty()
+pub data Opening {
+  policy: Policy,
+  shelf: Shelf,
+  required: List<Model>,
+  flakiness: List<Percent>,
+  alarm_limit: Limit?,
+} where not required.is_empty()
 
 pub type Choice =
   | submit
@@ -76,6 +86,8 @@ pub type Choice =
   | assign(Phone, Duty)
   | set_required(Model, Bool)
   | set_flakiness(Phone, Percent)
+  | set_alarm_limit(Limit?)
+  | release(Phone)
 
 // Something that the owner did while the day was open. Unlike the log, the moves leave nothing out.
 pub data Move { at: Minute, choice: Choice }

@@ -1,6 +1,7 @@
 // Plays a whole day again under one fixed policy, to show what would have happened.
 import ../rules/phones { Model }
 import ../rules/plan { Policy }
+import ../rules/quarantine { Limit }
 import ../rules/shelf { Shelf }
 import ./clock
 import ./day { Day }
@@ -9,18 +10,24 @@ import ./records { Move, Opening }
 import ./score { Score }
 
 // Everything that a lab starts its day with, apart from its policy.
-pub data Setup { day: Day, shelf: Shelf, required: List<Model> } where not required.is_empty()
+pub data Setup { day: Day, shelf: Shelf, required: List<Model>, alarm_limit: Limit? }
+  where not required.is_empty()
 
 pub fn Setup.of(lab: Lab) -> Setup {
   claim result.required == lab.ledger.required
 
-  Setup { day: lab.day, shelf: lab.shelf, required: lab.ledger.required }
+  Setup {
+    day: lab.day,
+    shelf: lab.shelf,
+    required: lab.ledger.required,
+    alarm_limit: lab.alarm_limit,
+  }
 }
 
 pub fn Setup.open(self, policy: Policy) -> Lab {
   claim result.ledger.required == @required
 
-  Lab(@day, policy: policy, shelf: @shelf, required: @required)
+  Lab(@day, policy: policy, shelf: @shelf, required: @required, alarm_limit: @alarm_limit)
 }
 
 // A day to replay under other policies. Its trials all have `lookahead` batches at once.
@@ -33,14 +40,14 @@ pub fn Script.as_set(lab: Lab) -> Script {
 
 // The day as the owner played it, which is what the closing report replays.
 pub fn Script.as_played(lab: Lab) -> Script {
-  Opening { policy, shelf, required, flakiness } = lab.opening
+  Opening { policy, shelf, required, flakiness, alarm_limit } = lab.opening
   last_policy = match lab.moves.last_where(move => move.choice is :set_policy(_))?.choice {
     some(:set_policy(chosen)) => chosen
     else => policy
   }
 
   Script {
-    setup: Setup { day: Day { ..lab.day, flakiness }, shelf, required },
+    setup: Setup { day: Day { ..lab.day, flakiness }, shelf, required, alarm_limit },
     moves: lab.moves,
     lookahead: last_policy.lookahead,
   }
@@ -58,6 +65,9 @@ pub fn Script.replay(self, policy: Policy) -> Score {
       :assign(phone, duty) => _ = lab.assign(phone, duty)
       :set_required(model, is_required) => _ = lab.set_required(model, is_required)
       :set_flakiness(phone, percent) => lab.set_flakiness(phone, percent)
+      :set_alarm_limit(limit) => lab.set_alarm_limit(limit)
+      // The lab refuses this if the phone isn't in quarantine here.
+      :release(phone) => _ = lab.release(phone)
     }
   }
 

@@ -1,4 +1,5 @@
 import ./day { Scenario }
+import ./helpers { lab_with_flaky, submit_at }
 
 test "a day that's left alone comes out the same when it's replayed" {
   policy = Policy { batch_size: 5, retries: 1 }
@@ -69,4 +70,13 @@ test "a withdrawal that closes the lab is replayed, unless the change has been s
   script = Script.as_played(lab)
   expect script.replay(lab.policy) == Score.of(lab) and Score.of(lab).accepted == 1
   expect script.replay(Policy {}).accepted == 2
+}
+
+test "a new day keeps the limit and the duties, and starts with nobody in quarantine" {
+  var lab = lab_with_flaky([:lark_1])
+  submit_at(edit lab, [0, 10])
+  expect lab.quarantine.has(:lark_1)
+  again = Setup.of(lab).open(lab.policy)
+  expect again.alarm_limit == 1 and not again.quarantine.has(:lark_1)
+  expect again.duty(:lark_1) == :any_batch and again.duty(:lark_4) == :drawer
 }

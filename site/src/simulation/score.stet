@@ -1,5 +1,4 @@
 // The figures that say how a day is going.
-import ../rules/phones { Phone }
 import ./clock
 import ./lab { Lab }
 import ./records { Change }
@@ -45,10 +44,6 @@ pub fn is_wronged(change: Change, lab: Lab) -> Bool {
 
 pub fn is_shipped_bug(change: Change) -> Bool {
   change.fate is :accepted(_) and change.submission.defect is :broken | :broken_on(_)
-}
-
-pub fn false_alarms(lab: Lab, phone: Phone) -> Int {
-  lab.runs.count(run => run.phone == phone and run.is_false_alarm)
 }
 
 // How many changes were waiting at each minute, from the opening until now.

@@ -1,5 +1,6 @@
 import ../rules/plan { Policy }
 import ./helpers { day_of, played }
+import ../rules/phones { Phone }
 
 test "an empty day scores nothing" {
   score = Score.of(Lab(day_of([])))

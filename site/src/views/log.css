@@ -19,3 +19,4 @@ ol { flex: 1 1 auto; height: 18rem; margin: 0; padding: 0; overflow-y: auto; lis
 .pass { color: var(--pass); }
 .hunt { color: var(--hunt); }
 .fail { color: var(--fail); }
+.doubt { color: var(--doubt); }

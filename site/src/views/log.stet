@@ -23,7 +23,10 @@ view Line(entry: Entry) {
       :split(_) => <span class="hunt"><Icon name={icons.scissors}/></span>
       :rejected(_, _) => <span class="fail"><Icon name={icons.x}/></span>
       :withdrawn(_, _) => <span><Icon name={icons.undo_2}/></span>
-      :policy_set(_) | :duty_set(_, _) | :required_set(_, _) => <span>
+      :quarantined(_, _) => <span class="doubt"><Icon name={icons.lock}/></span>
+      :stood_in(_, _) => <span><Icon name={icons.arrow_left_right}/></span>
+      :released(_, _) => <span><Icon name={icons.lock_open}/></span>
+      :policy_set(_) | :duty_set(_, _) | :required_set(_, _) | :limit_set(_) => <span>
         <Icon name={icons.sliders_horizontal}/>
       </span>
     }

@@ -4,7 +4,6 @@ import ../console
 import ../rules/phones { Model, Phone }
 import ../rules/shelf { Duty }
 import ../simulation/records { Run }
-import ../simulation/score
 import ../wording
 
 // A phone's screen shows how its run went for this many minutes.
@@ -47,7 +46,7 @@ view Rack(model: Model) {
 
 view Berth(phone: Phone) {
   live duty = console.lab.shelf.duty(phone)
-  live alarms = score.false_alarms(console.lab, phone)
+  live alarms = console.lab.false_alarms()[Int(phone)]
   live needs_port = @duty == :drawer and console.lab.shelf.ports_used() == shelf.ports
 
   <li class={phone.name} class.stowed={@duty == :drawer}>
