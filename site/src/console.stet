@@ -3,6 +3,7 @@ import widgets/dialog { confirm }
 import ./rules/evidence { ChangeId }
 import ./rules/phones { Model, Phone }
 import ./rules/plan { Policy }
+import ./rules/quarantine { Limit }
 import ./rules/shelf { Duty }
 import ./simulation/changes { Defect }
 import ./simulation/clock
@@ -113,10 +114,14 @@ fn may_drop(model: Model) -> Bool {
   await ask("Stop requiring the {model.title}?", detail, "Drop it", "Keep requiring it")
 }
 
-// The page disables the choices that the lab would refuse, so these two have nothing to report.
+// The page disables the choices that the lab would refuse, so these three have nothing to report.
 fn apply_required(model: Model, is_required: Bool) { _ = @lab.set_required(model, is_required) }
 
 pub fn assign(phone: Phone, duty: Duty) { _ = @lab.assign(phone, duty) }
+
+pub fn release(phone: Phone) { _ = @lab.release(phone) }
+
+pub fn set_alarm_limit(limit: Limit?) { @lab.set_alarm_limit(limit) }
 
 pub fn submit(defect: Defect) { @lab.submit(defect) }
 

@@ -24,8 +24,10 @@ pub fn span(ids: [ChangeId]) -> Text {
     .join(", ")
 }
 
-pub fn of_snag(snag: Snag) -> Text {
+pub fn of_snag(snag: Snag, lab: Lab) -> Text {
   match snag {
+    :no_phone(model) if not lab.shelf.plugged_in(model).is_empty() =>
+      "Every {model.title} that's plugged in is in quarantine, so a stack that hasn't passed on one yet can't be accepted."
     :no_phone(model) =>
       "No {model.title} is plugged in, so a stack that hasn't passed on one yet can't be accepted."
     :one_witness(change, phone) => "#{change} keeps failing, but only on {phone.title}. It can't be rejected without a second phone."

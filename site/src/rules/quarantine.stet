@@ -36,8 +36,11 @@ pub fn Quarantine.stand_in(self, phone: Phone) -> Phone? {
 
 // The duty that the phone really has. Without a port, or in quarantine, it's as if in the drawer.
 pub fn Quarantine.duty(self, phone: Phone, shelf: Shelf) -> Duty {
-  if @has(phone) { :drawer } else { shelf.duty(@lender(phone)) }
+  if @has(phone) { :drawer } else { @post(phone, shelf) }
 }
+
+// The duty that the phone has whenever it's out of quarantine.
+pub fn Quarantine.post(self, phone: Phone, shelf: Shelf) -> Duty { shelf.duty(@lender(phone)) }
 
 fn Quarantine.lender(self, phone: Phone) -> Phone { @standings[Int(phone)].loan?.lender else phone }
 

@@ -177,6 +177,8 @@ pub fn Lab.change(self, id: ChangeId) -> read Change { @changes[id - 1] }
 // The duty that the phone really has, which differs from the shelf's in quarantine or standing in.
 pub fn Lab.duty(self, phone: Phone) -> Duty { @quarantine.duty(phone, @shelf) }
 
+pub fn Lab.working(self, model: Model) -> List<Phone> { @quarantine.working(model, @shelf) }
+
 // Each phone's false alarms so far today, in shelf order.
 pub fn Lab.false_alarms(self) -> List<Int> {
   var alarms = List.filled(Phone.all.size, 0)

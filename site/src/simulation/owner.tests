@@ -52,7 +52,7 @@ fn expect_real(snag: Snag, take lab: Lab) {
 
 // Does what the page says: frees a port if there's none, and plugs in the phone that it offers.
 fn apply_remedy(edit audit: Audit, snag: Snag) {
-  spare = snag.remedy(audit.lab)
+  spare = snag.spare(audit.lab) else panic("nobody is in quarantine")
   expect spare.model == short_model(snag) and audit.lab.shelf.duty(spare) == :drawer
   if audit.lab.shelf.ports_used() == shelf.ports {
     other =

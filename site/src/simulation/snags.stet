@@ -7,8 +7,7 @@ pub type Snag = no_phone(Model) | one_witness(change: ChangeId, phone: Phone)
 
 pub fn find(lab: Lab) -> Snag? {
   if lab.is_closed() { return none }
-  if lab.ledger.required.first_where(model => lab.shelf.plugged_in(model).is_empty())
-      is some(model) {
+  if lab.ledger.required.first_where(model => lab.working(model).is_empty()) is some(model) {
     return :no_phone(model)
   }
 
@@ -16,9 +15,7 @@ pub fn find(lab: Lab) -> Snag? {
   strikes = lab.ledger.strikes(front.height)
   if front.size() > 1 or strikes.size < lab.policy.strikes_to_reject() { return none }
   witness = strikes[0].phone
-  if evidence.has_two_phones(strikes) or lab.shelf.plugged_in(witness.model) != [witness] {
-    return none
-  }
+  if evidence.has_two_phones(strikes) or lab.working(witness.model) != [witness] { return none }
 
   // A model that has yet to report may still be the second witness.
   others = lab.ledger.required.filter(model => model != witness.model)
@@ -27,13 +24,26 @@ pub fn find(lab: Lab) -> Snag? {
   :one_witness(lab.ledger.waiting()[0], witness)
 }
 
-// The spare phone that would get the queue moving.
-pub fn Snag.remedy(self, lab: Lab) -> Phone {
-  model = match self {
+// The model that the lab is short of.
+fn Snag.model(self) -> Model {
+  match self {
     :no_phone(missing) => missing
     :one_witness(_, phone) => phone.model
   }
+}
 
-  model.phones().first_where(phone => lab.shelf.duty(phone) == :drawer)
-    else panic("a snag has a spare")
+// The phone that would get the queue moving if it were plugged in. There's none if the witness is
+// the only one outside quarantine.
+pub fn Snag.spare(self, lab: Lab) -> Phone? {
+  @model()
+    .phones()
+    .first_where(phone => lab.duty(phone) == :drawer and not lab.quarantine.has(phone))
+}
+
+// The phones whose release would get the queue moving. Those are the ones that have a port to go
+// back to. That may send a witness to the drawer, but its failures still count.
+pub fn Snag.releases(self, lab: Lab) -> List<Phone> {
+  @model()
+    .phones()
+    .filter(phone => lab.quarantine.has(phone) and lab.quarantine.post(phone, lab.shelf) != :drawer)
 }

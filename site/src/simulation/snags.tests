@@ -1,5 +1,5 @@
 import ./clock
-import ./helpers { day_of }
+import ./helpers { day_of, lab_with_flaky, submit_at }
 
 test "a required model with no phone plugged in stops the queue" {
   var lab = Lab(day_of([:sound]))
@@ -19,7 +19,7 @@ test "a bug that only one phone can see waits for a second phone" {
   snag = find(lab) else panic("there's no snag")
   expect snag == :one_witness(1, :dodo_2) and lab.ledger.removed.is_empty()
 
-  expect lab.assign(snag.remedy(lab), :any_batch)
+  expect snag.spare(lab) == :dodo_1 and lab.assign(:dodo_1, :any_batch)
   expect find(lab) is none
   lab.run_until(clock.opening + 128)
   expect lab.ledger.removed == [1]
@@ -36,4 +36,27 @@ test "a second phone isn't asked for while another model has yet to report" {
   expect find(lab) is none
   lab.run_until(clock.opening + 16)
   expect lab.ledger.removed == [1]
+}
+
+test "a stand-in counts as a phone, and releasing the one that it replaces gives a second witness" {
+  var lab = lab_with_flaky([:lark_1])
+  submit_at(edit lab, [0])
+  submit_at(edit lab, [10], defect: :broken_on(:lark))
+  expect lab.assign(:lark_2, :drawer) and lab.assign(:lark_3, :drawer) and find(lab) is none
+  lab.run_until(clock.opening + 20)
+  snag = find(lab) else panic("there's no snag")
+  expect snag == :one_witness(2, :lark_4)
+  expect snag.spare(lab) == :lark_2 and snag.releases(lab) == [:lark_1]
+
+  expect lab.release(:lark_1) and find(lab) is none
+  lab.run_until(clock.opening + 24)
+  expect lab.ledger.removed == [2]
+}
+
+test "a phone in quarantine is never the spare, and isn't offered if it has no port to go back to" {
+  var lab = lab_with_flaky([:lark_1])
+  submit_at(edit lab, [0, 10])
+  for phone in Model.lark.phones() { expect lab.assign(phone, :drawer) }
+  snag = find(lab) else panic("there's no snag")
+  expect snag == :no_phone(:lark) and snag.spare(lab) == :lark_2 and snag.releases(lab) == []
 }

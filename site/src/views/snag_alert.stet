@@ -6,16 +6,23 @@ import ../wording
 
 pub view SnagAlert() {
   snag = snags.find(console.lab) else return
-  spare = snag.remedy(console.lab)
+  releases = snag.releases(console.lab)
 
   <div class="alert warning row" role="alert">
-    <span>{wording.of_snag(snag)}</span>
-    if console.lab.shelf.ports_used() < shelf.ports {
-      <button class="small end" on.click={console.assign(spare, :any_batch)}>
-        "Plug in {spare.title}"
-      </button>
-    } else {
-      <span>"Put another phone in the drawer to free a port for {spare.title}."</span>
+    <span>{wording.of_snag(snag, console.lab)}</span>
+    if snag.spare(console.lab) is some(spare) {
+      if console.lab.shelf.ports_used() < shelf.ports {
+        <button class="small end" on.click={console.assign(spare, :any_batch)}>
+          "Plug in {spare.title}"
+        </button>
+      } else {
+        <span>"Put another phone in the drawer to free a port for {spare.title}."</span>
+      }
+    } else if releases.is_empty() {
+      <span>"The others are in quarantine. Release one on the shelf, and then plug it in."</span>
+    }
+    for phone in releases {
+      <button class="small" on.click={console.release(phone)}>"Release {phone.title}"</button>
     }
   </div>
 }
