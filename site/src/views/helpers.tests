@@ -47,6 +47,27 @@ pub fn open_frame_up() -> BrowserTab {
   tab
 }
 
+// An empty lab that quarantines after one false alarm, in which these phones fail everything.
+pub fn open_with_flaky(phones: [Str]) -> BrowserTab {
+  tab = open_empty_lab()
+  tab.type("Quarantine after", "1 false alarm")
+  tab.click("X-ray")
+  for phone in phones { tab.type("Flakiness of {phone}", "100") }
+  tab.click("X-ray")
+  tab
+}
+
+pub fn step_to(tab: BrowserTab, time: Str) {
+  while tab.texts(css("#time"))[0] < time { step(tab, 1) }
+}
+
+pub fn submit_at(tab: BrowserTab, times: [Str], choice: Str = good) {
+  for time in times {
+    step_to(tab, time)
+    submit(tab, [choice])
+  }
+}
+
 // #1 is withdrawn at 09:02, #2 is rejected at 09:08 and #3 at 09:14. At 09:20, #4 gets through with
 // a bug, #5 is accepted with it, and #6 is still waiting.
 pub fn open_every_fate() -> BrowserTab {

@@ -81,6 +81,7 @@ li { display: grid; align-content: start; justify-items: center; gap: 0.25rem; m
 .passed { background: #12804f; color: white; }
 .failed { background: #cc2f41; color: white; }
 .stopped { background: #4c5668; color: white; }
+.locked { background: #f7b93e; color: #3d2a00; }
 
 select {
   width: calc(100% - 0.3rem);
@@ -93,6 +94,13 @@ select {
 .alarms { color: var(--muted-foreground); font-size: 0.72rem; white-space: nowrap; }
 .alarms.some { color: color-mix(in oklab, var(--doubt) 75%, var(--foreground)); font-weight: 650; }
 
+.standing { color: var(--muted-foreground); font-size: 0.72rem; line-height: 1.25; text-align: center; }
+.standing b { display: block; }
+.held { color: color-mix(in oklab, var(--doubt) 75%, var(--foreground)); font-weight: 650; }
+.stand-in { color: var(--foreground); }
+button { height: 1.7rem; min-height: 0; padding: 0 0.5rem; font-size: 0.75rem; }
+.reprieve { margin: 0.5rem 0 0; font-size: 0.78rem; line-height: 1.3; }
+
 .flakiness { display: grid; gap: 0; width: calc(100% - 0.6rem); margin: 0; text-align: center; }
 .flakiness small { color: var(--hunt); font-size: 0.72rem; font-weight: 650; }
 .flakiness input { width: 100%; height: 1.2rem; min-height: 0; margin: 0; }
@@ -100,5 +108,5 @@ select {
 /* There's room for the duty's name or for the arrow, but not both. */
 @media (max-width: 1250px) {
   select { padding: 0; background-image: none; text-align: center; }
-  .alarms { font-size: 0.68rem; }
+  .alarms, .standing { font-size: 0.68rem; }
 }

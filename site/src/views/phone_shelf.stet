@@ -1,4 +1,4 @@
-// The phones, what each is doing, and the duty that the owner has given it.
+// The phones, what each is doing, the duty that the owner has given it, and who's in quarantine.
 import icons { Icon }
 import ../console
 import ../rules/phones { Model, Phone }
@@ -30,6 +30,8 @@ pub view PhoneShelf() {
 }
 
 view Rack(model: Model) {
+  live alarms = console.lab.false_alarms()
+
   <div class="rack {model.name}">
     <h3>
       "{model.title} "
@@ -39,18 +41,37 @@ view Rack(model: Model) {
       </small>
     </h3>
     <ul>
-      for phone in model.phones() { <Berth phone={phone}/> }
+      for phone in model.phones() { <Berth phone={phone} alarms={@alarms}/> }
     </ul>
+    <Reprieves model={model} alarms={@alarms}/>
   </div>
 }
 
-view Berth(phone: Phone) {
+// Says why a phone that has reached the limit can't be quarantined.
+view Reprieves(model: Model, alarms: List<Int>) {
+  limit = console.lab.alarm_limit else return
+
+  for phone in console.lab.quarantine.suspects(limit, console.lab.shelf, alarms) {
+    if phone.model == model
+        and not console.lab.quarantine.can_admit(phone, console.lab.shelf, alarms) {
+      <p class="reprieve">
+        "{phone.title} works on despite its false alarms: there's no spare, and fewer than two "
+        "other {model.title}s are working."
+      </p>
+    }
+  }
+}
+
+view Berth(phone: Phone, alarms: List<Int>) {
   live duty = console.lab.shelf.duty(phone)
-  live alarms = console.lab.false_alarms()[Int(phone)]
+  live count = alarms[Int(phone)]
+  live charges = console.lab.quarantine.charges(phone, alarms)
+  live is_held = console.lab.quarantine.has(phone)
+  live is_on = console.lab.duty(phone) != :drawer
   live needs_port = @duty == :drawer and console.lab.shelf.ports_used() == shelf.ports
 
-  <li class={phone.name} class.stowed={@duty == :drawer}>
-    <div class="stand"><Handset phone={phone} is_on={@duty != :drawer}/></div>
+  <li class={phone.name} class.stowed={not @is_on and not @is_held}>
+    <div class="stand"><Handset phone={phone} is_on={@is_on} is_held={@is_held}/></div>
     <select
       aria-label="Duty of {phone.title}"
       value={@duty}
@@ -65,11 +86,30 @@ view Berth(phone: Phone) {
         </option>
       }
     </select>
-    <small class="alarms" class.some={@alarms > 0}>
-      {@alarms.with_noun("false alarm", "false alarms")}
-    </small>
+    <small class="alarms" class.some={@count > 0}>{wording.of_alarms(@count)}</small>
+    if @charges < @count { <small class="standing">"{@charges} since release"</small> }
+    if @is_held { <Release phone={phone}/> }
+    if console.lab.quarantine.replaced_by(phone) is some(replaced) {
+      <small class="standing stand-in">
+        if @is_held { "Stood in for " } else { "Stands in for " }
+        <b>{replaced.title}</b>
+      </small>
+    }
     if console.has_xray { <Flakiness phone={phone}/> }
   </li>
+}
+
+view Release(phone: Phone) {
+  // The button goes, so the focus moves to the control beside it.
+  fn release() {
+    console.release(phone)
+    Window.focus_match("select[aria-label='Duty of {phone.title}']", 0)
+  }
+
+  <small class="standing held">"In quarantine"</small>
+  if not console.is_closed {
+    <button class="small" aria-label="Release {phone.title}" on.click={release()}>"Release"</button>
+  }
 }
 
 view Flakiness(phone: Phone) {
@@ -88,12 +128,14 @@ view Flakiness(phone: Phone) {
   </label>
 }
 
-view Handset(phone: Phone, is_on: Bool) {
+view Handset(phone: Phone, is_on: Bool, is_held: Bool) {
   live run = recent_run(phone)
 
   <div class="handset">
     <b>{phone.title}</b>
-    if is_on and @run is some(run) {
+    if is_held {
+      <div class="screen locked"><Icon name={icons.lock}/></div>
+    } else if is_on and @run is some(run) {
       <Screen key={run.id} run={run}/>
     } else {
       <div class="screen">

@@ -1,5 +1,7 @@
 import test_tabs { css, role }
-import ./helpers { good, open_empty_lab, open_hunt, percent_of, step, submit }
+import ./helpers {
+  good, open_empty_lab, open_hunt, open_with_flaky, percent_of, step, step_to, submit, submit_at,
+}
 
 with test_tabs
 
@@ -28,6 +30,8 @@ test "a spare phone needs a free port" {
 
 test "the shelf and the policy carry over, whichever way a day is opened" {
   tab = open_empty_lab()
+  expect tab.texts(css(".limit option:checked")) == ["Never"]
+  tab.type("Quarantine after", "5 false alarms")
   tab.type("Duty of Heron 2", "In drawer")
   tab.type("Batch size", "7")
   tab.click("Dodo")
@@ -46,6 +50,7 @@ test "the shelf and the policy carry over, whichever way a day is opened" {
   expect tab.texts(css("#time")) == ["09:00"]
   expect tab.value("Duty of Heron 2") == "drawer" and tab.value("Batch size") == "7"
   expect not tab.is_checked("Dodo") and tab.is_checked("Heron")
+  expect tab.value("Quarantine after") == "5"
 }
 
 test "a change that fails on the only phone of its model waits, and the page offers a second" {
@@ -110,4 +115,82 @@ test "the warning about a missing model allows for a stack that has already pass
   expect tab.texts(css("#settled .accepted")) == ["1"]
   expect warnings
     == ["No Lark is plugged in, so a stack that hasn't passed on one yet can't be accepted."]
+}
+
+test "the shelf and the log show a quarantine and its stand-in, and a replay starts without them" {
+  tab = open_with_flaky(["Lark 1"])
+  submit_at(tab, ["09:00", "09:10", "09:20"])
+  step(tab, 1)
+  expect tab.texts(css("#log .at")) == ["09:18", "09:08", "09:08", "09:08", "09:00"]
+  expect tab.texts(css("#log .words"))[1..] == [
+    "Lark 4 stands in for Lark 1.",
+    "Quarantined Lark 1 after 1 false alarm.",
+    "Accepted #1.",
+    "You chose to quarantine a phone after 1 false alarm.",
+  ]
+  expect tab.texts(css(".lark_1 .standing")) == ["In quarantine"]
+  expect tab.texts(css(".lark_4 .standing")) == ["Stands in for Lark 1"]
+  expect tab.texts(css(".lark_4 .stack-name")) == ["#3"] and tab.count(css(".reprieve")) == 0
+  expect tab.value("Duty of Lark 1") == "any_batch" and tab.value("Duty of Lark 4") == "drawer"
+  expect tab.texts(css("#ports")) == ["9 of 9 ports in use"]
+
+  tab.click("Replay this day")
+  tab.click("Leave it")
+  expect tab.count(css(".standing")) == 0 and tab.value("Quarantine after") == "1"
+  expect tab.value("Duty of Lark 1") == "any_batch" and tab.texts(css(".lark_4 .screen")) == ["off"]
+}
+
+test "a release sends the stand-in back, and keeps the keyboard's place" {
+  tab = open_with_flaky(["Lark 1"])
+  submit_at(tab, ["09:00", "09:10"])
+  tab.press_in("Release Lark 1", "enter")
+  expect tab.is_focused("Duty of Lark 1") and tab.texts(css(".lark_4 .screen")) == ["off"]
+  expect tab.texts(css("#log .words"))[0] == "You released Lark 1, and Lark 4 stopped standing in."
+  submit_at(tab, ["09:20"])
+  step_to(tab, "09:27")
+  expect tab.texts(css(".lark_1 small")) == ["1 false alarm", "0 since release"]
+  step(tab, 1)
+  expect tab.texts(css(".lark_1 small")) == ["2 false alarms", "1 since release", "In quarantine"]
+
+  tab.click("Finish the day")
+  expect tab.is_visible("In quarantine") and not tab.is_visible("Release Lark 1")
+}
+
+test "a stand-in that's given a duty of its own takes a port, and stays after the release" {
+  tab = open_with_flaky(["Lark 1"])
+  submit_at(tab, ["09:00", "09:10"])
+  expect tab.count(css(".lark_4 option:disabled")) == 2
+  tab.type("Duty of Dodo 3", "In drawer")
+  tab.type("Duty of Lark 4", "Front only")
+  expect tab.count(css(".stand-in")) == 0 and tab.texts(css("#ports")) == ["9 of 9 ports in use"]
+  tab.click("Release Lark 1")
+  expect tab.texts(css(".lark_4 .screen")) == ["idle"]
+  expect tab.texts(css("#log .words"))[0] == "You released Lark 1."
+}
+
+test "the shelf says why a phone works on" {
+  tab = open_with_flaky(["Lark 1", "Lark 2", "Lark 4"])
+  tab.type("Batch size", "1")
+  submit_at(tab, ["09:00", "09:00", "09:00", "09:10"])
+  expect tab.count(css(".held")) == 2 and tab.count(css(".reprieve")) == 0
+  step_to(tab, "09:18")
+  expect tab.texts(css(".lark_4 small")) == ["1 false alarm", "Stands in for Lark 2"]
+  expect tab.texts(css(".reprieve")) == [
+    "Lark 4 works on despite its false alarms: there's no spare, and fewer than two other Larks are working.",
+  ]
+}
+
+test "a snag that a release would cure offers it" {
+  tab = open_with_flaky(["Lark 1", "Lark 2", "Lark 4"])
+  tab.type("Batch size", "1")
+  submit_at(tab, ["09:00", "09:00", "09:00", "09:10"])
+  for phone in ["Lark 2", "Lark 3"] { tab.type("Duty of {phone}", "In drawer") }
+  expect tab.texts(css(".lark_4 :is(.screen, .standing)")) == ["off", "Stands in for Lark 2"]
+  expect tab.texts(css("[role=alert] > *")) == [
+    "Every Lark that's plugged in is in quarantine, so a stack that hasn't passed on one yet can't be accepted.",
+    "Plug in Lark 3",
+    "Release Lark 1",
+  ]
+  tab.click(css("[role=alert] button", text: "Release Lark 1"))
+  expect tab.count(role(:alert)) == 0 and tab.texts(css(".lark_1 .screen")) == ["idle"]
 }

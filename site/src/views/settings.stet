@@ -1,7 +1,9 @@
-// The policy, and the models that a stack has to pass on.
+// The policy, when to quarantine a phone, and the models that a stack has to pass on.
 import ../console
 import ../rules/phones { Model }
 import ../rules/plan { BatchSize, Lookahead, Policy, Retries }
+import ../rules/quarantine { Limit }
+import ../wording
 
 pub view Settings() {
   live policy = console.lab.policy
@@ -37,6 +39,7 @@ pub view Settings() {
     >
       "More keep the phones busy, but one failure wastes more runs."
     </Dial>
+    <AlarmLimit/>
     <RequiredModels/>
   </section>
 }
@@ -53,6 +56,24 @@ view Dial(label: Str, low: Int, high: Int, amount: Int, on.turn: Int, children: 
       on.input={on.turn(value)}
     />
     <small>children()</small>
+  </label>
+}
+
+view AlarmLimit() {
+  <label class="limit">
+    <span>"Quarantine after"</span>
+    // Never is 0, which isn't a Limit.
+    <select
+      aria-label="Quarantine after"
+      value={Int(console.lab.alarm_limit else 0)}
+      on.change={console.set_alarm_limit(Limit.of(value))}
+    >
+      <option value="0">"Never"</option>
+      for limit in 1..=quarantine.max_limit {
+        <option value="{limit}">{wording.of_alarms(limit)}</option>
+      }
+    </select>
+    <small>"At each acceptance, such phones are set aside."</small>
   </label>
 }
 

@@ -1,5 +1,5 @@
 import test_tabs { BrowserTab, css, wait }
-import ./helpers { good, open_empty_lab, step, submit, withdraw }
+import ./helpers { good, open_empty_lab, open_with_flaky, step, submit, withdraw }
 
 with test_tabs
 
@@ -23,7 +23,7 @@ test "choosing another kind of day asks first, and Escape keeps the day" {
 }
 
 type Exit = kind_of_day | another_day | replay
-type Deed = submission | withdrawal | policy | square | duty | model | flakiness
+type Deed = submission | withdrawal | policy | square | duty | model | flakiness | alarm_limit
 
 fn leave(tab: BrowserTab, exit: Exit) {
   match exit {
@@ -46,6 +46,7 @@ fn play(tab: BrowserTab, deed: Deed) {
     :duty => tab.type("Duty of Lark 2", "Front only")
     :model => tab.click("Heron")
     :flakiness => tab.type("Flakiness of Lark 1", "30")
+    :alarm_limit => tab.type("Quarantine after", "2 false alarms")
   }
 }
 
@@ -110,4 +111,16 @@ test "the clock and the keys wait for the answer, and then the clock goes on" {
   expect tab.texts(css("#time")) == ["09:00"] and tab.is_visible("Day 1")
   wait(2100ms)
   expect tab.texts(css("#time")) == ["09:02"]
+}
+
+test "a release alone makes a day count as played" {
+  tab = open_with_flaky(["Lark 1"])
+  submit(tab, [good])
+  tab.click("Finish the day")
+  tab.click("Try this day again")
+  step(tab, 8)
+  is_released = each(true, false)
+  if is_released { tab.click("Release Lark 1") }
+  tab.click("Another day")
+  expect tab.count(css("dialog")) == Int(is_released)
 }

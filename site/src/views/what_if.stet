@@ -12,7 +12,7 @@ pub view WhatIf() {
 
   <trials.Runner script={trials.as_set}/>
   <p class="intro">
-    "Each square replays this whole day, with your shelf as it is now and "
+    "Each square replays this whole day, with your duties and “Quarantine after” as they are now and "
     "{@lookahead.with_noun("batch", "batches")} at once. "
     "It shows the average wait, in which the phones' luck plays a part. Click one to adopt it."
   </p>
