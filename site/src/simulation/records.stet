@@ -70,6 +70,22 @@ pub type Event =
 
 pub data Entry { at: Minute, event: Event }
 
+// A stay in quarantine, which has no end until the phone is released.
+pub data Spell { start: Minute, end: Minute? = none }
+
+pub fn spells(phone: Phone, log: [Entry]) -> List<Spell> {
+  var found = List<Spell>()
+  for entry in log {
+    match entry.event {
+      :quarantined(held, _) if held == phone => found.push(Spell { start: entry.at })
+      :released(freed, _) if freed == phone => found[found.size - 1].end = entry.at
+      else => {}
+    }
+  }
+
+  found
+}
+
 // The owner's settings at 09:00, before any move.
 pub data Opening {
   policy: Policy,

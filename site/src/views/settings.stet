@@ -73,7 +73,7 @@ view AlarmLimit() {
         <option value="{limit}">{wording.of_alarms(limit)}</option>
       }
     </select>
-    <small>"At each acceptance, such phones are set aside."</small>
+    <small>"Phones are checked at each acceptance."</small>
   </label>
 }
 

@@ -16,3 +16,8 @@ span {
   color: var(--muted-foreground);
   font: 0.7rem var(--font-figures);
 }
+
+/* A day that runs to midnight has eight of them. */
+@media (max-width: 700px) {
+  span { font-size: 0.62rem; }
+}

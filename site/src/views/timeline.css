@@ -1,10 +1,13 @@
-.legend i.bar { position: relative; inset: auto; width: 1.3rem; height: 0.7rem; }
+.legend i.bar, .legend i.spell { position: relative; inset: auto; width: 1.3rem; height: 0.7rem; }
 .legend i.verdict { position: static; height: 0.9rem; }
 .legend label { margin-left: auto; font-size: inherit; }
 
 .timeline { display: grid; grid-template-columns: auto minmax(0, 1fr); gap: 0.6rem; --lane: 1.75rem; }
 .names, .plot { padding-bottom: 1.2rem; }
 .names { display: grid; grid-auto-rows: var(--lane); align-content: end; align-items: center; font-size: 0.76rem; }
+.names span { white-space: nowrap; }
+.held { color: color-mix(in oklab, var(--doubt) 75%, var(--foreground)); font-weight: 650; }
+.held :global(svg) { width: 0.7rem; height: 0.7rem; margin-left: 0.15rem; stroke-width: 2.6; }
 .plot { position: relative; }
 .lanes { position: relative; container-type: inline-size; isolation: isolate; overflow: clip; }
 .track { position: relative; z-index: -1; height: var(--lane); }
@@ -37,6 +40,13 @@
   border-radius: 50%;
   background: #ffd84d;
   box-shadow: 0 0 0 1px #5c4300;
+}
+
+.spell {
+  position: absolute;
+  inset-block: 0.25rem;
+  border-left: 2px solid var(--doubt);
+  background: color-mix(in oklab, var(--doubt) 28%, transparent);
 }
 
 .rejections {

@@ -1,8 +1,10 @@
-// Every run, as a bar in its phone's lane.
+// Every run and every stay in quarantine, as a bar in its phone's lane.
+import icons { Icon }
 import ../axes { Period }
 import ../console
 import ../rules/phones { Phone }
-import ../simulation/records { Run }
+import ../simulation/clock
+import ../simulation/records { Run, Spell }
 import ../wording
 import ./time_grid { TimeGrid }
 
@@ -17,8 +19,16 @@ pub view Timeline() {
 
   live runs = console.lab.runs.filter(run => run.end > @period.start)
   live phones = Phone.all.filter(
-    phone => console.lab.shelf.duty(phone) != :drawer or @runs.any(run => run.phone == phone)
+    phone => console.lab.duty(phone) != :drawer
+      or @runs.any(run => run.phone == phone)
+      or not spells_in(@period, phone).is_empty()
   )
+  live held = @phones.filter(phone => console.lab.quarantine.has(phone))
+  live held_note = if @held.is_empty() {
+    ""
+  } else {
+    ". In quarantine: {@held.map(phone => phone.title).join(", ")}"
+  }
 
   <div class="legend">
     <span><i class="bar running"></i>"Running"</span>
@@ -26,14 +36,26 @@ pub view Timeline() {
     <span><i class="bar failed"></i>"Failed"</span>
     <span><i class="bar stopped wasted"></i>"Wasted"</span>
     <span><i class="verdict"></i>"Rejection"</span>
+    if @phones.any(phone => not spells_in(@period, phone).is_empty()) {
+      <span><i class="spell"></i><Icon name={icons.lock}/>"In quarantine"</span>
+    }
     if console.has_xray { <span><i class="bar failed flake"></i>"Flake"</span> }
     if not console.is_closed {
       <label><input type="checkbox" role="switch" checked={edit @is_whole_day}/>"Whole day"</label>
     }
   </div>
-  <div class="timeline" role="img" aria-label="A timeline of {@runs.size.with_noun("run", "runs")}">
+  <div
+    class="timeline"
+    role="img"
+    aria-label="A timeline of {@runs.size.with_noun("run", "runs")}{@held_note}"
+  >
     <div class="names">
-      for phone in @phones { <span>{phone.title}</span> }
+      for phone in @phones {
+        <span class.held={@held.has(phone)}>
+          {phone.title}
+          if @held.has(phone) { <Icon name={icons.lock}/> }
+        </span>
+      }
     </div>
     <div class="plot">
       <TimeGrid period={@period}/>
@@ -42,12 +64,32 @@ pub view Timeline() {
         <div class="now" style.left="{@period.place(@now)}%"></div>
         for phone in @phones {
           <div class="track {phone.name}">
+            for place, spell in spells_in(@period, phone) key place {
+              <Band spell={spell} period={@period}/>
+            }
             for run in @runs if run.phone == phone { <Bar run={run} period={@period}/> }
           </div>
         }
       </div>
     </div>
   </div>
+}
+
+fn spells_in(period: Period, phone: Phone) -> List<Spell> {
+  records.spells(phone, console.lab.log)
+    .filter(spell => (spell.end else console.lab.now) >= period.start)
+}
+
+view Band(spell: Spell, period: Period) {
+  end = spell.end else console.lab.now
+  until = if spell.end is none { "" } else { " to {clock.time_text(end)}" }
+
+  <div
+    class="spell"
+    style.left="{period.place(spell.start)}%"
+    style.width="{period.place(period.start + end - spell.start)}%"
+    data-tip="In quarantine from {clock.time_text(spell.start)}{until}"
+  ></div>
 }
 
 view Bar(run: Run, period: Period) {

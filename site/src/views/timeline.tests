@@ -1,6 +1,9 @@
 import test_tabs { BoundingBox, css, open_tab }
 import ../rules/phones { Phone }
-import ./helpers { expect_whole_hours, open_empty_lab, open_frame_up, open_hunt, percent_of, step }
+import ./helpers {
+  expect_whole_hours, open_empty_lab, open_frame_up, open_hunt, open_with_flaky, percent_of, step,
+  step_to, submit_at,
+}
 
 with test_tabs
 
@@ -113,6 +116,9 @@ test "every hour is whole, however near the end of the plot it falls" {
   } else {
     if last_hour == "23:00" {
       for dial in ["Batch size", "Batches at once"] { tab.type(dial, "1") }
+
+      // The locks beside the phones' names leave the plot at its narrowest.
+      tab.type("Quarantine after", "1 false alarm")
     }
 
     tab.click("Finish the day")
@@ -123,4 +129,23 @@ test "every hour is whole, however near the end of the plot it falls" {
     tab.resize(width, 900)
     expect_whole_hours(tab)
   }
+}
+
+test "each stay in quarantine is drawn in its phone's lane, and a stand-in has a lane at once" {
+  tab = open_with_flaky(["Lark 1"])
+  submit_at(tab, ["09:00", "09:10"])
+  expect tab.texts(css(".names .held")) == ["Lark 1"] and tab.count(css(".track.lark_4")) == 1
+  expect tab.attribute(css(".timeline"), "aria-label")
+    == "A timeline of 4 runs. In quarantine: Lark 1"
+  tab.click("Release Lark 1")
+  expect tab.count(css(".names .held")) == 0 and tab.count(css(".track.lark_4")) == 0
+  submit_at(tab, ["09:20"])
+  step_to(tab, "09:40")
+
+  (first, second) = (".track.lark_1 .spell:nth-child(1)", ".track.lark_1 .spell:nth-child(2)")
+  expect tab.count(css(".track .spell")) == 2
+  expect tab.attribute(css(first), "data-tip") == "In quarantine from 09:08 to 09:10"
+  expect percent_of(tab, first, "left") == "6.7" and percent_of(tab, first, "width") == "1.7"
+  expect tab.attribute(css(second), "data-tip") == "In quarantine from 09:28"
+  expect percent_of(tab, second, "left") == "23.3" and percent_of(tab, second, "width") == "10.0"
 }
