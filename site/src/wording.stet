@@ -26,8 +26,7 @@ pub fn span(ids: [ChangeId]) -> Text {
 
 pub fn of_snag(snag: Snag, lab: Lab) -> Text {
   match snag {
-    :no_phone(model) if not lab.shelf.plugged_in(model).is_empty() =>
-      "Every {model.title} that's plugged in is in quarantine, so a stack that hasn't passed on one yet can't be accepted."
+    :no_phone(model) if not lab.shelf.plugged_in(model).is_empty() => "Every {model.title} that's plugged in is in quarantine, so a stack that hasn't passed on one yet can't be accepted."
     :no_phone(model) =>
       "No {model.title} is plugged in, so a stack that hasn't passed on one yet can't be accepted."
     :one_witness(change, phone) => "#{change} keeps failing, but only on {phone.title}. It can't be rejected without a second phone."
@@ -68,6 +67,7 @@ pub fn of_event(event: Event) -> Text {
     :released(phone, some(stand_in)) =>
       "You released {phone.title}, and {stand_in.title} stopped standing in."
     :released(phone, none) => "You released {phone.title}."
+    :tried_again(id, new_try) => "#{id} is tried again as #{new_try}."
   }
 }
 

@@ -1,6 +1,7 @@
 import ./simulation/changes { Submission }
 import ./simulation/clock
 import ./simulation/day { Day }
+import ./simulation/helpers { lab_with_flaky, submit_at }
 
 // The numbers that a reader would take a name such as "#1–2, #4" to mean.
 fn read_back(name: Str) -> List<ChangeId> {
@@ -53,4 +54,19 @@ test "a half whose other is yet to come says so only under the X-ray" {
   expect of_truth(lab.change(1), lab, false) == "It's fine by itself."
   expect of_truth(lab.change(1), lab, true)
     == "It's fine by itself, but will fail together with a change that's yet to come."
+}
+
+test "a clash is a secret while a new try of a half waits, and then each half names the other's latest" {
+  var lab = lab_with_flaky([:lark_1, :heron_1])
+  lab.set_policy(Policy { batch_size: 1, lookahead: 1 })
+  lab.submit_clashing_pair()
+  submit_at(edit lab, [20])
+  lab.run_until(clock.opening + 28)
+  expect lab.change(1).next_try == 4 and lab.ledger.waiting() == [4]
+  expect [1, 2].map(id => of_truth(lab.change(id), lab, false))
+    == ["It was innocent. It's fine by itself.", "It's fine by itself."]
+
+  lab.run_until(clock.midnight)
+  expect of_truth(lab.change(2), lab, false) == "It's fine by itself, but fails together with #4."
+  expect of_truth(lab.change(4), lab, false) == "It's fine by itself, but fails together with #2."
 }

@@ -1,4 +1,4 @@
-// The simulated lab. Each minute, changes arrive, phones report, verdicts are reached, and idle
+// The simulated lab. Each minute, phones report, verdicts are reached, changes arrive, and idle
 // phones are given work.
 import random { Rng }
 import ../rules/evidence { ChangeId, Result, Stack }
@@ -208,9 +208,12 @@ pub fn Lab.tick(edit self) {
   @reach_verdicts()
   @dispatch()
   @now += 1
-  @admit_arrivals()
   @collect_results()
   @reach_verdicts()
+
+  // What's submitted by hand joins the queue behind this minute's new tries. In a replay it's one
+  // of the arrivals, so they have to come last too.
+  @admit_arrivals()
 }
 
 pub fn Lab.run_until(edit self, minute: Minute) {
@@ -303,7 +306,7 @@ pub fn Lab.withdraw(edit self, id: ChangeId) -> Int? {
     identical(self, old self)
   } else {
     @ledger.removed == old @ledger.removed + [id]
-      and @moves == old @moves + [Move { at: @now, choice: :withdraw(id) }]
+      and @moves == old @moves + [Move { at: @now, choice: :withdraw(@change(id).serial) }]
   }
 
   position = try @ledger.line.find(id)
@@ -311,7 +314,7 @@ pub fn Lab.withdraw(edit self, id: ChangeId) -> Int? {
   @changes[id - 1].settle(:withdrawn, @now)
 
   // This may have just closed the lab, but it was open when the owner made the move.
-  @moves.push(Move { at: @now, choice: :withdraw(id) })
+  @moves.push(Move { at: @now, choice: :withdraw(@change(id).serial) })
   @plan.drop_from(position)
   wasted = void_runs(edit @runs, id)
   @stop_pointless_runs()
@@ -319,15 +322,23 @@ pub fn Lab.withdraw(edit self, id: ChangeId) -> Int? {
   wasted
 }
 
+// Repeats a withdrawal in a replay. If no try of the submission is waiting, there's nothing to
+// take, but the move still keeps it from being tried again.
+pub fn Lab.withdraw_submission(edit self, serial: Size) {
+  latest = @changes.last_where(change => change.serial == serial)?.id
+  is_taken = latest is some(id) and @withdraw(id) is not none
+  if not is_taken { @record_move(:withdraw(serial)) }
+}
+
 fn Lab.admit_arrivals(edit self) {
   while @day.submissions.get(@arrived_count) is some(next) and next.at <= @now {
     @enqueue(copy next)
-    @arrived_count += 1
   }
 }
 
 fn Lab.enqueue(edit self, take submission: Submission) {
-  @changes.push(Change { id: @ledger.submit(), submission })
+  @changes.push(Change { id: @ledger.submit(), submission, serial: @arrived_count })
+  @arrived_count += 1
 }
 
 // A phone that's kept for the front batch chooses first, which leaves the others free for the rest.
@@ -374,7 +385,7 @@ fn Lab.reach_verdicts(edit self) {
     match verdict {
       :accept(height) => {
         @accept(height)
-        @quarantine_suspects()
+        if @quarantine_suspects() { @revisit_rejections() }
       }
       :reject_front => @reject_front()
       :split_front => @split_front()
@@ -406,12 +417,18 @@ fn Lab.accept(edit self, height: Size) {
   @note(:accepted(accepted))
 }
 
-fn Lab.quarantine_suspects(edit self) {
-  limit = @alarm_limit else return
+// Returns whether any phone was quarantined.
+fn Lab.quarantine_suspects(edit self) -> Bool {
+  limit = @alarm_limit else return false
   alarms = @false_alarms()
+  var has_admitted = false
   for phone in @quarantine.suspects(limit, @shelf, alarms) {
-    if @quarantine.can_admit(phone, @shelf, alarms) { @quarantine_phone(phone, alarms) }
+    if not @quarantine.can_admit(phone, @shelf, alarms) { continue }
+    @quarantine_phone(phone, alarms)
+    has_admitted = true
   }
+
+  has_admitted
 }
 
 fn Lab.quarantine_phone(edit self, phone: Phone, alarms: [Int]) {
@@ -420,6 +437,29 @@ fn Lab.quarantine_phone(edit self, phone: Phone, alarms: [Int]) {
   @stop_pointless_runs()
   @note(:quarantined(phone, @quarantine.charges(phone, alarms)))
   if stand_in is some(spare) { @note(:stood_in(spare, phone)) }
+}
+
+// Only the front of the queue is ever rejected, so the lowest number is the oldest rejection.
+fn Lab.revisit_rejections(edit self) {
+  for id in 1..=@changes.size {
+    if @is_owed_a_try(@change(id)) { @try_again(id) }
+  }
+}
+
+fn Lab.is_owed_a_try(self, change: Change) -> Bool {
+  :rejected(index) = change.fate else return false
+  trusted = @ledger.rejections[index].failures.filter(failure => not @quarantine.has(failure.phone))
+  change.next_try is none
+    and not evidence.has_two_phones(trusted)
+    and not @moves.any(move => move.choice == :withdraw(change.serial))
+}
+
+fn Lab.try_again(edit self, id: ChangeId) {
+  Change { submission, serial, .. } = copy @changes[id - 1]
+  new_try = @ledger.submit()
+  @changes[id - 1].next_try = new_try
+  @changes.push(Change { id: new_try, submission, serial })
+  @note(:tried_again(id, new_try))
 }
 
 fn Lab.split_front(edit self) {

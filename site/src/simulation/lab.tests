@@ -239,3 +239,51 @@ test "the phone with most false alarms goes first, and the last two of a model w
   ]
   expect lab.false_alarms()[Int(Phone.lark_4)] == 1 and lab.duty(:lark_4) == :any_batch
 }
+
+test "a rejection that loses a witness to quarantine gives one new try, and stands" {
+  var lab = lab_with_flaky([:lark_1, :heron_1])
+  submit_at(edit lab, [0, 10, 30])
+  lab.run_until(clock.midnight)
+  expect story(lab) == [
+    (6, :rejected(1, 2)),
+    (18, :accepted([2])),
+    (38, :accepted([3])),
+    (38, :quarantined(:lark_1, 1)),
+    (38, :stood_in(:lark_4, :lark_1)),
+    (38, :tried_again(1, 4)),
+    (50, :accepted([4])),
+    (50, :quarantined(:heron_1, 1)),
+    (50, :stood_in(:heron_4, :heron_1)),
+  ]
+  expect lab.change(1).fate == :rejected(0) and lab.ledger.line == [2, 3, 4]
+}
+
+test "a new try of a broken change is rejected again" {
+  var lab = lab_with_flaky([:lark_1])
+  submit_at(edit lab, [0], defect: :broken)
+  submit_at(edit lab, [10, 30])
+  lab.run_until(clock.midnight)
+  expect lab.change(4).left_at == clock.opening + 44
+  expect lab.ledger.rejections.map(made => made.failures.map(failure => failure.phone))
+    == [[:lark_1, :heron_1], [:lark_4, :heron_1]]
+}
+
+test "a new try keeps the day open" {
+  var lab = lab_with_flaky([:lark_1, :heron_1])
+  submit_at(edit lab, [0, 10, 479])
+  lab.run_until(clock.midnight)
+  expect lab.change(3).left_at == clock.opening + 487 and lab.now == clock.opening + 499
+}
+
+test "a new try of half of a clash still clashes, and not with its own first try" {
+  var lab = lab_with_flaky([:lark_1, :heron_1])
+  lab.set_policy(Policy { batch_size: 1, lookahead: 1 })
+  lab.submit_clashing_pair()
+  is_other_kept = each(true, false)
+  if not is_other_kept { expect lab.withdraw(2) is not none }
+  submit_at(edit lab, [20, 40])
+  lab.run_until(clock.midnight)
+  expect lab.change(1).next_try is some(id)
+    and (lab.change(id).fate is :rejected(_)) == is_other_kept
+  expect score.Score.of(lab).innocents == 0
+}

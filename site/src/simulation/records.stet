@@ -11,11 +11,15 @@ import ./day { Percent }
 // An acceptance and a rejection give their places in the ledger's lists, where their evidence is.
 pub type Fate = waiting | accepted(acceptance: Size) | rejected(rejection: Size) | withdrawn
 
+// One try of a submission.
 pub data Change {
   key id: ChangeId,
   submission: Submission,
+  // The submission's place in the day's list. Unlike `id`, it's the same in every try and replay.
+  serial: Size,
   fate: Fate = :waiting,
   left_at: Minute? = none,
+  next_try: ChangeId? = none,
 }
 
 pub fn Change.settle(edit self, fate: Fate, now: Minute) {
@@ -23,7 +27,7 @@ pub fn Change.settle(edit self, fate: Fate, now: Minute) {
   @left_at = now
 }
 
-// How long it waited, or has waited so far.
+// How long it waited, or has waited so far, since it was first submitted.
 pub fn Change.wait(self, now: Minute) -> Int { (@left_at else now) - @submission.at }
 
 pub type Outcome = running | passed | failed | stopped
@@ -67,6 +71,7 @@ pub type Event =
   | quarantined(phone: Phone, alarms: Int)
   | stood_in(phone: Phone, replaced: Phone)
   | released(phone: Phone, stand_in: Phone?)
+  | tried_again(change: ChangeId, new_try: ChangeId)
 
 pub data Entry { at: Minute, event: Event }
 
@@ -97,7 +102,7 @@ pub data Opening {
 
 pub type Choice =
   | submit
-  | withdraw(ChangeId)
+  | withdraw(serial: Size)
   | set_policy(Policy)
   | assign(Phone, Duty)
   | set_required(Model, Bool)

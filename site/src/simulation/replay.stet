@@ -60,8 +60,7 @@ pub fn Script.replay(self, policy: Policy) -> Score {
     match move.choice {
       // The day already has what was submitted, and the policy is the one thing that differs.
       :submit | :set_policy(_) => {}
-      // The lab refuses this if the change has been settled by now.
-      :withdraw(id) => _ = lab.withdraw(id)
+      :withdraw(serial) => lab.withdraw_submission(serial)
       :assign(phone, duty) => _ = lab.assign(phone, duty)
       :set_required(model, is_required) => _ = lab.set_required(model, is_required)
       :set_flakiness(phone, percent) => lab.set_flakiness(phone, percent)

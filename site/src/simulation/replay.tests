@@ -80,3 +80,42 @@ test "a new day keeps the limit and the duties, and starts with nobody in quaran
   expect again.alarm_limit == 1 and not again.quarantine.has(:lark_1)
   expect again.duty(:lark_1) == :any_batch and again.duty(:lark_4) == :drawer
 }
+
+test "a replayed withdrawal takes the same submission, whatever its number is there" {
+  var lab = lab_with_flaky([:lark_1, :heron_1])
+  submit_at(edit lab, [0, 10, 30])
+  submit_at(edit lab, [40], defect: :broken)
+  lab.tick()
+  expect lab.withdraw(5) is not none
+  lab.run_until(clock.midnight)
+  script = Script.as_played(lab)
+  expect script.replay(lab.policy) == Score.of(lab)
+  singly = script.replay(one_at_a_time(1))
+  expect (singly.average_wait, singly.wasted_runs, singly.rejected, singly.new_tries)
+    == (10, 3, 0, 0)
+}
+
+test "a change that's submitted in the minute of a new try is behind it in the replay too" {
+  var lab = lab_with_flaky([:lark_1, :heron_1])
+  lab.set_policy(one_at_a_time(0))
+  submit_at(edit lab, [0, 10, 30])
+  submit_at(edit lab, [38], defect: :broken)
+  lab.run_until(clock.midnight)
+  expect lab.change(1).next_try == 4 and lab.change(5).submission.at == lab.change(3).left_at
+  expect Script.as_played(lab).replay(lab.policy) == Score.of(lab)
+}
+
+test "a replay doesn't try again what the owner withdrew, even if it had been rejected there" {
+  var lab = lab_with_flaky([:lark_1, :heron_1])
+  lab.set_policy(Policy { retries: 1 })
+  submit_at(edit lab, [0])
+  lab.run_until(clock.opening + 7)
+  expect lab.withdraw(1) is not none
+  submit_at(edit lab, [10, 30])
+  lab.run_until(clock.midnight)
+
+  // With no retries, #1 is rejected at 09:06, and one of its witnesses is quarantined at 09:38.
+  score = Script.as_played(lab).replay(Policy {})
+  expect (score.accepted, score.rejected, score.new_tries) == (2, 1, 0)
+  expect Script.as_set(lab).replay(Policy {}).new_tries == 1
+}

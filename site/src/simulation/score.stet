@@ -1,4 +1,4 @@
-// The figures that say how a day is going.
+// The figures that say how a day is going. A submission counts once in each, by its latest try.
 import ./clock
 import ./lab { Lab }
 import ./records { Change }
@@ -10,6 +10,7 @@ pub data Score {
   rejected: Int,
   innocents: Int,
   bugs_shipped: Int,
+  new_tries: Int,
   // The waits are in minutes. They count changes that are still waiting, since a queue that had
   // stopped would otherwise look fast, and they leave out those that were withdrawn.
   average_wait: Int,
@@ -19,19 +20,24 @@ pub data Score {
 }
 
 pub fn Score.of(lab: Lab) -> Score {
-  waits =
-    lab.changes.filter(change => change.fate != :withdrawn).map(change => change.wait(lab.now))
+  latest = latest_tries(lab)
+  waits = latest.filter(change => change.fate != :withdrawn).map(change => change.wait(lab.now))
   Score {
     waiting: lab.ledger.waiting().size,
     accepted: lab.ledger.accepted_count,
-    rejected: lab.ledger.rejections.size,
-    innocents: lab.changes.count(change => is_wronged(change, lab)),
-    bugs_shipped: lab.changes.count(is_shipped_bug),
+    rejected: latest.count(change => change.fate is :rejected(_)),
+    innocents: latest.count(change => is_wronged(change, lab)),
+    bugs_shipped: latest.count(is_shipped_bug),
+    new_tries: lab.changes.size - latest.size,
     average_wait: rounded_ratio(waits.sum(), waits.size),
     longest_wait: waits.max() else 0,
     runs: lab.runs.count(run => run.outcome != :running),
     wasted_runs: lab.runs.count(run => run.is_wasted()),
   }
+}
+
+pub fn latest_tries(lab: Lab) -> List<Change> {
+  lab.changes.filter(change => change.next_try is none)
 }
 
 pub fn Score.wasted_percent(self) -> Int { rounded_ratio(100 * @wasted_runs, @runs) }
@@ -49,7 +55,7 @@ pub fn is_shipped_bug(change: Change) -> Bool {
 // How many changes were waiting at each minute, from the opening until now.
 pub fn queue_lengths(lab: Lab) -> List<Int> {
   var lengths = List.filled(lab.now - clock.opening + 1, 0)
-  for change in lab.changes {
+  for change in latest_tries(lab) {
     lengths[change.submission.at - clock.opening] += 1
     if change.left_at is some(left) { lengths[left - clock.opening] -= 1 }
   }

@@ -1,5 +1,5 @@
 import ../rules/plan { Policy }
-import ./helpers { day_of, played }
+import ./helpers { day_of, lab_with_flaky, played, submit_at }
 import ../rules/phones { Phone }
 
 test "an empty day scores nothing" {
@@ -18,6 +18,7 @@ test "a hunt for one culprit is scored as worked out by hand" {
     rejected: 1,
     innocents: 0,
     bugs_shipped: 0,
+    new_tries: 0,
     average_wait: 17,
     longest_wait: 26,
     runs: 13,
@@ -52,4 +53,49 @@ test "a bug ships only when the model that shows it isn't required" {
   expect lab.set_required(:dodo, false)
   lab.run_until(clock.midnight)
   expect Score.of(lab).bugs_shipped == 1 and Score.of(lab).rejected == 2
+}
+
+fn figures(take lab: Lab) -> List<Int> {
+  lab.run_until(clock.midnight)
+  score = Score.of(lab)
+  [
+    score.accepted,
+    score.rejected,
+    score.innocents,
+    score.new_tries,
+    score.wasted_runs,
+    score.average_wait,
+  ]
+}
+
+test "an innocent that's accepted on a new try counts once, and has waited since it was submitted" {
+  var lab = lab_with_flaky([:lark_1, :heron_1])
+  var never_lab = copy lab
+  submit_at(edit lab, [0, 10, 30])
+  expect figures(lab) == [3, 0, 0, 1, 2, 22]
+  lab.run_until(clock.midnight)
+  lengths = queue_lengths(lab)
+  expect [0, 6, 10, 18, 30, 38, 50].map(minute => lengths[minute]) == [1, 1, 2, 1, 2, 1, 0]
+
+  never_lab.set_alarm_limit(none)
+  submit_at(edit never_lab, [0, 10, 30])
+  expect figures(never_lab) == [2, 1, 1, 0, 2, 7]
+}
+
+test "a broken change that's rejected twice counts once" {
+  var lab = lab_with_flaky([:lark_1])
+  submit_at(edit lab, [0], defect: :broken)
+  submit_at(edit lab, [10, 30])
+  expect figures(lab) == [2, 1, 0, 1, 4, 20]
+}
+
+test "a submission whose new try is withdrawn counts as withdrawn, and isn't tried again" {
+  var lab = lab_with_flaky([:lark_1, :heron_1])
+  submit_at(edit lab, [0, 10, 30])
+  lab.run_until(clock.opening + 38)
+  expect lab.withdraw(4) is not none
+  submit_at(edit lab, [40])
+  expect figures(lab) == [3, 0, 0, 1, 2, 9]
+  lab.run_until(clock.midnight)
+  expect lab.quarantine.has(:heron_1)
 }

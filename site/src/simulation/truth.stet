@@ -11,21 +11,25 @@ pub fn breaks(stack: [ChangeId], accepted_count: Size, model: Model, changes: [C
     :sound => false
     :broken => true
     :broken_on(target) => target == model
-    :clash(_) => partner_of(id, changes) is some(partner) and stack.has(partner)
+    // No stack has two tries of one submission, so this can only find a try of the other half.
+    :clash(pair) => stack.any(other => other != id and changes[other - 1].submission.defect == :clash(pair))
   })
 }
 
-// The change that this one clashes with, once that has been submitted.
+// The latest try of the submission that this change clashes with, once that has been submitted.
 pub fn partner_of(id: ChangeId, changes: [Change]) -> ChangeId? {
-  defect = changes[id - 1].submission.defect
-  if defect is not :clash(_) { return none }
-  changes.first_where(other => other.id != id and other.submission.defect == defect)?.id
+  half = changes[id - 1]
+  if half.submission.defect is not :clash(_) { return none }
+  changes.last_where(
+    other => other.serial != half.serial and other.submission.defect == half.submission.defect
+  )?.id
 }
 
-// Whether this change and the one that it clashes with have both been submitted and settled.
+// Whether both halves of this change's clash have been submitted, and neither has a try waiting.
 pub fn is_pair_settled(id: ChangeId, changes: [Change]) -> Bool {
-  partner = partner_of(id, changes) else return false
-  changes[id - 1].fate != :waiting and changes[partner - 1].fate != :waiting
+  defect = changes[id - 1].submission.defect
+  partner_of(id, changes) is not none
+    and not changes.any(other => other.fate == :waiting and other.submission.defect == defect)
 }
 
 // Whether there's nothing wrong with the change on top of the stack, on any model.
