@@ -1,4 +1,5 @@
 import test_tabs { css, open_tab, role, wait }
+import ./views/helpers { expect_whole_hours }
 
 with test_tabs
 
@@ -45,6 +46,29 @@ test "at the end of a full day, the log, the timeline and the figures agree on t
   expect logged.size >= 9 and tab.texts(css(".timeline .verdict span")) == logged
   expect tab.texts(css("#innocents .note")) == ["Out of {logged.size} rejections"]
   expect tab.texts(css("#accepted .amount")) == ["{220 - logged.size}"]
+}
+
+test "an ordinary day goes as ever with Never, and adds up and fits the page with quarantine" {
+  set_time_limit(120s)
+  tab = open_tab("/")
+  tab.click("Finish the day")
+  expect tab.texts(css(".amount")) == ["1 h 05", "91", "4", "207", "0", "0"]
+
+  tab.type("Quarantine after", "3 false alarms")
+  tab.click("Try this day again")
+  tab.click("Finish the day")
+  accepted = tab.texts(css("#accepted .amount"))[0].to_int() else panic("it isn't a number")
+  expect tab.texts(css("#innocents .note")) == ["Out of {220 - accepted} rejections"]
+  expect tab.texts(css("#waiting dd")) == ["0", "220 submitted so far"]
+
+  held: List<Text> = ["Lark 3", "Heron 3", "Dodo 1"]
+  expect tab.texts(css(".rack li:has(.held) .handset b")) == held
+  expect tab.texts(css(".stand-in b")) == held and tab.texts(css(".names .held")) == held
+  for width in [1440, 390] {
+    tab.resize(width, 900)
+    expect_whole_hours(tab)
+    expect not tab.overflows_horizontally(css("html, .rack :is(li, small, select), .names span"))
+  }
 }
 
 test "the keys do what the guide says" {

@@ -12,7 +12,8 @@ pub fn breaks(stack: [ChangeId], accepted_count: Size, model: Model, changes: [C
     :broken => true
     :broken_on(target) => target == model
     // No stack has two tries of one submission, so this can only find a try of the other half.
-    :clash(pair) => stack.any(other => other != id and changes[other - 1].submission.defect == :clash(pair))
+    :clash(pair) =>
+      stack.any(other => other != id and changes[other - 1].submission.defect == :clash(pair))
   })
 }
 

@@ -21,6 +21,7 @@ fn row_of(change: Change, lab: Lab) -> Row {
     verdict: match change.fate {
       :waiting => "Waiting"
       :accepted(_) => if score.is_shipped_bug(change) { "Accepted with a bug" } else { "Accepted" }
+      :rejected(_) if change.next_try is not none => "Rejected, tried again"
       :rejected(_) => if score.is_wronged(change, lab) {
         "Rejected, but innocent"
       } else {

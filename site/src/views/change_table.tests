@@ -1,5 +1,5 @@
 import test_tabs { css }
-import ./helpers { open_empty_lab, open_every_fate, open_frame_up, open_hunt, step }
+import ./helpers { open_empty_lab, open_every_fate, open_frame_up, open_hunt, open_new_try, step }
 
 with test_tabs
 
@@ -31,4 +31,12 @@ test "an empty table says so" {
   tab = open_empty_lab()
   tab.click("Changes")
   expect tab.is_visible("Nothing has been submitted yet.")
+}
+
+test "the table has a row for each try" {
+  tab = open_new_try()
+  tab.click("Changes")
+  expect tab.texts(css("td:nth-child(5)")) == ["6 min", "8 min", "8 min", "38 min"]
+  expect tab.texts(css("td:nth-child(6)"))
+    == ["Rejected, tried again", "Accepted", "Accepted", "Waiting"]
 }

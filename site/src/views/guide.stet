@@ -16,6 +16,11 @@ pub view Guide() {
     <p>
       "You own the lab. Keep the wait short and the waste low, and don't reject anyone who's innocent."
     </p>
+    <p>
+      "With “Quarantine after”, the lab sets aside a phone that has raised that many false alarms, and "
+      "a spare stands in until you release it. A rejection that's left without two witnesses is tried "
+      "again, under a new number."
+    </p>
     <h3>"Three rules that no setting can bend"</h3>
     <ol>
       <li>"A change is accepted only when that exact stack has passed on every required model."</li>

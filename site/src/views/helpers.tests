@@ -68,6 +68,15 @@ pub fn submit_at(tab: BrowserTab, times: [Str], choice: Str = good) {
   }
 }
 
+// Lark 1 and Heron 1 framed #1 at 09:06. It's now 09:38, when Lark 1 is quarantined and #1 is tried
+// again as #4, which is accepted at 09:50.
+pub fn open_new_try() -> BrowserTab {
+  tab = open_with_flaky(["Lark 1", "Heron 1"])
+  submit_at(tab, ["09:00", "09:10", "09:30"])
+  step_to(tab, "09:38")
+  tab
+}
+
 // #1 is withdrawn at 09:02, #2 is rejected at 09:08 and #3 at 09:14. At 09:20, #4 gets through with
 // a bug, #5 is accepted with it, and #6 is still waiting.
 pub fn open_every_fate() -> BrowserTab {

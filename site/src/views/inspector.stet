@@ -20,6 +20,7 @@ pub view Inspector(id: ChangeId) {
       </p>
     </hgroup>
     <Verdict change={change}/>
+    <OtherTries change={change}/>
     if console.has_xray or change.fate != :waiting {
       <p class="truth">
         <Icon name={icons.scan_eye}/>
@@ -41,16 +42,15 @@ fn withdraw_and_refocus(id: ChangeId) {
   Window.focus("inspector-close")
 }
 
-// The browser gives the focus back to the chip that opened the dialog, unless a withdrawal has
-// taken that away.
+// The browser gives the focus back to the chip that opened the dialog, which may be another try's,
+// unless a withdrawal has taken that away.
 action close(id: ChangeId) {
   restart if running
 
   console.close_dialog()
   await next_draw()
-  chip = ".change[aria-label='Change {id}']"
-  if Window.find(chip, "").any(((_, has_focus)) => has_focus) { return }
-  settled = "#settled {chip}"
+  if Window.find(".change", "").any(((_, has_focus)) => has_focus) { return }
+  settled = "#settled .change[aria-label='Change {id}']"
   if is_in_sight(settled) { Window.focus_match(settled, 0) } else { Window.focus("queue") }
 }
 
@@ -90,6 +90,32 @@ view Verdict(change: Change) {
       </div>
     }
   }
+}
+
+view OtherTries(change: Change) {
+  if console.lab.changes.first_where(other => other.next_try == change.id) is some(earlier) {
+    <p class="other-try">
+      "It's a new try of "
+      <TryLink id={earlier.id}/>
+      ", whose rejection lost a witness to quarantine."
+    </p>
+  }
+  if change.next_try is some(later) {
+    <p class="other-try">
+      "Its rejection lost a witness to quarantine, so it was tried again as "
+      <TryLink id={later}/>"."
+    </p>
+  }
+}
+
+view TryLink(id: ChangeId) {
+  // The link goes when the dialog shows the other try.
+  fn follow() {
+    console.inspect(id)
+    Window.focus("inspector-close")
+  }
+
+  <button class="link" on.click={follow()}>"#{id}"</button>
 }
 
 view Witnesses(results: List<Result>) {

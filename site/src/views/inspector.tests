@@ -1,6 +1,7 @@
 import test_tabs { BrowserTab, css, open_tab, wait }
 import ./helpers {
-  good, open_empty_lab, open_every_fate, open_frame_up, open_hunt, pair, step, submit, withdraw,
+  good, open_empty_lab, open_every_fate, open_frame_up, open_hunt, open_new_try, pair, step, submit,
+  withdraw,
 }
 
 with test_tabs
@@ -277,4 +278,24 @@ test "closing a change without withdrawing it gives the focus back to its chip" 
   tab.press_in("Change 3", "enter")
   tab.press(each("enter", "escape"))
   expect tab.is_focused("Change 3")
+}
+
+test "a rejection that was tried again keeps its evidence, and each try links to the other" {
+  tab = open_new_try()
+  expect tab.texts(css("#log .words"))[0] == "#1 is tried again as #4."
+  tab.press_in("Change 1", "enter")
+  expect tab.texts(css(".inspector .verdict p"))[0].starts_with("Rejected at 09:06.")
+  expect tab.texts(css(".witnesses li")) == ["Lark 1 at 09:04", "Heron 1 at 09:06"]
+
+  tab.press_in("#4", "enter")
+  expect tab.texts(css("#inspector-title"))[0].starts_with("#4 ") and tab.is_focused("Close")
+  expect tab.has_text(css("#byline"), "submitted it at 09:00. Its wait: 38 min.")
+  expect tab.is_visible("Withdraw it") and tab.texts(css(".other-try button")) == ["#1"]
+  if each(true, false) {
+    tab.press_in("#1", "enter")
+    expect tab.texts(css("#inspector-title"))[0].starts_with("#1 ")
+  }
+
+  tab.press("enter")
+  expect tab.count(css("dialog")) == 0 and tab.is_focused("Change 1")
 }

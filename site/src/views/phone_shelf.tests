@@ -172,7 +172,7 @@ test "the shelf says why a phone works on" {
   tab = open_with_flaky(["Lark 1", "Lark 2", "Lark 4"])
   tab.type("Batch size", "1")
   submit_at(tab, ["09:00", "09:00", "09:00", "09:10"])
-  expect tab.count(css(".held")) == 2 and tab.count(css(".reprieve")) == 0
+  expect tab.count(css(".rack .held")) == 2 and tab.count(css(".reprieve")) == 0
   step_to(tab, "09:18")
   expect tab.texts(css(".lark_4 small")) == ["1 false alarm", "Stands in for Lark 2"]
   expect tab.texts(css(".reprieve")) == [

@@ -47,6 +47,7 @@ view Card(id: HtmlName, title: Str, detail: Str, score: Score) {
     <p class.danger={score.innocents > 0}>
       "{score.innocents.with_noun("innocent", "innocents")} rejected"
     </p>
+    <p>{score.new_tries.with_noun("new try", "new tries")}</p>
     if score.waiting > 0 {
       <p class="danger">"{score.waiting} still waiting at midnight"</p>
     }

@@ -1,5 +1,7 @@
 import test_tabs { css, open_tab, wait }
-import ./helpers { broken, good, open_empty_lab, open_hunt, step, submit, withdraw }
+import ./helpers {
+  broken, good, open_empty_lab, open_hunt, open_new_try, step, submit, submit_at, withdraw,
+}
 
 with test_tabs
 
@@ -9,7 +11,7 @@ test "the report compares the day with testing singly, and with the best policy"
   wait(1s)
   expect tab.is_visible("The lab closed at 17:00.")
   expect tab.texts(css("#yours p"))
-    == ["17 min average wait", "5 wasted runs", "0 innocents rejected"]
+    == ["17 min average wait", "5 wasted runs", "0 innocents rejected", "0 new tries"]
 
   // Singly, the verdicts come after 8, 16, 24 and 32 minutes. The Heron's second run of #3 is cut
   // short.
@@ -125,4 +127,23 @@ test "the report says what it replays, and \"What if?\" and a second try use the
   tab.click("Try this day again")
   tab.click("Finish the day")
   expect tab.texts(css("#yours b")) == ["9 min"]
+}
+
+test "the report's replays make their own new tries, and withdraw the same submission" {
+  tab = open_new_try()
+  submit_at(tab, ["09:40"], choice: broken)
+  step(tab, 1)
+  withdraw(tab, 5)
+  tab.click("Finish the day")
+  wait(1s)
+  expect tab.texts(css("#yours p"))
+    == ["22 min average wait", "5 wasted runs", "0 innocents rejected", "1 new try"]
+  expect tab.texts(css("#singly p"))
+    == ["10 min average wait", "3 wasted runs", "0 innocents rejected", "0 new tries"]
+  expect tab.texts(css("#best b")) == ["9 min"]
+
+  cards = tab.texts(css(".outcome"))
+  tab.type("Quarantine after", "Never")
+  wait(1s)
+  expect tab.texts(css(".outcome")) == cards
 }

@@ -1,11 +1,11 @@
 import test_tabs { css }
-import ./helpers { open_empty_lab, open_hunt, step, submit }
+import ./helpers { open_empty_lab, open_hunt, open_new_try, step, submit }
 
 with test_tabs
 
 test "an empty lab scores nothing" {
   tab = open_empty_lab()
-  expect tab.texts(css(".amount")) == ["0 min", "0", "0", "0", "0"]
+  expect tab.texts(css(".amount")) == ["0 min", "0", "0", "0", "0", "0"]
   expect tab.texts(css("#waste .note")) == ["0% of 0 runs"]
 }
 
@@ -14,15 +14,16 @@ test "the figures follow a hunt for one culprit" {
   step(tab, 16)
 
   // Two changes waited 12 minutes, and two have waited 16 so far.
-  expect tab.texts(css(".amount")) == ["14 min", "0", "0", "2", "2"]
+  expect tab.texts(css(".amount")) == ["14 min", "0", "0", "2", "2", "0"]
   tab.click("Finish the day")
-  expect tab.texts(css(".amount")) == ["17 min", "5", "0", "3", "0"]
+  expect tab.texts(css(".amount")) == ["17 min", "5", "0", "3", "0", "0"]
   expect tab.texts(css("dl .note")) == [
     "The longest is 26 min",
     "38% of 13 runs",
     "Out of 1 rejection",
     "No bugs got through",
     "4 submitted so far",
+    "Of rejected changes",
   ]
 }
 
@@ -32,4 +33,15 @@ test "a bug gets through when its model isn't required" {
   tab.click("Dodo")
   tab.click("Finish the day")
   expect tab.texts(css("#accepted dd")) == ["1", "1 bug got through"]
+}
+
+test "a submission that's tried again counts once, while its new try waits and after" {
+  tab = open_new_try()
+
+  // #1 has waited 38 minutes, and #2 and #3 waited 8 each.
+  expect tab.texts(css(".amount")) == ["18 min", "2", "0", "2", "1", "1"]
+  tab.click("Finish the day")
+  expect tab.texts(css(".amount")) == ["22 min", "2", "0", "3", "0", "1"]
+  expect tab.texts(css("#wait .note, #innocents .note, #waiting .note"))
+    == ["The longest is 50 min", "Out of 0 rejections", "3 submitted so far"]
 }

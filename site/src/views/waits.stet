@@ -43,7 +43,8 @@ fn area_path(lengths: [Int], top: Int) -> Text {
 }
 
 view WaitChart(period: Period) {
-  live judged = console.lab.changes.filter(change => change.fate is :accepted(_) | :rejected(_))
+  live judged =
+    score.latest_tries(console.lab).filter(change => change.fate is :accepted(_) | :rejected(_))
   live top = axes.ceiling(@judged.map(change => change.wait(console.lab.now)).max() else 0)
 
   <div class="legend">

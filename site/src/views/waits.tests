@@ -1,5 +1,5 @@
 import test_tabs { css }
-import ./helpers { open_empty_lab, open_hunt, percent_of, step }
+import ./helpers { open_empty_lab, open_hunt, open_new_try, percent_of, step }
 
 with test_tabs
 
@@ -25,4 +25,17 @@ test "a change of setting is marked at its time, even on empty charts" {
   tab.type("Retries", "2")
   expect tab.count(css(".field .dot")) == 0
   expect percent_of(tab, ".field:has(svg) .setting", "left") == "2.5"
+}
+
+test "a submission that's tried again is in each chart once, from when it was first submitted" {
+  tab = open_new_try()
+  tab.click("Waits")
+  expect tab.count(css(".field .dot")) == 2
+  tab.click("Finish the day")
+  expect tab.attribute(css(".area"), "d")
+    == "M0 10 H0 V9 H10 V8 H18 V9 H30 V8 H38 V9 H50 V10 H480 V10"
+  expect tab.count(css(".field .dot")) == 3 and tab.count(css(".field .rejected")) == 0
+  expect tab.count(css(".dot[data-tip='#4 waited 50 min']")) == 1
+  expect tab.attribute(css(".field:has(svg) .setting"), "data-tip")
+    == "You chose to quarantine a phone after 1 false alarm."
 }

@@ -1,5 +1,7 @@
 import test_tabs { css, wait }
-import ./helpers { good, open_empty_lab, open_frame_up, open_hunt, percent_of, submit }
+import ./helpers {
+  good, open_empty_lab, open_frame_up, open_hunt, open_new_try, percent_of, submit,
+}
 
 with test_tabs
 
@@ -72,4 +74,15 @@ test "the squares use as many batches at once as the owner does" {
   tab.type("Batches at once", "1")
   wait(1s)
   expect tab.texts(css(".square[aria-pressed=true] b")) == ["16 min"]
+}
+
+test "the squares use \"Quarantine after\" as it is now, and start with nobody in quarantine" {
+  tab = open_new_try()
+  tab.click("What if?")
+  wait(1s)
+  expect tab.texts(css(".square[aria-pressed=true] :is(b, small)")) == ["22 min", "2 wasted"]
+  tab.type("Quarantine after", "Never")
+  wait(1s)
+  expect tab.texts(css(".square[aria-pressed=true] :is(b, small)"))
+    == ["7 min", "2 wasted", "1 innocent"]
 }
