@@ -3,12 +3,15 @@
 import ../rules/evidence { ChangeId, Result, Stack }
 import ../rules/phones { Model, Phone }
 import ../rules/plan { Policy }
+import ../rules/quarantine { Limit }
 import ../rules/shelf { Duty }
 import ./changes { Defect }
 import ./clock { Minute }
 import ./day { Day, Percent }
 import ./lab { Lab }
-import ./records { Entry, Fate, Outcome }
+import ./records { Entry, Event, Fate, Outcome }
+import ./score { Score }
+import ./sick_bay { SickBay }
 
 // These are the things that an owner can do, in any order.
 pub type Step =
@@ -20,6 +23,8 @@ pub type Step =
   | assign(Phone, Duty)
   | set_required(Model, Bool)
   | set_flakiness(Phone, Percent)
+  | set_alarm_limit(Limit?)
+  | release(Phone)
 
 data AuditedRun {
   id: Size,
@@ -29,8 +34,9 @@ data AuditedRun {
   outcome: Outcome = :running,
   is_reliable: Bool = false,
   voided_by: ChangeId? = none,
-  // It failed, and then changes under it were accepted without its model.
+  // It failed, and then changes under it were accepted without its model, or it was quarantined.
   is_excused: Bool = false,
+  is_false_alarm: Bool = false,
 }
 
 pub type Audit {
@@ -40,13 +46,22 @@ pub type Audit {
   waiting: Stack = [],
   // Each change's fate, and when it left the queue.
   fates: List<(Fate, Minute?)> = [],
+  // Each change's place in the day's submissions.
+  serials: List<Size> = [],
+  arrived_count: Size = 0,
   acceptance_count: Size = 0,
   rejection_count: Size = 0,
   runs: List<AuditedRun> = [],
+  pub readonly sick_bay: SickBay = SickBay(),
+  // The rejected changes that have had no new try, oldest first, with their witnesses.
+  convicts: List<(ChangeId, List<Phone>)> = [],
+  // What the log has to say next, because of the last acceptance.
+  sequels: List<Event> = [],
 }
 
-pub fn Audit.new(day: Day, policy: Policy = Policy {}) -> Audit {
-  var audit = Audit { lab: Lab(day, policy: policy) }
+pub fn Audit.new(day: Day, policy: Policy = Policy {}, limit: Limit? = none) -> Audit {
+  var audit = Audit { lab: Lab(day, policy: policy, alarm_limit: limit) }
+  audit.sick_bay.limit = limit
   audit.see_arrivals()
   audit
 }
@@ -63,7 +78,7 @@ pub fn Audit.take_step(edit self, step: Step) {
       @remove(id, :withdrawn, @lab.now)
     }
     :set_policy(policy) => @lab.set_policy(policy)
-    :assign(phone, duty) => _ = @lab.assign(phone, duty)
+    :assign(phone, duty) => if @lab.assign(phone, duty) { @sick_bay.see_duty(phone, duty) }
     :set_required(model, is_required) => {
       chosen =
         Model.all.filter(other => if other == model { is_required } else { @required.has(other) })
@@ -71,6 +86,15 @@ pub fn Audit.take_step(edit self, step: Step) {
       if not chosen.is_empty() { @required = chosen }
     }
     :set_flakiness(phone, percent) => @lab.set_flakiness(phone, percent)
+    :set_alarm_limit(limit) => {
+      @lab.set_alarm_limit(limit)
+      @sick_bay.limit = limit
+    }
+    :release(phone) => {
+      is_held = was_open and @sick_bay.held.has(phone)
+      expect @lab.release(phone) == is_held
+      if is_held { @sick_bay.see_release(phone) }
+    }
   }
 
   @see_arrivals()
@@ -88,17 +112,25 @@ pub fn Audit.tick(edit self) {
   entries: List<Entry> = copy @lab.log[logged..]
   for entry in entries.filter(other => other.at == began) { @see_verdict(entry) }
   @see_new_runs(began)
-  @see_arrivals()
   @see_results()
   for entry in entries.filter(other => other.at != began) { @see_verdict(entry) }
+  @see_arrivals()
   @compare_books()
 }
 
 fn Audit.see_arrivals(edit self) {
-  while @fates.size < @lab.day.submissions.count(submission => submission.at <= @lab.now) {
-    @fates.push((:waiting, none))
-    @waiting.push(@fates.size)
+  while @arrived_count < @lab.day.submissions.count(submission => submission.at <= @lab.now) {
+    @enqueue(@arrived_count)
+    @arrived_count += 1
   }
+}
+
+// Each earlier try of the submission has to have been rejected.
+fn Audit.enqueue(edit self, serial: Size) {
+  for place, other in @serials { expect other != serial or @fates[place].0 is :rejected(_) }
+  @fates.push((:waiting, none))
+  @serials.push(serial)
+  @waiting.push(@fates.size)
 }
 
 fn Audit.see_new_runs(edit self, began: Minute) {
@@ -128,13 +160,25 @@ fn Audit.see_results(edit self) {
 }
 
 fn Audit.see_verdict(edit self, entry: Entry) {
+  if not @sequels.is_empty() {
+    expect entry.event == @sequels.remove(0)
+    return
+  }
+
   match entry.event {
     :accepted(ids) => @see_acceptance(ids, entry.at)
     :rejected(id, _) => @see_rejection(id, entry.at)
-    else => expect entry.event is :split(_)
+    :split(ids) => @see_split(ids)
+    else => panic("the log tells of something that had no cause")
   }
 
   @stop_runs()
+}
+
+fn Audit.see_split(self, ids: Stack) {
+  failures =
+    @runs.filter(run => @counts(run) and run.outcome == :failed and run.stack == @accepted + ids)
+  expect failures.size > @lab.policy.retries
 }
 
 fn Audit.see_acceptance(edit self, ids: Stack, at: Minute) {
@@ -150,12 +194,33 @@ fn Audit.see_acceptance(edit self, ids: Stack, at: Minute) {
   expect shown.passes.sorted_by(pass => pass.run) == passes.map(result_of)
   expect Model.all.filter(model => shown.required.has(model)) == @required
 
+  for run in @runs.filter(run => @counts(run) and run.outcome == :failed) {
+    if run.stack.size > stack.size or not @required.has(run.phone.model) { continue }
+    @runs[run.id].is_false_alarm = true
+    @sick_bay.see_alarm(run.phone)
+  }
+
   for id in ids { @fates[id - 1] = (:accepted(@acceptance_count), at) }
   @acceptance_count += 1
   @accepted = stack
   @waiting.remove_range(0, ids.size)
+  @sequels = @sick_bay.see_acceptance()
   for edit run in @runs {
-    if run.outcome == :failed and not @required.has(run.phone.model) { run.is_excused = true }
+    is_ignored = not @required.has(run.phone.model) or @sick_bay.held.has(run.phone)
+    if run.outcome == :failed and is_ignored { run.is_excused = true }
+  }
+
+  if not @sequels.is_empty() { @see_new_tries() }
+}
+
+fn Audit.see_new_tries(edit self) {
+  for (id, witnesses) in replace(edit @convicts, []) {
+    if witnesses.count(phone => not @sick_bay.held.has(phone)) >= 2 {
+      @convicts.push((id, witnesses))
+    } else {
+      @enqueue(@serials[id - 1])
+      @sequels.push(:tried_again(id, @fates.size))
+    }
   }
 }
 
@@ -186,6 +251,7 @@ fn Audit.see_rejection(edit self, id: ChangeId, at: Minute) {
 
   @remove(id, :rejected(@rejection_count), at)
   @rejection_count += 1
+  @convicts.push((id, Phone.all.filter(phone => witnesses.any(run => run.phone == phone))))
 }
 
 fn Audit.remove(edit self, id: ChangeId, fate: Fate, at: Minute) {
@@ -214,13 +280,41 @@ fn Audit.compare_books(self) {
   expect @lab.changes.map(change => (change.fate, change.left_at)) == @fates
   for run in @runs {
     expect @lab.runs[run.id].outcome == run.outcome and @lab.runs[run.id].voided_by == run.voided_by
-    expect not (@lab.runs[run.id].is_false_alarm and run.is_reliable)
+    expect @lab.runs[run.id].is_false_alarm == run.is_false_alarm
+    expect not (run.is_false_alarm and run.is_reliable)
   }
+
+  expect @sequels.is_empty() and @lab.changes.map(change => change.serial) == @serials
+  @sick_bay.compare_books(@lab)
+}
+
+// Works out the figures submission by submission.
+pub fn Audit.compare_figures(self) {
+  var rejected = 0, innocents = 0, waits = List<Int>()
+  for serial in 0..@arrived_count {
+    id = 1 + (@serials.find_last_where(other => other == serial) else panic("it had no try"))
+    (fate, left_at) = @fates[id - 1]
+    if fate != :withdrawn {
+      waits.push((left_at else @lab.now) - @lab.day.submissions[serial].at)
+    }
+
+    if fate is not :rejected(_) { continue }
+    rejected += 1
+    stack = @accepted.filter(other => other < id) + [id]
+    if not Model.all.any(model => @breaks(id, stack, model)) { innocents += 1 }
+  }
+
+  figures = Score.of(@lab)
+  expect (figures.rejected, figures.innocents) == (rejected, innocents)
+  expect figures.accepted + figures.rejected + figures.waiting == waits.size
+  expect figures.new_tries == @fates.size - @arrived_count
+  expect figures.longest_wait == (waits.max() else 0)
+  expect 2 * (figures.average_wait * waits.size - waits.sum()).abs() <= waits.size
 }
 
 fn Audit.is_wanted(self, run: AuditedRun) -> Bool {
   line = @accepted + @waiting
-  @lab.shelf.duty(run.phone) != :drawer
+  @sick_bay.duty(run.phone) != :drawer
     and @required.has(run.phone.model)
     and @accepted.size < run.stack.size <= line.size
     and run.stack == line[..run.stack.size]
@@ -235,14 +329,16 @@ fn Audit.counts(self, run: AuditedRun) -> Bool {
 
 // Whether this change makes the stack fail on this model.
 fn Audit.breaks(self, id: ChangeId, stack: Stack, model: Model) -> Bool {
-  defect = @lab.day.submissions[id - 1].defect
+  defect = @defect_of(id)
   match defect {
     :sound => false
     :broken => true
     :broken_on(target) => target == model
-    :clash(_) => stack.any(other => other < id and @lab.day.submissions[other - 1].defect == defect)
+    :clash(_) => stack.any(other => other < id and @defect_of(other) == defect)
   }
 }
+
+fn Audit.defect_of(self, id: ChangeId) -> Defect { @lab.day.submissions[@serials[id - 1]].defect }
 
 fn result_of(run: AuditedRun) -> Result {
   Result { run: run.id, phone: run.phone, stack: run.stack, is_pass: run.outcome == :passed }

@@ -191,6 +191,15 @@ test "a release stops the stand-in's run, and so does putting the quarantined ph
   expect lab.runs.filter(run => run.outcome == :stopped).map(run => run.phone) == [:lark_4]
 }
 
+test "a stand-in for a phone that's kept for the front batch tests no other" {
+  var lab = lab_with_flaky([:lark_1])
+  lab.set_policy(Policy { batch_size: 1 })
+  submit_at(edit lab, [0, 10, 10, 10])
+  expect lab.assign(:lark_1, :front_only) and lab.assign(:lark_2, :drawer)
+  lab.run_until(clock.opening + 17)
+  expect lab.runs.filter(run => run.phone == :lark_4).map(run => run.changes) == [[2]]
+}
+
 test "a lower limit waits for the next acceptance, and Never releases nobody" {
   var lab = lab_with_flaky([:lark_1])
   lab.set_alarm_limit(2)

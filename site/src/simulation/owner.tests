@@ -1,8 +1,8 @@
 // Whole days with an owner who interferes, each followed by the auditor.
 import random { Rng }
-import ../rules/evidence { ChangeId }
 import ../rules/phones { Model, Phone }
 import ../rules/plan { BatchSize, Lookahead, Policy, Retries }
+import ../rules/quarantine { Limit }
 import ../rules/shelf { Duty }
 import ./audit { Audit, Step }
 import ./changes { Defect }
@@ -28,12 +28,18 @@ fn short_model(snag: Snag) -> Model {
 // stuck. The witness goes on failing there, and every other phone is reliable.
 fn expect_real(snag: Snag, take lab: Lab) {
   model = short_model(snag)
-  plugged_in = model.phones().filter(phone => lab.shelf.duty(phone) != :drawer)
+  working = model.phones().filter(phone => lab.duty(phone) != :drawer)
   expect lab.ledger.required.has(model)
   match snag {
-    :no_phone(_) => expect plugged_in.is_empty()
-    :one_witness(change, phone) =>
-      expect plugged_in == [phone] and lab.ledger.waiting()[0] == change
+    :no_phone(_) => expect working.is_empty()
+    :one_witness(change, phone) => expect working == [phone] and lab.ledger.waiting()[0] == change
+  }
+
+  // A release is offered just if it would put another phone of that model to work.
+  for phone in Phone.all {
+    var freed = copy lab
+    is_cure = freed.release(phone) and freed.working(model).any(other => not working.has(other))
+    expect snag.releases(lab).has(phone) == is_cure
   }
 
   (began, settled) = (lab.now, lab.ledger.acceptances.size)
@@ -50,9 +56,21 @@ fn expect_real(snag: Snag, take lab: Lab) {
   }
 }
 
-// Does what the page says: frees a port if there's none, and plugs in the phone that it offers.
+// Does what the page says: releases the phone that it offers, or else frees a port if there's none,
+// and plugs in the phone that it offers.
 fn apply_remedy(edit audit: Audit, snag: Snag) {
-  spare = snag.spare(audit.lab) else panic("nobody is in quarantine")
+  if snag.releases(audit.lab).first() is some(phone) {
+    audit.take_step(:release(phone))
+    expect snags.find(audit.lab) != snag
+    return
+  }
+
+  if snag.spare(audit.lab) is none {
+    held = audit.sick_bay.held.first_where(phone => phone.model == short_model(snag))
+    audit.take_step(:release(held else panic("the others aren't in quarantine")))
+  }
+
+  spare = snag.spare(audit.lab) else panic("a release left no spare")
   expect spare.model == short_model(snag) and audit.lab.shelf.duty(spare) == :drawer
   if audit.lab.shelf.ports_used() == shelf.ports {
     other =
@@ -82,16 +100,19 @@ fn drain(edit audit: Audit) {
     // The slowest hunt is on a single Dodo, with five runs at each of five sizes of batch.
     expect front is none or audit.lab.now - since <= 5 * 5 * 8
   }
+
+  audit.compare_figures()
 }
 
 test "whatever the owner does, the rules hold, and the queue moves once each snag's remedy is applied" (
   scenario: Scenario,
   number: u8,
   policy: Policy,
+  limit: Limit?,
   arrival: Arrival,
   steps: List<Step>,
 ) {
-  var audit = Audit(Day.of(scenario, number), policy: policy)
+  var audit = Audit(Day.of(scenario, number), policy: policy, limit: limit)
   audit.run_until(arrival)
   for step in steps {
     audit.take_step(step)
@@ -104,7 +125,7 @@ test "whatever the owner does, the rules hold, and the queue moves once each sna
 fn draw_step(edit rng: Rng) -> Step {
   model = Model.all[rng.below(Model.all.size)]
   phone = Phone.all[rng.below(Phone.all.size)]
-  match rng.below(10) {
+  match rng.below(14) {
     0 => :submit([Defect.sound, :broken, :broken_on(model), :clash(0)][rng.below(4)])
     1 => :withdraw(u8(rng.below(256)))
     2 => :set_policy(Policy {
@@ -114,6 +135,8 @@ fn draw_step(edit rng: Rng) -> Step {
     })
     3..=6 => :assign(phone, Duty.all[rng.below(Duty.all.size)])
     7 | 8 => :set_required(model, rng.below(3) > 0)
+    9 => :set_alarm_limit(Limit.of([0, 1, 1, 1, 2, 5][rng.below(6)]))
+    10..=12 => :release(phone)
     else => :set_flakiness(phone, Percent([0, 0, 40, 100][rng.below(4)]))
   }
 }
@@ -147,6 +170,22 @@ test "the meddling owner's days reach every fate, in the late afternoon too" {
   expect late.any(change => change.fate == :withdrawn)
 }
 
+test "the meddling owner's days reach releases, stand-ins for stand-ins, and third tries" {
+  labs = [9, 10, 11, 12].map(seed => meddle(:heatwave, seed).lab)
+  expect labs.any(lab => lab.log.any(entry => entry.event is :released(_, some(_))))
+  expect labs.any(
+    lab => lab.log.any(
+      later => later.event is :stood_in(_, replaced)
+        and lab.log.any(entry => entry.event is :stood_in(phone, _) and phone == replaced)
+    )
+  )
+  expect labs.any(
+    lab => lab.changes.any(
+      change => change.next_try is some(id) and lab.change(id).next_try is not none
+    )
+  )
+}
+
 test "on any shelf, each snag is real, and the remedies get a bad change rejected" {
   var audit = Audit(day_of([each(Defect.broken, :broken_on(:lark), :broken_on(:dodo)), :sound]))
   audit.take_step(:set_policy(Policy { batch_size: each(1, 2), retries: each(0, 3) }))
@@ -162,8 +201,9 @@ test "on any shelf, each snag is real, and the remedies get a bad change rejecte
   expect audit.lab.ledger.removed == [1] and audit.lab.ledger.accepted_count == 1
 }
 
-// What the owner did while the day was open, and when. A withdrawal names the change that it took.
-type Deed = step(Step) | withdrawal(ChangeId)
+// What the owner did while the day was open, and when. A withdrawal names the submission that it
+// took.
+type Deed = step(Step) | withdrawal(serial: Size)
 
 // Takes steps at random until the lab closes, through the evening too. It returns the deeds.
 fn play_out(edit audit: Audit, seed: Int, may_set_policy: Bool) -> List<(Minute, Deed)> {
@@ -176,13 +216,16 @@ fn play_out(edit audit: Audit, seed: Int, may_set_policy: Bool) -> List<(Minute,
 
     step = draw_step(edit rng)
     if step is :set_policy(_) and not may_set_policy { continue }
+
+    // The page has no button for this, and the phone might be in quarantine in a replay.
+    if step is :release(phone) and not audit.sick_bay.held.has(phone) { continue }
     removed_count = audit.lab.ledger.removed.size
     audit.take_step(step)
     deeds.push(
       (
         audit.lab.now,
         match audit.lab.ledger.removed.get(removed_count) {
-          some(id) => :withdrawal(id)
+          some(id) => :withdrawal(audit.lab.change(id).serial)
           none => :step(step)
         },
       )
@@ -196,9 +239,10 @@ test "if the policy never changed, the report's replay under it has exactly the 
   scenario: Scenario,
   seed: u16,
   policy: Policy,
+  limit: Limit?,
   after_closing: List<Step>,
 ) {
-  var audit = Audit(Day.of(scenario, seed), policy: policy)
+  var audit = Audit(Day.of(scenario, seed), policy: policy, limit: limit)
   _ = play_out(edit audit, seed, false)
   for step in after_closing { audit.take_step(step) }
   expect Script.as_played(audit.lab).replay(policy) == Score.of(audit.lab)
@@ -208,22 +252,30 @@ test "the report's replay is the day that the same deeds would have made under a
   scenario: Scenario,
   seed: u16,
   policy: Policy,
+  limit: Limit?,
   after_closing: List<Step>,
 ) {
   day = Day.of(scenario, seed)
-  var audit = Audit(day)
+  var audit = Audit(day, limit: limit)
   deeds = play_out(edit audit, seed, true)
   lookahead = audit.lab.policy.lookahead
   for step in after_closing { audit.take_step(step) }
 
-  var twin = Lab(Day { ..day, submissions: audit.lab.day.submissions }, policy: policy)
+  var twin =
+    Lab(Day { ..day, submissions: audit.lab.day.submissions }, policy: policy, alarm_limit: limit)
   while not twin.is_closed() {
     for (_, deed) in deeds.filter(((at, _)) => at == twin.now) {
       match deed {
-        :withdrawal(id) => if twin.change(id).fate == :waiting { _ = twin.withdraw(id) }
+        :withdrawal(serial) => match twin.ledger.waiting()
+            .first_where(id => twin.change(id).serial == serial) {
+          some(id) => _ = twin.withdraw(id)
+          none => twin.withdraw_submission(serial)
+        }
         :step(:assign(phone, duty)) => _ = twin.assign(phone, duty)
         :step(:set_required(model, is_required)) => _ = twin.set_required(model, is_required)
         :step(:set_flakiness(phone, percent)) => twin.set_flakiness(phone, percent)
+        :step(:set_alarm_limit(chosen)) => twin.set_alarm_limit(chosen)
+        :step(:release(phone)) => _ = twin.release(phone)
         :step(_) => {}
       }
     }
