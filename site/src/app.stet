@@ -24,6 +24,8 @@ import ./views/what_if { WhatIf }
 claim never uses ledger.Ledger.set_required except [Settings, replay.Script.replay]
 claim never uses lab.Lab.set_policy except [Settings, WhatIf]
 claim never uses lab.Lab.assign except [PhoneShelf, SnagAlert, replay.Script.replay]
+claim never uses lab.Lab.set_alarm_limit except [Settings, replay.Script.replay]
+claim never uses lab.Lab.release except [PhoneShelf, SnagAlert, replay.Script.replay]
 claim never uses ledger.Ledger.withdraw except [Inspector, replay.Script.replay]
 
 // Every day after the first is opened from a setup, whose required models it keeps.

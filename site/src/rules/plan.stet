@@ -100,6 +100,8 @@ pub fn Plan.find_work(
   duties: [Duty],
   policy: Policy,
 ) -> Size? {
+  claim result is none or duties[Int(phone)] != :drawer
+
   if not ledger.required.has(phone.model) { return none }
   for place, batch in @batches {
     if not duties[Int(phone)].allows(place) { return none }

@@ -20,6 +20,8 @@ pub type Quarantine { standings: List<Standing> }
   claim @standings.size == Phone.all.size
 
 pub fn Quarantine.new() -> Quarantine {
+  claim every phone: Phone { not result.has(phone) }
+
   Quarantine { standings: List.filled(Phone.all.size, Standing {}) }
 }
 
@@ -78,18 +80,54 @@ pub fn Quarantine.can_admit(self, phone: Phone, shelf: Shelf, alarms: [Int]) -> 
 // Returns the spare that stands in, if there's one.
 pub fn Quarantine.admit(edit self, phone: Phone, shelf: Shelf, alarms: [Int]) -> Phone? {
   require @can_admit(phone, shelf, alarms)
+  claim every other: Phone { @has(other) == (other == phone or old @has(other)) }
+  claim every model: Model {
+    @working(model, shelf).size >= min(old @working(model, shelf).size, 2)
+  }
 
+  spec before = self
   spare = @spare(phone.model, shelf, alarms)
   if spare is some(chosen) {
     @standings[Int(chosen)].loan = Loan { replaced: phone, lender: @lender(phone) }
   }
 
   @standings[Int(phone)].is_held = true
+  prove every other: Phone {
+    (@duty(other, shelf) != :drawer)
+      == (other != phone and (spare == other or old @duty(other, shelf) != :drawer))
+  }
+
+  prove every model: Model {
+    @working(model, shelf).size >= min(before.working(model, shelf).size, 2)
+  } by {
+    count_by_hand(before, model, shelf)
+    count_by_hand(self, model, shelf)
+  }
+
   spare
+}
+
+// A model has just four phones, and the prover does better with them one by one.
+proof fn count_by_hand(quarantine: Quarantine, model: Model, shelf: Shelf) {
+  spec first = 4 * Int(model)
+  claim quarantine.working(model, shelf).size
+    == Int(quarantine.duty(Phone.all[first], shelf) != :drawer)
+      + Int(quarantine.duty(Phone.all[first + 1], shelf) != :drawer)
+      + Int(quarantine.duty(Phone.all[first + 2], shelf) != :drawer)
+      + Int(quarantine.duty(Phone.all[first + 3], shelf) != :drawer)
+
+  match model {
+    :lark => prove model.phones() == [:lark_1, :lark_2, :lark_3, :lark_4]
+    :heron => prove model.phones() == [:heron_1, :heron_2, :heron_3, :heron_4]
+    :dodo => prove model.phones() == [:dodo_1, :dodo_2, :dodo_3, :dodo_4]
+  }
 }
 
 // Returns false if the phone isn't in quarantine. If it was standing in before, it is again.
 pub fn Quarantine.release(edit self, phone: Phone, alarms: [Int]) -> Bool {
+  claim result == old @has(phone)
+  claim every other: Phone { @has(other) == (other != phone and old @has(other)) }
+
   if not @has(phone) { return false }
   for other in @successors(phone) { @standings[Int(other)].loan = none }
   @standings[Int(phone)].is_held = false
@@ -99,6 +137,8 @@ pub fn Quarantine.release(edit self, phone: Phone, alarms: [Int]) -> Bool {
 
 // The owner has given the phone a duty, and so a port, of its own.
 pub fn Quarantine.end_loan(edit self, phone: Phone) {
+  claim every other: Phone { @has(other) == old @has(other) }
+
   @standings[Int(phone)].loan = none
   for other in @successors(phone) {
     if edit @standings[Int(other)].loan is some(loan) { loan.lender = phone }

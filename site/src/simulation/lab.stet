@@ -62,6 +62,45 @@ pub type Lab {
       none => run.outcome == :stopped or every id in run.changes { not @ledger.removed.has(id) }
     }
   }
+  // A phone in quarantine runs nothing, and the ledger, from which every split and rejection is
+  // decided, has none of its failures.
+  claim every busy in @active { not @quarantine.has(busy.phone) }
+  claim every kept in @ledger.results { kept.is_pass or not @quarantine.has(kept.phone) }
+  // Only the owner can leave a model with fewer than two working phones, if it had them, or let a
+  // phone out of quarantine.
+  claim every method except [assign, release] {
+    every model: Model { @working(model).size >= min(old @working(model).size, 2) }
+  }
+  claim every method except [release] {
+    every phone: Phone { @quarantine.has(phone) or not old @quarantine.has(phone) }
+  }
+  // Every try of a submission but its latest was rejected. So no two are waiting or accepted, and
+  // none follows a withdrawal.
+  claim every change in @changes { change.serial < @arrived_count }
+  claim every later in 0..@changes.size {
+    every earlier in 0..later {
+      @changes[earlier].serial != @changes[later].serial
+        or (@changes[earlier].fate is :rejected(_) and @changes[earlier].next_try is not none)
+    }
+  }
+  // The figures leave out a try that points to another, so that has to be of the same submission.
+  claim every change in @changes {
+    if change.next_try is some(id) {
+      change.id < id <= @changes.size
+        and @changes[id - 1].serial == change.serial
+        and @changes[id - 1].submission == change.submission
+    }
+  }
+  // A rejection gives one new try at most, and none once its submission has been withdrawn, even if
+  // that found nothing to take in a replay.
+  claim every method {
+    @changes.size >= old @changes.size and every place, change in old @changes {
+      @changes[place].serial == change.serial
+        and (@changes[place].next_try == change.next_try
+          or (change.next_try is none
+            and every move in old @moves { move.choice != :withdraw(change.serial) }))
+    }
+  }
   // No verdict is taken back, and a new acceptance is on the models that the owner required.
   claim every method {
     @ledger.acceptances.starts_with(old @ledger.acceptances)
@@ -101,6 +140,7 @@ pub type Lab {
       or @moves.size > old @moves.size
       or (@day == old @day
         and @policy == old @policy
+        and @alarm_limit == old @alarm_limit
         and identical(@shelf, old @shelf)
         and @ledger.required == old @ledger.required)
   }
@@ -108,6 +148,7 @@ pub type Lab {
   // The lab never changes the owner's settings by itself.
   claim every method except [set_required] { @ledger.required == old @ledger.required }
   claim every method except [set_policy] { @policy == old @policy }
+  claim every method except [set_alarm_limit] { @alarm_limit == old @alarm_limit }
   claim every method except [assign] { identical(@shelf, old @shelf) }
 
 // An accepted or a rejected change also points to its own evidence.
@@ -157,6 +198,7 @@ pub fn Lab.new(
 ) -> Lab {
   require not required.is_empty()
   claim result.ledger.required == required
+  claim every phone: Phone { not result.quarantine.has(phone) }
 
   var lab = Lab {
     rng: random.stream(day.seed, 1),
@@ -273,6 +315,11 @@ pub fn Lab.set_alarm_limit(edit self, limit: Limit?) {
 
 // Returns false if the phone isn't in quarantine, or the day is over.
 pub fn Lab.release(edit self, phone: Phone) -> Bool {
+  claim result == (not old @is_closed() and old @quarantine.has(phone))
+  claim if result {
+    @moves == old @moves + [Move { at: @now, choice: :release(phone) }]
+  }
+
   stand_in = @quarantine.stand_in(phone)
   if @is_closed() or not @quarantine.release(phone, @false_alarms()) { return false }
   @record_move(:release(phone))
@@ -314,7 +361,7 @@ pub fn Lab.withdraw(edit self, id: ChangeId) -> Int? {
   @changes[id - 1].settle(:withdrawn, @now)
 
   // This may have just closed the lab, but it was open when the owner made the move.
-  @moves.push(Move { at: @now, choice: :withdraw(@change(id).serial) })
+  @moves.push(Move { at: @now, choice: :withdraw(@changes[id - 1].serial) })
   @plan.drop_from(position)
   wasted = void_runs(edit @runs, id)
   @stop_pointless_runs()
@@ -354,6 +401,8 @@ fn Lab.dispatch(edit self) {
 }
 
 fn Lab.start_run(edit self, phone: Phone, height: Size) {
+  proved require not @quarantine.has(phone)
+
   (id, base) = (@runs.size, @ledger.accepted_count)
   end = @now + phone.model.run_minutes
   @runs.push(Run { id, phone, base, changes: @ledger.line[base..height], start: @now, end })
@@ -432,9 +481,9 @@ fn Lab.quarantine_suspects(edit self) -> Bool {
 }
 
 fn Lab.quarantine_phone(edit self, phone: Phone, alarms: [Int]) {
-  stand_in = @quarantine.admit(phone, @shelf, alarms)
+  @stop_runs_of(phone)
   @ledger.forget_failures(phone)
-  @stop_pointless_runs()
+  stand_in = @quarantine.admit(phone, @shelf, alarms)
   @note(:quarantined(phone, @quarantine.charges(phone, alarms)))
   if stand_in is some(spare) { @note(:stood_in(spare, phone)) }
 }
@@ -455,6 +504,8 @@ fn Lab.is_owed_a_try(self, change: Change) -> Bool {
 }
 
 fn Lab.try_again(edit self, id: ChangeId) {
+  require @is_owed_a_try(@change(id))
+
   Change { submission, serial, .. } = copy @changes[id - 1]
   new_try = @ledger.submit()
   @changes[id - 1].next_try = new_try
@@ -498,13 +549,22 @@ fn void_runs(edit runs: [Run], removed: ChangeId) -> Int {
 
 fn Lab.stop_pointless_runs(edit self) {
   for busy in @active {
-    is_wanted = @duty(busy.phone) != :drawer and @ledger.required.has(busy.phone.model)
+    is_wanted =
+      @quarantine.duty(busy.phone, @shelf) != :drawer and @ledger.required.has(busy.phone.model)
     if is_wanted and @ledger.is_current(busy.stack) { continue }
     @runs[busy.run].outcome = :stopped
     @runs[busy.run].end = @now
   }
 
   @active.retain(busy => @runs[busy.run].outcome == :running)
+}
+
+fn Lab.stop_runs_of(edit self, phone: Phone) {
+  while @active.find_where(busy => busy.phone == phone) is some(place) {
+    run = @active.remove(place).run
+    @runs[run].outcome = :stopped
+    @runs[run].end = @now
+  }
 }
 
 fn Lab.note(edit self, take event: Event) { @log.push(Entry { at: @now, event }) }
