@@ -194,3 +194,39 @@ test "a snag that a release would cure offers it" {
   tab.click(css("[role=alert] button", text: "Release Lark 1"))
   expect tab.count(role(:alert)) == 0 and tab.texts(css(".lark_1 .screen")) == ["idle"]
 }
+
+test "when the witness is the only phone outside quarantine, the snag says how to get a second" {
+  tab = open_with_flaky(["Lark 1", "Lark 2"])
+  tab.type("Retries", "1")
+  tab.type("Duty of Heron 3", "In drawer")
+  tab.type("Duty of Lark 4", "Any batch")
+  submit_at(tab, ["09:00"])
+  step_to(tab, "09:12")
+
+  // Lark 3 fails #2 and Lark 4 passes it, and is back in the drawer as a spare when #2 is accepted.
+  tab.click("X-ray")
+  tab.type("Flakiness of Lark 3", "100")
+  tab.type("Duty of Lark 4", "In drawer")
+  for number in 1..=3 { tab.type("Duty of Dodo {number}", "In drawer") }
+  submit(tab, [good])
+  step(tab, 4)
+  tab.type("Duty of Lark 4", "Any batch")
+  step(tab, 4)
+  tab.type("Duty of Lark 4", "In drawer")
+  tab.click("Dodo")
+  step(tab, 1)
+  expect tab.count(css(".rack .held")) == 3
+
+  tab.type("Duty of Lark 4", "Any batch")
+  for number in 1..=3 { tab.type("Duty of Lark {number}", "In drawer") }
+  submit(tab, ["One that's broken on the Lark"])
+  step(tab, 12)
+  expect tab.texts(css("[role=alert] > *")) == [
+    "#3 keeps failing, but only on Lark 4. It can't be rejected without a second phone.",
+    "The others are in quarantine. Release one on the shelf, and then plug it in.",
+  ]
+  tab.click("Release Lark 2")
+  tab.click("Plug in Lark 2")
+  step(tab, 4)
+  expect tab.texts(css("#settled .rejected")) == ["3"]
+}
