@@ -392,7 +392,7 @@ fn Lab.enqueue(edit self, take submission: Submission) {
 fn Lab.dispatch(edit self) {
   idle = @turns.filter(phone => not @active.any(busy => busy.phone == phone))
   duties = Phone.all.map(phone => @duty(phone))
-  for phone in idle.sorted_by(phone => @duty(phone) != :front_only) {
+  for phone in idle.sorted_by(phone => duties[Int(phone)] != :front_only) {
     jobs = @active.map(busy => Job { height: busy.stack.size, model: busy.phone.model })
     if @plan.find_work(phone, jobs, @ledger, duties, @policy) is some(height) {
       @start_run(phone, height)
