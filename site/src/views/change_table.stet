@@ -40,7 +40,7 @@ pub view ChangeTable() {
     data_table.column("author", "Author", width: 84),
     data_table.column("submitted", "Sent", width: 72),
     data_table.column("wait", "Wait", width: 80, numeric: true, searchable: false),
-    data_table.column("verdict", "Verdict", filter: true, width: 176),
+    data_table.column("verdict", "Verdict", filter: true, width: 204),
   ]
   live table = data_table.table(@rows, row => "{row.id}", @columns, is_paged: false)
 

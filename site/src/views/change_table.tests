@@ -39,4 +39,5 @@ test "the table has a row for each try" {
   expect tab.texts(css("td:nth-child(5)")) == ["6 min", "8 min", "8 min", "38 min"]
   expect tab.texts(css("td:nth-child(6)"))
     == ["Rejected, tried again", "Accepted", "Accepted", "Waiting"]
+  expect not tab.overflows_horizontally(css("td:nth-child(6), td:nth-child(6) *"))
 }
