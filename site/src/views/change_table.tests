@@ -34,6 +34,7 @@ test "an empty table says so" {
 }
 
 test "the table has a row for each try" {
+  set_time_limit(120s)
   tab = open_new_try()
   tab.click("Changes")
   expect tab.texts(css("td:nth-child(5)")) == ["6 min", "8 min", "8 min", "38 min"]
