@@ -68,6 +68,7 @@ pub fn of_event(event: Event) -> Text {
       "You released {phone.title}, and {stand_in.title} stopped standing in."
     :released(phone, none) => "You released {phone.title}."
     :tried_again(id, new_try) => "#{id} is tried again as #{new_try}."
+    :try_requested(id, new_try) => "You asked for #{id} to be tried again, as #{new_try}."
   }
 }
 

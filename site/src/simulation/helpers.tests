@@ -1,3 +1,4 @@
+import ../rules/evidence { ChangeId }
 import ../rules/phones { Phone }
 import ../rules/plan { Policy }
 import ./changes { Defect, Submission }
@@ -36,4 +37,10 @@ pub fn submit_at(edit lab: Lab, minutes: [Int], defect: Defect = :sound) {
     lab.run_until(clock.opening + minute)
     lab.submit(defect)
   }
+}
+
+// Asks for a new try of the change, at this many minutes from 09:00.
+pub fn request_try_at(edit lab: Lab, minute: Int, id: ChangeId) {
+  lab.run_until(clock.opening + minute)
+  expect lab.request_try(id) == lab.changes.size
 }

@@ -372,9 +372,26 @@ pub fn Lab.withdraw(edit self, id: ChangeId) -> Int? {
 // Repeats a withdrawal in a replay. If no try of the submission is waiting, there's nothing to
 // take, but the move still keeps it from being tried again.
 pub fn Lab.withdraw_submission(edit self, serial: Size) {
-  latest = @changes.last_where(change => change.serial == serial)?.id
-  is_taken = latest is some(id) and @withdraw(id) is not none
+  is_taken = @latest_try(serial) is some(id) and @withdraw(id) is not none
   if not is_taken { @record_move(:withdraw(serial)) }
+}
+
+// Returns none if the submission has yet to arrive.
+pub fn Lab.latest_try(self, serial: Size) -> ChangeId? {
+  @changes.last_where(change => change.serial == serial)?.id
+}
+
+pub fn Lab.can_request_try(self, id: ChangeId) -> Bool {
+  not @is_closed() and @can_have_new_try(@change(id))
+}
+
+// Tries a rejected change again at the owner's wish. Returns the new try, or none if it can't be.
+pub fn Lab.request_try(edit self, id: ChangeId) -> ChangeId? {
+  if not @can_request_try(id) { return none }
+  @record_move(:request_try(@change(id).serial))
+  new_try = @enqueue_new_try(id, is_requested: true)
+  @note(:try_requested(id, new_try))
+  new_try
 }
 
 fn Lab.admit_arrivals(edit self) {
@@ -491,26 +508,32 @@ fn Lab.quarantine_phone(edit self, phone: Phone, alarms: [Int]) {
 // Only the front of the queue is ever rejected, so the lowest number is the oldest rejection.
 fn Lab.revisit_rejections(edit self) {
   for id in 1..=@changes.size {
-    if @is_owed_a_try(@change(id)) { @try_again(id) }
+    if not @is_owed_a_try(@change(id)) { continue }
+    new_try = @enqueue_new_try(id)
+    @note(:tried_again(id, new_try))
   }
 }
 
 fn Lab.is_owed_a_try(self, change: Change) -> Bool {
   :rejected(index) = change.fate else return false
   trusted = @ledger.rejections[index].failures.filter(failure => not @quarantine.has(failure.phone))
-  change.next_try is none
-    and not evidence.has_two_phones(trusted)
+  @can_have_new_try(change) and not evidence.has_two_phones(trusted)
+}
+
+fn Lab.can_have_new_try(self, change: Change) -> Bool {
+  change.fate is :rejected(_)
+    and change.next_try is none
     and not @moves.any(move => move.choice == :withdraw(change.serial))
 }
 
-fn Lab.try_again(edit self, id: ChangeId) {
-  require @is_owed_a_try(@change(id))
+fn Lab.enqueue_new_try(edit self, id: ChangeId, is_requested: Bool = false) -> ChangeId {
+  require @can_have_new_try(@change(id))
 
   Change { submission, serial, .. } = copy @changes[id - 1]
   new_try = @ledger.submit()
   @changes[id - 1].next_try = new_try
-  @changes.push(Change { id: new_try, submission, serial })
-  @note(:tried_again(id, new_try))
+  @changes.push(Change { id: new_try, submission, serial, is_requested })
+  new_try
 }
 
 fn Lab.split_front(edit self) {

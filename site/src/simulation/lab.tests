@@ -1,6 +1,6 @@
 import ../rules/evidence
 import ./score
-import ./helpers { day_of, lab_with_flaky, played, submit_at }
+import ./helpers { day_of, lab_with_flaky, played, request_try_at, submit_at }
 
 fn story(lab: Lab) -> List<(Int, Event)> {
   lab.log.map(entry => (entry.at - clock.opening, entry.event))
@@ -295,4 +295,55 @@ test "a new try of half of a clash still clashes, and not with its own first try
   expect lab.change(1).next_try is some(id)
     and (lab.change(id).fate is :rejected(_)) == is_other_kept
   expect score.Score.of(lab).innocents == 0
+}
+
+test "the owner can have a framed change tried again, and its rejection stands" {
+  var lab = lab_with_flaky([:lark_1, :heron_1])
+  lab.set_alarm_limit(none)
+  submit_at(edit lab, [0])
+  request_try_at(edit lab, 10, 1)
+  lab.run_until(clock.midnight)
+  expect story(lab)[1..] == [(6, :rejected(1, 2)), (10, :try_requested(1, 2)), (18, :accepted([2]))]
+  expect lab.change(1).fate == :rejected(0) and lab.false_alarms().sum() == 0
+}
+
+test "a try that the owner asks for joins the back of the queue, and stops no run" {
+  var lab = Lab(day_of([:broken]))
+  submit_at(edit lab, [10, 10])
+  request_try_at(edit lab, 12, 1)
+  expect lab.ledger.waiting() == [2, 3, 4] and lab.active.size == 3
+  lab.run_until(clock.midnight)
+  expect story(lab)[2..] == [(18, :accepted([2, 3])), (18, :rejected(4, 1))]
+}
+
+test "only a submission's latest try can be tried again, if it was rejected and the day is open" {
+  var lab = Lab(day_of([:broken]))
+  request_try_at(edit lab, 10, 1)
+  expect lab.request_try(1) is none and lab.request_try(2) is none
+  lab.run_until(clock.opening + 20)
+  expect lab.request_try(1) is none and lab.request_try(2) == 3
+  expect lab.withdraw(3) is not none
+  submit_at(edit lab, [20])
+  submit_at(edit lab, [30], defect: :broken)
+  expect lab.change(4).fate is :accepted(_)
+  for id in 1..=4 { expect lab.request_try(id) is none }
+
+  lab.run_until(clock.midnight)
+  expect lab.change(5).fate is :rejected(_) and lab.request_try(5) is none
+}
+
+test "quarantine doesn't try again a rejection that the owner already has" {
+  var lab = lab_with_flaky([:lark_1, :heron_1])
+  submit_at(edit lab, [0])
+  request_try_at(edit lab, 10, 1)
+  submit_at(edit lab, [30])
+  lab.run_until(clock.midnight)
+  expect lab.quarantine.has(:lark_1) and lab.changes.map(change => change.serial) == [0, 0, 1]
+}
+
+test "a try that the owner asks for keeps the day open" {
+  var lab = Lab(day_of([:broken]))
+  request_try_at(edit lab, 479, 1)
+  lab.run_until(clock.midnight)
+  expect lab.now == clock.opening + 485
 }

@@ -20,6 +20,8 @@ pub data Change {
   fate: Fate = :waiting,
   left_at: Minute? = none,
   next_try: ChangeId? = none,
+  // It's a new try that the owner asked for, and not one of quarantine's.
+  is_requested: Bool = false,
 }
 
 pub fn Change.settle(edit self, fate: Fate, now: Minute) {
@@ -72,6 +74,7 @@ pub type Event =
   | stood_in(phone: Phone, replaced: Phone)
   | released(phone: Phone, stand_in: Phone?)
   | tried_again(change: ChangeId, new_try: ChangeId)
+  | try_requested(change: ChangeId, new_try: ChangeId)
 
 pub data Entry { at: Minute, event: Event }
 
@@ -103,6 +106,7 @@ pub data Opening {
 pub type Choice =
   | submit
   | withdraw(serial: Size)
+  | request_try(serial: Size)
   | set_policy(Policy)
   | assign(Phone, Duty)
   | set_required(Model, Bool)

@@ -61,6 +61,8 @@ pub fn Script.replay(self, policy: Policy) -> Score {
       // The day already has what was submitted, and the policy is the one thing that differs.
       :submit | :set_policy(_) => {}
       :withdraw(serial) => lab.withdraw_submission(serial)
+      // The lab refuses this if it has closed, or if the submission doesn't stand rejected here.
+      :request_try(serial) => if lab.latest_try(serial) is some(id) { _ = lab.request_try(id) }
       :assign(phone, duty) => _ = lab.assign(phone, duty)
       :set_required(model, is_required) => _ = lab.set_required(model, is_required)
       :set_flakiness(phone, percent) => lab.set_flakiness(phone, percent)

@@ -1,5 +1,6 @@
+import ./changes { Defect }
 import ./day { Scenario }
-import ./helpers { lab_with_flaky, submit_at }
+import ./helpers { day_of, lab_with_flaky, request_try_at, submit_at }
 
 test "a day that's left alone comes out the same when it's replayed" {
   policy = Policy { batch_size: 5, retries: 1 }
@@ -118,4 +119,41 @@ test "a replay doesn't try again what the owner withdrew, even if it had been re
   score = Script.as_played(lab).replay(Policy {})
   expect (score.accepted, score.rejected, score.new_tries) == (2, 1, 0)
   expect Script.as_set(lab).replay(Policy {}).new_tries == 1
+}
+
+test "a replay tries the same submission again, whatever its number is there" {
+  var lab = lab_with_flaky([:lark_1, :heron_1])
+  submit_at(edit lab, [0, 10, 30])
+  submit_at(edit lab, [40], defect: :broken)
+  request_try_at(edit lab, 90, 5)
+  lab.run_until(clock.midnight)
+  script = Script.as_played(lab)
+  expect script.replay(lab.policy) == Score.of(lab) and Score.of(lab).new_tries == 2
+  singly = script.replay(one_at_a_time(1))
+  expect (singly.average_wait, singly.wasted_runs, singly.new_tries) == (22, 2, 1)
+  expect Script.as_set(lab).replay(lab.policy).new_tries == 1
+}
+
+test "a replay skips the owner's try if the submission is waiting there, or has been accepted" {
+  var lab = lab_with_flaky([:lark_1, :heron_1])
+  lab.set_alarm_limit(none)
+  (defect, minute, accepted): (Defect, Int, Int) = each((:broken, 6, 0), (:sound, 30, 1))
+  submit_at(edit lab, [0], defect: defect)
+  request_try_at(edit lab, minute, 1)
+  lab.run_until(clock.midnight)
+
+  // With a retry, the broken one isn't rejected until 09:08, and the good one gets through.
+  score = Script.as_played(lab).replay(one_at_a_time(1))
+  expect (score.accepted, score.rejected, score.new_tries) == (accepted, 1 - accepted, 0)
+}
+
+test "a replay that has closed doesn't open again for the owner's try" {
+  var lab = Lab(day_of([:broken]), policy: one_at_a_time(0))
+  submit_at(edit lab, [479, 479])
+  request_try_at(edit lab, 490, 1)
+  lab.run_until(clock.midnight)
+
+  // In one batch, both good ones are accepted at 17:07.
+  script = Script.as_played(lab)
+  expect script.replay(lab.policy).new_tries == 1 and script.replay(Policy {}).new_tries == 0
 }
