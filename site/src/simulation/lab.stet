@@ -39,6 +39,8 @@ pub type Lab {
   // The phones take turns, so the one that started a run most recently is last.
   turns: List<Phone> = Phone.all,
   arrived_count: Size = 0,
+  // In a replay, the submissions that were made by hand, and whose moves have yet to be repeated.
+  deferred: List<Size> = [],
   rng: Rng,
 }
   // The page draws from these records, so there's one for each change, and it tells the truth.
@@ -253,8 +255,8 @@ pub fn Lab.tick(edit self) {
   @collect_results()
   @reach_verdicts()
 
-  // What's submitted by hand joins the queue behind this minute's new tries. In a replay it's one
-  // of the arrivals, so they have to come last too.
+  // What's submitted by hand joins the queue behind quarantine's new tries. When the day is played
+  // again it's one of the arrivals, so they have to come last too.
   @admit_arrivals()
 }
 
@@ -330,7 +332,7 @@ pub fn Lab.release(edit self, phone: Phone) -> Bool {
 // Adds a change to the day, so that a replay of the day has it too.
 pub fn Lab.submit(edit self, defect: Defect) {
   if @is_closed() { return }
-  @record_move(:submit)
+  @record_move(:submit(@arrived_count))
 
   // The phones' luck comes from stream 1, and drawing from that would change the rest of the day.
   var rng = random.stream(@day.seed, 2 + @changes.size)
@@ -344,6 +346,15 @@ pub fn Lab.submit_clashing_pair(edit self) {
   clash = Defect.clash(-1 - @day.submissions.size)
   @submit(clash)
   @submit(clash)
+}
+
+// Keeps one of the day's submissions from arriving until it's repeated. The lab stays open for it.
+pub fn Lab.defer_submission(edit self, serial: Size) { @deferred.push(serial) }
+
+pub fn Lab.repeat_submission(edit self, serial: Size) {
+  if @is_closed() { return }
+  @deferred.retain(other => other != serial)
+  @admit_arrivals()
 }
 
 // Returns how many runs that wasted, or none if the change can't be withdrawn.
@@ -396,6 +407,7 @@ pub fn Lab.request_try(edit self, id: ChangeId) -> ChangeId? {
 
 fn Lab.admit_arrivals(edit self) {
   while @day.submissions.get(@arrived_count) is some(next) and next.at <= @now {
+    if @deferred.has(@arrived_count) { return }
     @enqueue(copy next)
   }
 }

@@ -104,7 +104,7 @@ pub data Opening {
 } where not required.is_empty()
 
 pub type Choice =
-  | submit
+  | submit(serial: Size)
   | withdraw(serial: Size)
   | request_try(serial: Size)
   | set_policy(Policy)

@@ -55,11 +55,19 @@ pub fn Script.as_played(lab: Lab) -> Script {
 
 pub fn Script.replay(self, policy: Policy) -> Score {
   var lab = @setup.open(policy)
+
+  // The day already has what was submitted by hand. Each waits for its move, or it would get ahead
+  // of a try that the owner had asked for earlier in the same minute.
+  for move in @moves {
+    if move.choice is :submit(serial) { lab.defer_submission(serial) }
+  }
+
   for move in @moves {
     lab.run_until(move.at)
     match move.choice {
-      // The day already has what was submitted, and the policy is the one thing that differs.
-      :submit | :set_policy(_) => {}
+      // The policy is the one thing that differs.
+      :set_policy(_) => {}
+      :submit(serial) => lab.repeat_submission(serial)
       :withdraw(serial) => lab.withdraw_submission(serial)
       // The lab refuses this if it has closed, or if the submission doesn't stand rejected here.
       :request_try(serial) => if lab.latest_try(serial) is some(id) { _ = lab.request_try(id) }

@@ -157,3 +157,14 @@ test "a replay that has closed doesn't open again for the owner's try" {
   script = Script.as_played(lab)
   expect script.replay(lab.policy).new_tries == 1 and script.replay(Policy {}).new_tries == 0
 }
+
+test "the owner's try keeps its place among what's submitted in the same minute, in the replay too" {
+  var lab = Lab(day_of([:broken]), policy: one_at_a_time(0))
+  (ahead, behind) = (each(0, 1), each(0, 2))
+  submit_at(edit lab, List.filled(ahead, 10))
+  request_try_at(edit lab, 10, 1)
+  submit_at(edit lab, List.filled(behind, 10))
+  lab.run_until(clock.midnight)
+  expect lab.change(1).next_try == 2 + ahead
+  expect Script.as_played(lab).replay(lab.policy) == Score.of(lab)
+}
