@@ -19,6 +19,7 @@ pub type Step =
   | submit(Defect)
   | submit_pair
   | withdraw(place: u8)
+  | request_try(place: u8)
   | set_policy(Policy)
   | assign(Phone, Duty)
   | set_required(Model, Bool)
@@ -48,6 +49,8 @@ pub type Audit {
   fates: List<(Fate, Minute?)> = [],
   // Each change's place in the day's submissions.
   serials: List<Size> = [],
+  // The new tries that the owner asked for.
+  requested: List<ChangeId> = [],
   arrived_count: Size = 0,
   acceptance_count: Size = 0,
   rejection_count: Size = 0,
@@ -77,6 +80,7 @@ pub fn Audit.take_step(edit self, step: Step) {
       expect @lab.withdraw(id) is not none
       @remove(id, :withdrawn, @lab.now)
     }
+    :request_try(place) => @request_try(place)
     :set_policy(policy) => @lab.set_policy(policy)
     :assign(phone, duty) => if @lab.assign(phone, duty) { @sick_bay.see_duty(phone, duty) }
     :set_required(model, is_required) => {
@@ -100,6 +104,23 @@ pub fn Audit.take_step(edit self, step: Step) {
   @see_arrivals()
   if was_open { @stop_runs() }
   @compare_books()
+}
+
+// The owner picks any change that's out of the line, so some have been withdrawn or tried again.
+fn Audit.request_try(edit self, place: u8) {
+  if @lab.ledger.removed.is_empty() { return }
+  id = @lab.ledger.removed[Int(place) % @lab.ledger.removed.size]
+  is_allowed = not @lab.is_closed() and @convicts.any(((convict, _)) => convict == id)
+  var log = copy @lab.log
+  new_try = @lab.request_try(id)
+  if is_allowed {
+    @convicts.retain(((convict, _)) => convict != id)
+    @enqueue(@serials[id - 1])
+    @requested.push(@fates.size)
+    log.push(Entry { at: @lab.now, event: :try_requested(id, @fates.size) })
+  }
+
+  expect new_try == (if is_allowed { some(@fates.size) } else { none }) and @lab.log == log
 }
 
 pub fn Audit.run_until(edit self, minute: Minute) {
@@ -285,6 +306,7 @@ fn Audit.compare_books(self) {
   }
 
   expect @sequels.is_empty() and @lab.changes.map(change => change.serial) == @serials
+  expect @lab.changes.filter(change => change.is_requested).map(change => change.id) == @requested
   @sick_bay.compare_books(@lab)
 }
 

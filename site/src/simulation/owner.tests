@@ -125,7 +125,7 @@ test "whatever the owner does, the rules hold, and the queue moves once each sna
 fn draw_step(edit rng: Rng) -> Step {
   model = Model.all[rng.below(Model.all.size)]
   phone = Phone.all[rng.below(Phone.all.size)]
-  match rng.below(14) {
+  match rng.below(16) {
     0 => :submit([Defect.sound, :broken, :broken_on(model), :clash(0)][rng.below(4)])
     1 => :withdraw(u8(rng.below(256)))
     2 => :set_policy(Policy {
@@ -137,6 +137,7 @@ fn draw_step(edit rng: Rng) -> Step {
     7 | 8 => :set_required(model, rng.below(3) > 0)
     9 => :set_alarm_limit(Limit.of([0, 1, 1, 1, 2, 5][rng.below(6)]))
     10..=12 => :release(phone)
+    13 | 14 => :request_try(u8(rng.below(256)))
     else => :set_flakiness(phone, Percent([0, 0, 40, 100][rng.below(4)]))
   }
 }
@@ -186,6 +187,19 @@ test "the meddling owner's days reach releases, stand-ins for stand-ins, and thi
   )
 }
 
+test "the meddling owner's days reach tries that follow one of the owner's, from either source" {
+  labs = [9, 10, 11, 12].map(seed => meddle(:heatwave, seed).lab)
+  for is_requested in [true, false] {
+    expect labs.any(
+      lab => lab.changes.any(
+        change => change.is_requested
+          and change.next_try is some(id)
+          and lab.change(id).is_requested == is_requested
+      )
+    )
+  }
+}
+
 test "on any shelf, each snag is real, and the remedies get a bad change rejected" {
   var audit = Audit(day_of([each(Defect.broken, :broken_on(:lark), :broken_on(:dodo)), :sound]))
   audit.take_step(:set_policy(Policy { batch_size: each(1, 2), retries: each(0, 3) }))
@@ -201,9 +215,9 @@ test "on any shelf, each snag is real, and the remedies get a bad change rejecte
   expect audit.lab.ledger.removed == [1] and audit.lab.ledger.accepted_count == 1
 }
 
-// What the owner did while the day was open, and when. A withdrawal names the submission that it
-// took.
-type Deed = step(Step) | withdrawal(serial: Size)
+// What the owner did while the day was open, and when. A withdrawal or a request for a new try
+// names its submission, and so does a submission that came after such a request in the same minute.
+type Deed = step(Step) | withdrawal(serial: Size) | request(serial: Size) | latecomer(serial: Size)
 
 // Takes steps at random until the lab closes, through the evening too. It returns the deeds.
 fn play_out(edit audit: Audit, seed: Int, may_set_policy: Bool) -> List<(Minute, Deed)> {
@@ -219,8 +233,17 @@ fn play_out(edit audit: Audit, seed: Int, may_set_policy: Bool) -> List<(Minute,
 
     // The page has no button for this, and the phone might be in quarantine in a replay.
     if step is :release(phone) and not audit.sick_bay.held.has(phone) { continue }
-    removed_count = audit.lab.ledger.removed.size
+    (removed_count, change_count) = (audit.lab.ledger.removed.size, audit.lab.changes.size)
+    is_late = deeds.any(((at, deed)) => at == audit.lab.now and deed is :request(_))
     audit.take_step(step)
+    for change in audit.lab.changes[change_count..] {
+      if step is :request_try(_) {
+        deeds.push((audit.lab.now, :request(change.serial)))
+      } else if is_late {
+        deeds.push((audit.lab.now, :latecomer(change.serial)))
+      }
+    }
+
     deeds.push(
       (
         audit.lab.now,
@@ -263,6 +286,10 @@ test "the report's replay is the day that the same deeds would have made under a
 
   var twin =
     Lab(Day { ..day, submissions: audit.lab.day.submissions }, policy: policy, alarm_limit: limit)
+  for (_, deed) in deeds {
+    if deed is :latecomer(serial) { twin.defer_submission(serial) }
+  }
+
   while not twin.is_closed() {
     for (_, deed) in deeds.filter(((at, _)) => at == twin.now) {
       match deed {
@@ -271,6 +298,13 @@ test "the report's replay is the day that the same deeds would have made under a
           some(id) => _ = twin.withdraw(id)
           none => twin.withdraw_submission(serial)
         }
+        :request(serial) => {
+          tries = twin.changes.filter(change => change.serial == serial)
+          if tries.all(change => change.fate is :rejected(_)) and not twin.is_closed() {
+            expect twin.request_try(tries[tries.size - 1].id) is not none
+          }
+        }
+        :latecomer(serial) => twin.repeat_submission(serial)
         :step(:assign(phone, duty)) => _ = twin.assign(phone, duty)
         :step(:set_required(model, is_required)) => _ = twin.set_required(model, is_required)
         :step(:set_flakiness(phone, percent)) => twin.set_flakiness(phone, percent)
