@@ -138,3 +138,7 @@ pub fn show_guide() { @dialog = :guide }
 pub fn close_dialog() { @dialog = none }
 
 pub fn withdraw(id: ChangeId) { _ = @lab.withdraw(id) }
+
+pub fn request_try(id: ChangeId) {
+  if @lab.request_try(id) is some(new_try) { inspect(new_try) }
+}

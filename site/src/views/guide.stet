@@ -19,7 +19,7 @@ pub view Guide() {
     <p>
       "With “Quarantine after”, the lab sets aside a phone that has raised that many false alarms, and "
       "a spare stands in until you release it. A rejection that's left without two witnesses is tried "
-      "again, under a new number."
+      "again, under a new number. You can also open a rejected change and choose “Try it again”."
     </p>
     <h3>"Three rules that no setting can bend"</h3>
     <ol>

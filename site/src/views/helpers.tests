@@ -25,6 +25,13 @@ pub fn withdraw(tab: BrowserTab, id: Int) {
   tab.click("Close")
 }
 
+// Leaves the new try's dialog open.
+pub fn try_again_at(tab: BrowserTab, time: Str, id: Int) {
+  step_to(tab, time)
+  tab.click("Change {id}")
+  tab.click("Try it again")
+}
+
 pub const good = "A good one"
 pub const broken = "One that's broken everywhere"
 pub const pair = "Two that only fail together"

@@ -32,6 +32,9 @@ pub view Inspector(id: ChangeId) {
       if change.fate == :waiting and not console.is_closed {
         <button class="danger" on.click={withdraw_and_refocus(id)}>"Withdraw it"</button>
       }
+      if console.lab.can_request_try(id) {
+        <button on.click={try_again_and_refocus(id)}>"Try it again"</button>
+      }
       <button id="inspector-close" autofocus on.click={close(id)}>"Close"</button>
     </footer>
   </Dialog>
@@ -39,6 +42,11 @@ pub view Inspector(id: ChangeId) {
 
 fn withdraw_and_refocus(id: ChangeId) {
   console.withdraw(id)
+  Window.focus("inspector-close")
+}
+
+fn try_again_and_refocus(id: ChangeId) {
+  console.request_try(id)
   Window.focus("inspector-close")
 }
 
@@ -97,12 +105,20 @@ view OtherTries(change: Change) {
     <p class="other-try">
       "It's a new try of "
       <TryLink id={earlier.id}/>
-      ", whose rejection lost a witness to quarantine."
+      if change.is_requested {
+        ". You asked for this try."
+      } else {
+        ", whose rejection lost a witness to quarantine."
+      }
     </p>
   }
   if change.next_try is some(later) {
     <p class="other-try">
-      "Its rejection lost a witness to quarantine, so it was tried again as "
+      if console.lab.change(later).is_requested {
+        "You asked for it to be tried again, as "
+      } else {
+        "Its rejection lost a witness to quarantine, so it was tried again as "
+      }
       <TryLink id={later}/>"."
     </p>
   }

@@ -27,8 +27,9 @@ pub view Report() {
       }
     </div>
     <p id="replayed" class="muted">
-      "Both replays keep your day's withdrawals, releases, duties, required models, flakiness and "
-      "“Quarantine after”, each from the minute that you chose it. Only the policy differs."
+      "Both replays keep your day's withdrawals, requests for new tries, releases, duties, required "
+      "models, flakiness and “Quarantine after”, each from the minute that you chose it. "
+      "Only the policy differs."
     </p>
     <div class="row">
       <button class="primary" on.click={console.open_day(console.scenario, console.day_number + 1)}>

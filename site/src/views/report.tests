@@ -1,6 +1,7 @@
 import test_tabs { css, open_tab, wait }
 import ./helpers {
-  broken, good, open_empty_lab, open_hunt, open_new_try, step, submit, submit_at, withdraw,
+  broken, good, open_empty_lab, open_hunt, open_new_try, step, submit, submit_at, try_again_at,
+  withdraw,
 }
 
 with test_tabs
@@ -146,4 +147,22 @@ test "the report's replays make their own new tries, and withdraw the same submi
   tab.type("Quarantine after", "Never")
   wait(1s)
   expect tab.texts(css(".outcome")) == cards
+}
+
+test "the report's replays repeat the owner's try, as one of the same submission" {
+  tab = open_new_try()
+  submit_at(tab, ["09:40"], choice: broken)
+  try_again_at(tab, "10:30", 5)
+  tab.click("Close")
+  tab.click("Finish the day")
+  wait(1s)
+  expect tab.texts(css("#yours p"))
+    == ["31 min average wait", "4 wasted runs", "0 innocents rejected", "2 new tries"]
+  expect tab.texts(css("#singly p"))
+    == ["22 min average wait", "2 wasted runs", "0 innocents rejected", "1 new try"]
+  expect tab.texts(css("#best b")) == ["22 min"] and tab.texts(css("#best p"))[3] == "1 new try"
+
+  tab.click("Try this day again")
+  tab.click("Finish the day")
+  expect tab.texts(css("#new-tries .amount")) == ["1"]
 }

@@ -1,4 +1,4 @@
-import test_tabs { BrowserTab, css, wait }
+import test_tabs { BrowserTab, css, open_tab, wait }
 import ./helpers { good, open_empty_lab, open_with_flaky, step, submit, withdraw }
 
 with test_tabs
@@ -123,4 +123,24 @@ test "a release alone makes a day count as played" {
   if is_released { tab.click("Release Lark 1") }
   tab.click("Another day")
   expect tab.count(css("dialog")) == Int(is_released)
+}
+
+test "trying a change again makes a day count as played, and replaying the day leaves that out" {
+  set_time_limit(120s)
+  tab = open_tab("/")
+  tab.click("Pause")
+  tab.click("Changes")
+  tab.click("Change 9")
+  expect tab.texts(css(".inspector .verdict p"))[0].starts_with("Rejected at 09:16.")
+  tab.click("Try it again")
+  tab.click("Close")
+  expect tab.is_focused("Change 9")
+  tab.click("Replay this day")
+  tab.click("Leave it")
+  tab.click("Finish the day")
+  expect tab.texts(css("#yours p"))
+    == ["1 h 05 average wait", "91 wasted runs", "4 innocents rejected", "0 new tries"]
+
+  tab.click("Change 9")
+  expect tab.texts(css(".inspector footer button")) == ["Close"]
 }
