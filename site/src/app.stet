@@ -28,6 +28,9 @@ claim never uses lab.Lab.set_alarm_limit except [Settings, replay.Script.replay]
 claim never uses lab.Lab.release except [PhoneShelf, SnagAlert, replay.Script.replay]
 claim never uses ledger.Ledger.withdraw except [Inspector, replay.Script.replay]
 
+// Failures are forgotten nowhere but in the step that puts their phone in quarantine.
+claim never uses ledger.Ledger.forget_failures except [lab.Lab.quarantine_phone]
+
 // Every day after the first is opened from a setup, whose required models it keeps.
 claim never uses lab.Lab.new except [console.first_lab, replay.Setup.open]
 

@@ -68,6 +68,27 @@ pub type Lab {
   // decided, has none of its failures.
   claim every busy in @active { not @quarantine.has(busy.phone) }
   claim every kept in @ledger.results { kept.is_pass or not @quarantine.has(kept.phone) }
+  // A result goes on counting until one of its changes is removed or all of them are accepted. The
+  // exceptions are a failure on a model that an acceptance didn't require, and a failure of a phone
+  // that's being quarantined.
+  claim every method {
+    every kept in old @ledger.results {
+      @ledger.results.has(kept)
+        or (any change in @ledger.removed { kept.stack.has(change) })
+        or kept.stack.size <= @ledger.accepted_count
+        or (@ledger.accepted_count > old @ledger.accepted_count
+          and not kept.is_pass
+          and not (old @ledger.required).has(kept.phone.model))
+        or (not kept.is_pass
+          and @quarantine.has(kept.phone)
+          and not old @quarantine.has(kept.phone))
+    }
+  }
+  // A removal or an acceptance that ended a result is never undone.
+  claim every method {
+    @ledger.removed.starts_with(old @ledger.removed)
+      and @ledger.accepted_count >= old @ledger.accepted_count
+  }
   // Only the owner can leave a model with fewer than two working phones, if it had them, or let a
   // phone out of quarantine.
   claim every method except [assign, release] {
@@ -510,6 +531,9 @@ fn Lab.quarantine_suspects(edit self) -> Bool {
 }
 
 fn Lab.quarantine_phone(edit self, phone: Phone, alarms: [Int]) {
+  claim @quarantine.has(phone) and not old @quarantine.has(phone)
+  claim @ledger.results == old @ledger.results.filter(kept => kept.is_pass or kept.phone != phone)
+
   @stop_runs_of(phone)
   @ledger.forget_failures(phone)
   stand_in = @quarantine.admit(phone, @shelf, alarms)
