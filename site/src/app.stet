@@ -27,6 +27,10 @@ claim never uses lab.Lab.assign except [PhoneShelf, SnagAlert, replay.Script.rep
 claim never uses lab.Lab.set_alarm_limit except [Settings, replay.Script.replay]
 claim never uses lab.Lab.release except [PhoneShelf, SnagAlert, replay.Script.replay]
 claim never uses ledger.Ledger.withdraw except [Inspector, replay.Script.replay]
+claim never uses lab.Lab.request_try except [Inspector, replay.Script.replay]
+
+// Only a replay holds a submission back.
+claim never uses lab.Lab.defer_submission except [replay.Script.replay]
 
 // Failures are forgotten nowhere but in the step that puts their phone in quarantine.
 claim never uses ledger.Ledger.forget_failures except [lab.Lab.quarantine_phone]

@@ -124,6 +124,17 @@ pub type Lab {
             and every move in old @moves { move.choice != :withdraw(change.serial) }))
     }
   }
+  // The lab makes a new try by itself only when it has just quarantined a phone, and never passes
+  // one off as the owner's.
+  claim every method except [request_try, revisit_rejections, enqueue_new_try] {
+    (any phone: Phone { @quarantine.has(phone) and not old @quarantine.has(phone) })
+      or every place, change in old @changes { @changes[place].next_try == change.next_try }
+  }
+  claim every method except [request_try, enqueue_new_try] {
+    every place, change in @changes {
+      change.is_requested == (place < old @changes.size and old @changes[place].is_requested)
+    }
+  }
   // No verdict is taken back, and a new acceptance is on the models that the owner required.
   claim every method {
     @ledger.acceptances.starts_with(old @ledger.acceptances)
@@ -419,6 +430,28 @@ pub fn Lab.can_request_try(self, id: ChangeId) -> Bool {
 
 // Tries a rejected change again at the owner's wish. Returns the new try, or none if it can't be.
 pub fn Lab.request_try(edit self, id: ChangeId) -> ChangeId? {
+  require 1 <= id <= @changes.size
+  spec rejected = old @changes[id - 1]
+  claim (result is not none)
+    == (not old @is_closed()
+      and rejected.fate is :rejected(_)
+      and rejected.next_try is none
+      and every move in old @moves { move.choice != :withdraw(rejected.serial) })
+
+  claim if result is some(made) {
+    made == old @ledger.next_id
+      and @ledger.line == old @ledger.line + [made]
+      and @change(id) == Change { ..rejected, next_try: made }
+      and @change(made).is_requested
+      and @moves == old @moves + [Move { at: @now, choice: :request_try(rejected.serial) }]
+  } else {
+    identical(self, old self)
+  }
+
+  // It quarantines and releases nobody, stops no run, and takes no result.
+  claim identical(@quarantine, old @quarantine)
+  claim @runs == old @runs and @active == old @active and @ledger.results == old @ledger.results
+
   if not @can_request_try(id) { return none }
   @record_move(:request_try(@change(id).serial))
   new_try = @enqueue_new_try(id, is_requested: true)
@@ -518,6 +551,10 @@ fn Lab.accept(edit self, height: Size) {
 
 // Returns whether any phone was quarantined.
 fn Lab.quarantine_suspects(edit self) -> Bool {
+  claim if result {
+    any phone: Phone { @quarantine.has(phone) and not old @quarantine.has(phone) }
+  }
+
   limit = @alarm_limit else return false
   alarms = @false_alarms()
   var has_admitted = false
@@ -563,7 +600,7 @@ fn Lab.can_have_new_try(self, change: Change) -> Bool {
 }
 
 fn Lab.enqueue_new_try(edit self, id: ChangeId, is_requested: Bool = false) -> ChangeId {
-  require @can_have_new_try(@change(id))
+  require if is_requested { @can_have_new_try(@change(id)) } else { @is_owed_a_try(@change(id)) }
 
   Change { submission, serial, .. } = copy @changes[id - 1]
   new_try = @ledger.submit()
