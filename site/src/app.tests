@@ -88,6 +88,20 @@ test "the keys do what the guide says" {
   expect tab.count(role(:dialog)) == 0
 }
 
+test "N steps a minute and leaves quarantine on, just after that has been chosen" {
+  set_time_limit(120s)
+  tab = open_tab("/")
+  tab.click("Pause")
+  tab.type("Kind of day", "Heatwave")
+  tab.type("Quarantine after", "3 false alarms")
+  wait(2s)
+  expect tab.is_focused("Quarantine after")
+  tab.press("n")
+  expect tab.value("Quarantine after") == "3" and tab.texts(css("#time")) == ["09:01"]
+  tab.click("Finish the day")
+  expect tab.texts(css("#innocents .amount, #new-tries .amount")) == ["2", "11"]
+}
+
 test "the page fits a phone, whichever tab is open" {
   set_time_limit(120s)
   tab = open_tab("/")
