@@ -1,5 +1,5 @@
-import test_tabs { css, open_tab, role, wait }
-import ./views/helpers { expect_whole_hours }
+import test_tabs { BrowserTab, css, open_tab, role, wait }
+import ./views/helpers { expect_whole_hours, good, open_empty_lab, submit }
 
 with test_tabs
 
@@ -100,6 +100,68 @@ test "N steps a minute and leaves quarantine on, just after that has been chosen
   expect tab.value("Quarantine after") == "3" and tab.texts(css("#time")) == ["09:01"]
   tab.click("Finish the day")
   expect tab.texts(css("#innocents .amount, #new-tries .amount")) == ["2", "11"]
+}
+
+// Presses each of the Guide's keys, and leaves the lab paused with the X-ray off.
+fn expect_keys_work(tab: BrowserTab) {
+  time = tab.texts(css("#time"))
+  tab.press("n")
+  expect tab.texts(css("#time")) > time
+  for is_on in [true, false] {
+    tab.press("x")
+    tab.press("p")
+    expect tab.is_visible(css(".flakiness")) == is_on and tab.is_visible("Pause") == is_on
+  }
+
+  tab.press("?")
+  expect tab.is_visible("How the lab works")
+  tab.press("escape")
+}
+
+test "on every list, slider and checkbox, the guide's keys do what it says and nothing else" {
+  set_time_limit(240s)
+  tab = open_empty_lab()
+  submit(tab, [good])
+  tab.type("Quarantine after", "3 false alarms")
+
+  // In a narrow window, the table has a list of its own.
+  tab.resize(600, 800)
+  tab.click("Changes")
+  tab.focus("Kind of day")
+  field = css(":is(select, input:not([type=search])):focus")
+  var lists_left = tab.count(css("select"))
+  expect lists_left == 15
+  while lists_left > 0 {
+    if tab.count(field) == 1 {
+      (name, value) = (tab.name_of(field), tab.value(field))
+
+      // The Guide shows its keys as capitals.
+      for key in ["shift+n", "shift+x", "shift+p"] { tab.press(key) }
+      expect tab.value(field) == value
+      expect_keys_work(tab)
+      expect (tab.name_of(field), tab.value(field)) == (name, value)
+      lists_left -= tab.count(css("select:focus"))
+    }
+
+    tab.press("tab")
+  }
+
+  expect tab.texts(css("#log .words"))
+    == ["Accepted #1.", "You chose to quarantine a phone after 3 false alarms."]
+}
+
+test "the arrows and other letters still work a list, and the guide's keys only type in the search" {
+  tab = open_empty_lab()
+  tab.press_in("Quarantine after", "down")
+  expect tab.value("Quarantine after") == "1"
+  tab.press_in("Duty of Lark 1", "f")
+  expect tab.value("Duty of Lark 1") == "front_only"
+
+  tab.click("Changes")
+  search = css("input[type=search]")
+  for key in ["n", "x", "p", "?", "shift+n"] { tab.press_in(search, key) }
+  expect tab.value(search) == "nxp?N" and tab.texts(css("#time")) == ["09:00"]
+  expect tab.is_visible("Play") and tab.count(css(".flakiness, dialog")) == 0
 }
 
 test "the page fits a phone, whichever tab is open" {
