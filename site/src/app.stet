@@ -56,7 +56,7 @@ view Page() {
   var listener = shortcuts.Listener()
 
   <div
-    on.keydown={if @listener.press(event, commands.all) is some(order) { commands.run(order) }}
+    on.keydown={if commands.order_of(edit @listener, event) is some(order) { commands.run(order) }}
     style.--minute="{1000 / console.speed.minutes_a_second}ms"
   >
     <TopBar/>
