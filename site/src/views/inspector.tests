@@ -406,3 +406,52 @@ test "each link between tries gives its own cause" {
     == ["Its rejection lost a witness to quarantine, so it was tried again as #4."]
   expect not tab.is_visible("Try it again")
 }
+
+// #1 has been rejected, and its dialog has been open for a second.
+fn open_rejected(width: Int, height: Int) -> BrowserTab {
+  tab = open_empty_lab()
+  submit(tab, [broken])
+  step(tab, 10)
+  tab.resize(width, height)
+  tab.click("Change 1")
+  wait(1s)
+  tab
+}
+
+fn middle_of(tab: BrowserTab, target: Str) -> (F64, F64) {
+  box = tab.bounding_box(target)
+  (box.x + box.width / 2.0, box.y + box.height / 2.0)
+}
+
+// Clicks or taps whatever the dialog has at this point of the window.
+fn press_at(tab: BrowserTab, point: (F64, F64), is_tap: Bool) {
+  box = tab.bounding_box(css("dialog"))
+  (x, y) = (point.0 - box.x, point.1 - box.y)
+  if is_tap {
+    tab.finger_down(css("dialog"), x, y)
+    tab.finger_up()
+  } else {
+    tab.point_at(css("dialog"), x, y)
+    tab.pointer_down()
+    tab.pointer_up()
+  }
+}
+
+fn withdrawals(tab: BrowserTab) -> Int { tab.count(css("#log .words"), showing: "You withdrew") }
+
+test "a double click on \"Try it again\" leaves the new try waiting, and a later click withdraws it" {
+  set_time_limit(120s)
+  (width, height) = each((844, 340), (667, 320))
+  is_tap = each(false, true)
+  tab = open_rejected(width, height)
+  point = middle_of(tab, "Try it again")
+  press_at(tab, point, is_tap)
+  wait(150ms)
+  press_at(tab, point, is_tap)
+  expect withdrawals(tab) == 0 and tab.texts(css("#inspector-title"))[0].starts_with("#2 ")
+  expect tab.has_text(css(".inspector .verdict"), "It's waiting.")
+
+  wait(1s)
+  press_at(tab, middle_of(tab, "Withdraw it"), is_tap)
+  expect withdrawals(tab) == 1
+}
