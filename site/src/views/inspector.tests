@@ -455,3 +455,82 @@ test "a double click on \"Try it again\" leaves the new try waiting, and a later
   press_at(tab, middle_of(tab, "Withdraw it"), is_tap)
   expect withdrawals(tab) == 1
 }
+
+// Presses where "Withdraw it" will be, on the Guide's words, and then brings the button there by
+// the keyboard, so that this doesn't depend on what the layout puts under it. It returns the point.
+fn press_where_withdraw_comes(tab: BrowserTab, is_tap: Bool) -> (F64, F64) {
+  tab.press_in("Change 1", "enter")
+  wait(1s)
+  point = middle_of(tab, "Withdraw it")
+  tab.press("escape")
+  tab.press("?")
+  press_at(tab, point, is_tap)
+  tab.press("escape")
+  tab.press_in("Change 1", "enter")
+  point
+}
+
+test "no click or tap withdraws within half a second of another on its spot, whatever that one hit" {
+  set_time_limit(120s)
+  (width, height) = each((1280, 800), (844, 340), (375, 553))
+  is_tap = each(false, true)
+  tab = open_empty_lab()
+  submit(tab, [good])
+  tab.resize(width, height)
+
+  // Each press is this many milliseconds after the one before, and this many pixels from the first.
+  bursts: List<List<(Int, F64)>> = [
+    [(0, 0.0)],
+    [(500, 0.0)],
+    [(150, 12.0)],
+    [(400, 0.0), (400, -5.0), (400, 5.0)],
+  ]
+  for burst in bursts {
+    (x, y) = press_where_withdraw_comes(tab, is_tap)
+    for (gap, drift) in burst {
+      wait(Duration.from_ms(gap))
+      press_at(tab, (x + drift, y), is_tap)
+      expect withdrawals(tab) == 0
+    }
+
+    tab.press("escape")
+  }
+}
+
+test "a second press withdraws nothing however long it's held, and leaves the focus on Close" {
+  tab = open_empty_lab()
+  submit(tab, [good])
+  _ = press_where_withdraw_comes(tab, false)
+  wait(300ms)
+  tab.pointer_down()
+  wait(1s)
+  tab.pointer_up()
+  expect withdrawals(tab) == 0 and tab.is_focused("Close")
+}
+
+type Meant = by_key | after_a_pause | on_another_spot
+
+test "a withdrawal that's meant takes one click, tap or key" {
+  set_time_limit(120s)
+  is_tap = each(false, true)
+  tab = open_empty_lab()
+  submit(tab, [good])
+  point = press_where_withdraw_comes(tab, is_tap)
+  match Meant.all[each(0..Meant.all.size)] {
+    :by_key => {
+      press_at(tab, point, is_tap)
+      tab.press_in("Withdraw it", "enter")
+    }
+    :after_a_pause => {
+      wait(510ms)
+      press_at(tab, point, is_tap)
+    }
+    :on_another_spot => {
+      wait(1s)
+      press_at(tab, middle_of(tab, css("#inspector-title")), is_tap)
+      press_at(tab, point, is_tap)
+    }
+  }
+
+  expect withdrawals(tab) == 1 and tab.count(css("dialog")) == 1
+}
