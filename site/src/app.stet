@@ -1,6 +1,7 @@
 import widgets/dialog
 import widgets/shortcuts
 import widgets/tooltips
+import ./clicks
 import ./commands
 import ./console
 import ./rules/ledger
@@ -52,11 +53,17 @@ claim before console.apply_required(model, is_required) {
 
 claim never uses ledger.Ledger.set_required except [console.apply_required, replay.Script.replay]
 
+// Nor is a change withdrawn by a click that was found to repeat another.
+claim before console.withdraw { clicks.Clicks.is_repeat returned false }
+claim never uses ledger.Ledger.withdraw except [console.withdraw, replay.Script.replay]
+
 view Page() {
   var listener = shortcuts.Listener()
 
   <div
     on.keydown={if commands.order_of(edit @listener, event) is some(order) { commands.run(order) }}
+    on.pointerdown={console.press_pointer(event)}
+    on.pointerup={console.lift_pointer(event)}
     style.--minute="{1000 / console.speed.minutes_a_second}ms"
   >
     <TopBar/>

@@ -1,4 +1,4 @@
-import test_tabs { BrowserTab, css, open_tab }
+import test_tabs { BrowserTab, css, open_tab, wait }
 
 // A paused lab at 09:00, with reliable phones and nothing submitted.
 pub fn open_empty_lab() -> BrowserTab {
@@ -19,8 +19,10 @@ pub fn step(tab: BrowserTab, minutes: Int) {
   for _ in 0..minutes { tab.click("Step one minute") }
 }
 
+// It waits, so that the click repeats no other. The lab's clock stands still in a dialog.
 pub fn withdraw(tab: BrowserTab, id: Int) {
   tab.click("Change {id}")
+  wait(1s)
   tab.click("Withdraw it")
   tab.click("Close")
 }

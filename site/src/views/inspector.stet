@@ -11,7 +11,13 @@ import ../wording
 pub view Inspector(id: ChangeId) {
   change = console.lab.changes.get(id - 1) else return
 
-  <Dialog class="inspector" aria-labelledby="inspector-title" on.close={close(id)}>
+  // The page hears the pointer being lifted in a dialog, but not being pressed.
+  <Dialog
+    class="inspector"
+    aria-labelledby="inspector-title"
+    on.close={close(id)}
+    on.pointerdown={console.press_pointer(event)}
+  >
     <hgroup>
       <h2 id="inspector-title">"#{id} {change.submission.title}"</h2>
       <p id="byline">
@@ -30,7 +36,7 @@ pub view Inspector(id: ChangeId) {
     <Runs id={id}/>
     <footer>
       if change.fate == :waiting and not console.is_closed {
-        <button class="danger" on.click={withdraw_and_refocus(id)}>"Withdraw it"</button>
+        <button class="danger" on.click={withdraw_and_refocus(id, event)}>"Withdraw it"</button>
       }
       if console.lab.can_request_try(id) {
         <button on.click={try_again_and_refocus(id)}>"Try it again"</button>
@@ -40,8 +46,9 @@ pub view Inspector(id: ChangeId) {
   </Dialog>
 }
 
-fn withdraw_and_refocus(id: ChangeId) {
-  console.withdraw(id)
+// A repeated click was aimed at whatever was on that spot before, and a withdrawal can't be undone.
+fn withdraw_and_refocus(id: ChangeId, click: PointerEvent) {
+  if not console.clicks.is_repeat(click) { console.withdraw(id) }
   Window.focus("inspector-close")
 }
 
