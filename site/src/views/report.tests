@@ -166,3 +166,17 @@ test "the report's replays repeat the owner's try, as one of the same submission
   tab.click("Finish the day")
   expect tab.texts(css("#new-tries .amount")) == ["1"]
 }
+
+test "\"In hindsight\" prefers a slower policy that catches a bug" {
+  tab = open_empty_lab()
+  submit(tab, ["One that's broken on the Dodo", "Ten good ones"])
+  step(tab, 24)
+  tab.click("Dodo")
+  tab.click("Drop it")
+  tab.click("Finish the day")
+  wait(1s)
+  expect tab.texts(css("#yours :is(b, .danger)")) == ["24 min", "1 bug got through"]
+  expect tab.texts(css("#best small")) == ["batches of 1, 3 at once, with 0 retries"]
+  expect tab.texts(css("#best p"))
+    == ["30 min average wait", "8 wasted runs", "0 innocents rejected", "0 new tries"]
+}

@@ -1,4 +1,4 @@
-import test_tabs { css, wait }
+import test_tabs { css, open_tab, wait }
 import ./helpers {
   good, open_empty_lab, open_frame_up, open_hunt, open_new_try, percent_of, submit,
 }
@@ -85,4 +85,22 @@ test "the squares use \"Quarantine after\" as it is now, and start with nobody i
   wait(1s)
   expect tab.texts(css(".square[aria-pressed=true] :is(b, small)"))
     == ["7 min", "2 wasted", "1 innocent"]
+}
+
+test "a square shows the bugs that get through, as a harm" {
+  set_time_limit(120s)
+  tab = open_tab("/")
+  tab.click("Pause")
+  tab.click("What if?")
+  wait(1s)
+  expect tab.count(css("button.square")) == 28 and tab.count(css(".square"), showing: "bug") == 0
+
+  for model in ["Dodo", "Heron"] { tab.click(model) }
+  wait(1s)
+  expect tab.texts(css(".square[aria-pressed=true] :is(b, small)"))
+    == ["7 min", "23 wasted", "1 innocent", "2 bugs"]
+  expect tab.texts(css(".square[aria-pressed=true] .harm")) == ["1 innocent", "2 bugs"]
+  expect tab.texts(css(".square:has(.star) :is(b, small)")) == ["8 min", "26 wasted", "2 bugs"]
+  expect tab.attribute(css(".square:has(.star)"), "data-tip")
+    == "Use batches of 4, 3 at once, with 1 retry"
 }
