@@ -119,6 +119,26 @@ fn Aim.shortfall(self, score: Score) -> Int {
   }
 }
 
+// The owner's order, written apart from the table so that a slip there can't change both.
+spec fn rank(score: Score) -> (Int, Int, Int, Int, Int) {
+  (score.waiting, score.innocents, score.bugs_shipped, score.average_wait, score.wasted_runs)
+}
+
+// Of trials that tie, the first is the best.
 pub fn best(trials: [Trial]) -> Trial? {
+  claim (result is none) == trials.is_empty()
+  claim if result is some(chosen) {
+    trials.has(chosen) and every other in trials { rank(chosen.score) <= rank(other.score) }
+  }
+
+  // No advice lets through a bug that another policy catches at no cost in unfinished or innocents.
+  claim if result is some(chosen) {
+    every other in trials {
+      other.score.bugs_shipped >= chosen.score.bugs_shipped
+        or other.score.waiting > chosen.score.waiting
+        or other.score.innocents > chosen.score.innocents
+    }
+  }
+
   trials.min_by(trial => Aim.all.map(aim => aim.shortfall(trial.score)))
 }
