@@ -106,6 +106,7 @@ pub fn trial_policies(lookahead: plan.Lookahead) -> List<Policy> {
 pub table Aim | words: Str {
   finishing   | "fewest unfinished"
   fairness    | "fewest innocents"
+  safety      | "fewest bugs that got through"
   speed       | "shortest wait"
   thrift      | "least waste"
 }
@@ -114,6 +115,7 @@ fn Aim.shortfall(self, score: Score) -> Int {
   match self {
     :finishing => score.waiting
     :fairness => score.innocents
+    :safety => score.bugs_shipped
     :speed => score.average_wait
     :thrift => score.wasted_runs
   }

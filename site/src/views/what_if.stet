@@ -56,6 +56,9 @@ view Square(policy: Policy) {
       if trial.score.innocents > 0 {
         <small class="harm">{trial.score.innocents.with_noun("innocent", "innocents")}</small>
       }
+      if trial.score.bugs_shipped > 0 {
+        <small class="harm">{trial.score.bugs_shipped.with_noun("bug", "bugs")}</small>
+      }
     </button>
   } else {
     <span class="square skeleton"></span>

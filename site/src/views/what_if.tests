@@ -59,7 +59,7 @@ test "the legend says that the star puts finishing the queue before sparing the 
     == List<Text>.filled(14, "1 innocent") + List<Text>.filled(14, "1 unfinished")
   expect tab.texts(css(".square:has(.star) .harm")) == ["1 innocent"]
   expect tab.texts(css(".legend span"))[2]
-    == "The fewest unfinished, then the fewest innocents, then the shortest wait, then the least waste"
+    == "The fewest unfinished, then the fewest innocents, then the fewest bugs that got through, then the shortest wait, then the least waste"
 }
 
 test "the squares use as many batches at once as the owner does" {
