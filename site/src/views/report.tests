@@ -180,3 +180,16 @@ test "\"In hindsight\" prefers a slower policy that catches a bug" {
   expect tab.texts(css("#best p"))
     == ["30 min average wait", "8 wasted runs", "0 innocents rejected", "0 new tries"]
 }
+
+test "the report keeps the innocent whose try by quarantine was withdrawn" {
+  tab = open_new_try()
+  step(tab, 2)
+  withdraw(tab, 4)
+  tab.click("Finish the day")
+  wait(1s)
+  expect tab.texts(css("#yours p"))
+    == ["7 min average wait", "5 wasted runs", "1 innocent rejected", "1 new try"]
+  expect tab.texts(css("#best small")) == ["batches of 1, 3 at once, with 1 retry"]
+  expect tab.texts(css("#best p"))
+    == ["9 min average wait", "0 wasted runs", "0 innocents rejected", "0 new tries"]
+}

@@ -1,5 +1,8 @@
 import test_tabs { css }
-import ./helpers { open_empty_lab, open_hunt, open_new_try, step, submit }
+import ./helpers {
+  broken, good, open_empty_lab, open_hunt, open_new_try, open_with_flaky, step, submit,
+  try_again_at, withdraw,
+}
 
 with test_tabs
 
@@ -44,4 +47,35 @@ test "a submission that's tried again counts once, while its new try waits and a
   expect tab.texts(css(".amount")) == ["22 min", "2", "0", "3", "0", "1"]
   expect tab.texts(css("#wait .note, #innocents .note, #waiting .note"))
     == ["The longest is 50 min", "Out of 0 rejections", "3 submitted so far"]
+}
+
+test "an innocent still counts once its new try is withdrawn, and can't be tried again" {
+  tab = open_with_flaky(["Lark 1", "Heron 1"])
+  tab.type("Quarantine after", "Never")
+  submit(tab, [good])
+  try_again_at(tab, "09:10", 1)
+  tab.click("Close")
+  withdraw(tab, 2)
+  expect tab.texts(css(".amount")) == ["6 min", "2", "1", "0", "0", "1"]
+  expect tab.texts(css("#wait .note, #innocents .note, #waiting .note"))
+    == ["The longest is 6 min", "Out of 1 rejection", "1 submitted so far"]
+  for id in [1, 2] {
+    tab.click("Change {id}")
+    expect tab.texts(css(".inspector footer button")) == ["Close"]
+    tab.click("Close")
+  }
+}
+
+test "a submission whose third try is withdrawn counts by its second" {
+  tab = open_empty_lab()
+  submit(tab, [broken])
+  for id, time in ["09:10", "09:20"] {
+    try_again_at(tab, time, id + 1)
+    tab.click("Close")
+  }
+
+  step(tab, 2)
+  withdraw(tab, 3)
+  expect tab.texts(css(".amount")) == ["16 min", "7", "0", "0", "0", "2"]
+  expect tab.texts(css("#innocents .note")) == ["Out of 1 rejection"]
 }

@@ -1,5 +1,5 @@
 import test_tabs { css }
-import ./helpers { open_empty_lab, open_hunt, open_new_try, percent_of, step }
+import ./helpers { open_empty_lab, open_hunt, open_new_try, percent_of, step, withdraw }
 
 with test_tabs
 
@@ -38,4 +38,16 @@ test "a submission that's tried again is in each chart once, from when it was fi
   expect tab.count(css(".dot[data-tip='#4 waited 50 min']")) == 1
   expect tab.attribute(css(".field:has(svg) .setting"), "data-tip")
     == "You chose to quarantine a phone after 1 false alarm."
+}
+
+test "once its new try is withdrawn, a submission is in each chart until its rejection" {
+  tab = open_new_try()
+  step(tab, 2)
+  withdraw(tab, 4)
+  tab.click("Waits")
+  tab.click("Finish the day")
+  expect tab.attribute(css(".area"), "d")
+    == "M0 10 H0 V9 H6 V10 H10 V9 H18 V10 H30 V9 H38 V10 H480 V10"
+  expect tab.count(css(".field .dot")) == 3
+  expect tab.attribute(css(".field .rejected.wronged"), "data-tip") == "#1 waited 6 min"
 }
