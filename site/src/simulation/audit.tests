@@ -310,12 +310,24 @@ fn Audit.compare_books(self) {
   @sick_bay.compare_books(@lab)
 }
 
-// Works out the figures submission by submission.
+// Works out the figures and the chart of changes waiting, submission by submission.
 pub fn Audit.compare_figures(self) {
   var rejected = 0, innocents = 0, waits = List<Int>()
+  var lengths = List.filled(@lab.now - clock.opening + 1, 0)
   for serial in 0..@arrived_count {
-    id = 1 + (@serials.find_last_where(other => other == serial) else panic("it had no try"))
+    var tries = List<ChangeId>()
+    for place, other in @serials {
+      if other == serial { tries.push(place + 1) }
+    }
+
+    // If a new try was withdrawn, the one before it counts.
+    if tries.size > 1 and @fates[tries[tries.size - 1] - 1].0 == :withdrawn { _ = tries.pop() }
+    id = tries[tries.size - 1]
     (fate, left_at) = @fates[id - 1]
+    for minute in @lab.day.submissions[serial].at..(left_at else (@lab.now + 1)) {
+      lengths[minute - clock.opening] += 1
+    }
+
     if fate != :withdrawn {
       waits.push((left_at else @lab.now) - @lab.day.submissions[serial].at)
     }
@@ -332,6 +344,7 @@ pub fn Audit.compare_figures(self) {
   expect figures.new_tries == @fates.size - @arrived_count
   expect figures.longest_wait == (waits.max() else 0)
   expect 2 * (figures.average_wait * waits.size - waits.sum()).abs() <= waits.size
+  expect score.queue_lengths(@lab) == lengths
 }
 
 fn Audit.is_wanted(self, run: AuditedRun) -> Bool {

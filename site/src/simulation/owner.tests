@@ -200,6 +200,42 @@ test "the meddling owner's days reach tries that follow one of the owner's, from
   }
 }
 
+// The meddler seldom happens to withdraw a new try. This owner spends the morning on little else,
+// and the figures are audited after each withdrawal.
+fn withdraw_new_tries(seed: Int) -> Lab {
+  var audit = Audit(Day.of(:heatwave, seed), limit: 1), rng = random.new(seed)
+  for phone in [Phone.lark_1, :heron_1] { audit.take_step(:set_flakiness(phone, 100)) }
+  while audit.lab.now < 12 * 60 {
+    audit.run_until(audit.lab.now + rng.between(1, 10))
+    if rng.below(8) == 0 { audit.take_step(:request_try(u8(rng.below(256)))) }
+    lab = audit.lab
+    found = lab.ledger.waiting().find_where(id => lab.changes.any(other => other.next_try == id))
+    if found is some(place) and rng.below(3) == 0 {
+      rejected = Score.of(lab).rejected
+      audit.take_step(:withdraw(u8(place)))
+      audit.compare_figures()
+      expect Score.of(audit.lab).rejected == rejected + 1
+    }
+  }
+
+  audit.lab
+}
+
+test "whichever new tries are withdrawn, their submissions count as rejected" (seed: u16) {
+  _ = withdraw_new_tries(seed)
+}
+
+test "the withdrawn new tries come from either source" {
+  labs = [1, 2, 3, 4].map(withdraw_new_tries)
+  for is_requested in [true, false] {
+    expect labs.any(
+      lab => lab.changes.any(
+        change => change.fate == :withdrawn and change.is_requested == is_requested
+      )
+    )
+  }
+}
+
 test "on any shelf, each snag is real, and the remedies get a bad change rejected" {
   var audit = Audit(day_of([each(Defect.broken, :broken_on(:lark), :broken_on(:dodo)), :sound]))
   audit.take_step(:set_policy(Policy { batch_size: each(1, 2), retries: each(0, 3) }))

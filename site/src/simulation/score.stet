@@ -37,6 +37,19 @@ pub fn Score.of(lab: Lab) -> Score {
 }
 
 pub fn latest_tries(lab: Lab) -> List<Change> {
+  // A submission that's been rejected stays in the figures, whatever is withdrawn.
+  claim every change in lab.changes {
+    change.fate is not :rejected(_)
+      or any counted in result { counted.serial == change.serial and counted.fate != :withdrawn }
+  }
+
+  // The try before a withdrawn one counts in its place.
+  claim every change in lab.changes {
+    if change.next_try is some(id) and lab.change(id).fate == :withdrawn {
+      result.has(change) and not result.has(lab.change(id))
+    }
+  }
+
   lab.changes.filter(change => change.next_try is none)
 }
 

@@ -89,13 +89,15 @@ test "a broken change that's rejected twice counts once" {
   expect figures(lab) == [2, 1, 0, 1, 4, 20]
 }
 
-test "a submission whose new try is withdrawn counts as withdrawn, and isn't tried again" {
+test "a submission whose new try is withdrawn counts by its rejection, and isn't tried again" {
   var lab = lab_with_flaky([:lark_1, :heron_1])
   submit_at(edit lab, [0, 10, 30])
   lab.run_until(clock.opening + 38)
   expect lab.withdraw(4) is not none
   submit_at(edit lab, [40])
-  expect figures(lab) == [3, 0, 0, 1, 2, 9]
+
+  // The waits are 6, 8, 8 and 12.
+  expect figures(lab) == [3, 1, 1, 1, 2, 9]
   lab.run_until(clock.midnight)
   expect lab.quarantine.has(:heron_1)
 }
