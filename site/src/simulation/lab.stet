@@ -106,7 +106,7 @@ pub type Lab {
         or (@changes[earlier].fate is :rejected(_) and @changes[earlier].next_try is not none)
     }
   }
-  // The figures leave out a try that points to another, so that has to be of the same submission.
+  // The figures count a try or the one that it points to, so those have to be of one submission.
   claim every change in @changes {
     if change.next_try is some(id) {
       change.id < id <= @changes.size
