@@ -534,3 +534,48 @@ test "a withdrawal that's meant takes one click, tap or key" {
 
   expect withdrawals(tab) == 1 and tab.count(css("dialog")) == 1
 }
+
+// The top `height` pixels of the target are in the window, with nothing over them. Pointing at them
+// would fail, or have to scroll, if they were covered or cut off.
+fn expect_in_sight(tab: BrowserTab, target: Str, height: F64) {
+  (box, frame) = (tab.bounding_box(target), tab.bounding_box(css("dialog")))
+  expect 0.0 <= frame.y <= box.y and box.y + height <= frame.y + frame.height
+  for y in [1.0, height - 1.0] { tab.point_at(target, box.width / 2.0, y) }
+  expect tab.bounding_box(target) == box
+}
+
+fn expect_introduced(tab: BrowserTab, title: Str, verdict: Str) {
+  (heading, words) = (css("#inspector-title"), css(".inspector .verdict p"))
+  expect tab.texts(heading)[0].starts_with(title) and tab.texts(words)[0].starts_with(verdict)
+  expect tab.is_focused("Close")
+  for target in [heading, "Close"] {
+    expect_in_sight(tab, target, tab.bounding_box(target).height)
+  }
+
+  line_height = 20.0
+  expect_in_sight(tab, words, line_height)
+}
+
+test "on a short screen, a change's dialog opens on its number, title and verdict" {
+  set_time_limit(120s)
+  (width, height) = each((667, 375), (844, 390), (667, 320), (375, 553))
+  tab = open_tab("/")
+  tab.resize(width, height)
+  tab.click("Pause")
+  tab.click("Change 39")
+  expect_introduced(tab, "#39 Add tests for group chat", "It's waiting.")
+  tab.click("Close")
+
+  // In a narrow window, the table only draws a few rows.
+  tab.click("Changes")
+  tab.type(css("input[type=search]"), "Translate the calendar")
+  wait(1s)
+  tab.click("Change 9")
+  expect_introduced(tab, "#9 Translate the calendar", "Rejected at 09:16.")
+  wait(1s)
+  tab.click("Try it again")
+  expect_introduced(tab, "#52 Translate the calendar", "It's waiting.")
+  wait(1s)
+  tab.click("#9")
+  expect_introduced(tab, "#9 Translate the calendar", "Rejected at 09:16.")
+}
