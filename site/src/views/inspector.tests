@@ -1,4 +1,4 @@
-import test_tabs { BrowserTab, css, open_tab, wait }
+import test_tabs { BrowserTab, css, open_blank_tab, open_tab, wait }
 import ./helpers {
   broken, good, open_empty_lab, open_every_fate, open_frame_up, open_hunt, open_new_try,
   open_with_flaky, pair, step, step_to, submit, submit_at, try_again_at, withdraw,
@@ -578,4 +578,49 @@ test "on a short screen, a change's dialog opens on its number, title and verdic
   wait(1s)
   tab.click("#9")
   expect_introduced(tab, "#9 Translate the calendar", "Rejected at 09:16.")
+}
+
+// Turns the wheel until the last run, or the words that there are none, can be read.
+fn scroll_to_last_run(tab: BrowserTab) {
+  for _ in 0..2 {
+    tab.scroll_by(css(".inspector h3"), 0.0, 2000.0)
+    if tab.count(css(".runs")) == 1 { tab.scroll_by(css(".runs"), 0.0, 2000.0) }
+  }
+
+  last = css(".inspector h3:not(:has(+ .runs)), .runs li:last-child")
+  expect_in_sight(tab, last, tab.bounding_box(last).height)
+}
+
+test "in any window, each way to a change shows its name and verdict, and the rest scrolls" {
+  set_time_limit(240s)
+  tab = open_blank_tab()
+  if each(false, true) { tab.add_touch_screen() }
+  tab.visit("/")
+  tab.click("Pause")
+  tab.type("Kind of day", "Empty lab")
+  tab.type("Retries", "3")
+  tab.click("X-ray")
+  submit(tab, [good, broken, good])
+  withdraw(tab, 3)
+  step_to(tab, "09:40")
+
+  // Each window adds a try, so the links lead to dialogs that are as long as the one that's left.
+  for round, (width, height) in [(320, 320), (667, 320), (844, 450), (320, 568), (1280, 800)] {
+    tab.resize(width, height)
+    rejected = if round == 0 { 2 } else { round + 3 }
+    for (id, verdict) in [(1, "Accepted"), (3, "You withdrew"), (rejected, "Rejected")] {
+      if id != 1 { tab.press("escape") }
+      tab.press_in("Change {id}", "enter")
+      expect_introduced(tab, "#{id} ", verdict)
+      scroll_to_last_run(tab)
+    }
+
+    tab.press_in("Try it again", "enter")
+    expect_introduced(tab, "#{round + 4} ", "It's waiting.")
+    scroll_to_last_run(tab)
+    tab.press_in("#{rejected}", "enter")
+    expect_introduced(tab, "#{rejected} ", "Rejected")
+    tab.press("escape")
+    for _ in 0..12 { tab.press("n") }
+  }
 }
