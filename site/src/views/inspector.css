@@ -1,4 +1,12 @@
 .inspector { width: min(38rem, 100vw - 1.5rem); max-width: none; }
+
+/* Only the evidence scrolls, so the name is always in sight with the buttons that act on it. */
+@media screen {
+  .inspector { display: flex; flex-direction: column; }
+  .evidence { flex: auto; margin: 0 -0.3rem; padding: 0 0.3rem; overflow-y: auto; }
+}
+
+.verdict, .other-try, .truth { margin-bottom: 1rem; }
 h3 { margin: 1rem 0 0.3rem; font-size: 0.9rem; }
 
 .verdict {
@@ -36,3 +44,13 @@ h3 { margin: 1rem 0 0.3rem; font-size: 0.9rem; }
 .at { color: var(--muted-foreground); font: 0.76rem var(--font-figures); }
 .outcome { color: color-mix(in oklab, var(--tone, var(--idle)) 75%, var(--foreground)); font-weight: 600; }
 .void .outcome { color: var(--muted-foreground); font-weight: 400; }
+
+@media screen and (max-height: 30rem) {
+  /* If it shrank for a new try, the rest of a double click would fall outside and close it. */
+  .inspector { height: 100%; padding-block: 0.9rem; }
+  hgroup { margin-bottom: 0.6rem; }
+  footer { margin-top: 0.6rem; }
+
+  /* The list would be taller than the box that it scrolls in. */
+  .runs { max-height: none; }
+}

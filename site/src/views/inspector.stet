@@ -25,15 +25,18 @@ pub view Inspector(id: ChangeId) {
         "Its wait: {duration_text(change.wait(console.lab.now))}."
       </p>
     </hgroup>
-    <Verdict change={change}/>
-    <OtherTries change={change}/>
-    if console.has_xray or change.fate != :waiting {
-      <p class="truth">
-        <Icon name={icons.scan_eye}/>
-        <span id="truth">{wording.of_truth(change, console.lab, console.has_xray)}</span>
-      </p>
-    }
-    <Runs id={id}/>
+    // The key starts each change at its verdict, however far the one before was scrolled.
+    <div class="evidence" key={id}>
+      <Verdict change={change}/>
+      <OtherTries change={change}/>
+      if console.has_xray or change.fate != :waiting {
+        <p class="truth">
+          <Icon name={icons.scan_eye}/>
+          <span id="truth">{wording.of_truth(change, console.lab, console.has_xray)}</span>
+        </p>
+      }
+      <Runs id={id}/>
+    </div>
     <footer>
       if change.fate == :waiting and not console.is_closed {
         <button class="danger" on.click={withdraw_and_refocus(id, event)}>"Withdraw it"</button>
