@@ -39,7 +39,14 @@ pub view Inspector(id: ChangeId) {
     </div>
     <footer>
       if change.fate == :waiting and not console.is_closed {
-        <button class="danger" on.click={withdraw_and_refocus(id, event)}>"Withdraw it"</button>
+        // A press takes no focus, or a tap that Stet drops would leave Enter set to withdraw.
+        <button
+          class="danger"
+          on.mousedown={event.prevent_default()}
+          on.click={withdraw_and_refocus(id, event)}
+        >
+          "Withdraw it"
+        </button>
       }
       if console.lab.can_request_try(id) {
         <button on.click={try_again_and_refocus(id)}>"Try it again"</button>

@@ -449,7 +449,7 @@ test "a double click on \"Try it again\" leaves the new try waiting, and a later
   wait(150ms)
   press_at(tab, point, is_tap)
   expect withdrawals(tab) == 0 and tab.texts(css("#inspector-title"))[0].starts_with("#2 ")
-  expect tab.has_text(css(".inspector .verdict"), "It's waiting.")
+  expect tab.has_text(css(".inspector .verdict"), "It's waiting.") and tab.is_focused("Close")
 
   wait(1s)
   press_at(tab, middle_of(tab, "Withdraw it"), is_tap)
