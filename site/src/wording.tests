@@ -1,7 +1,7 @@
 import ./simulation/changes { Submission }
 import ./simulation/clock
 import ./simulation/day { Day }
-import ./simulation/helpers { lab_with_flaky, submit_at }
+import ./simulation/helpers { lab_quarantining, submit_at }
 
 // The numbers that a reader would take a name such as "#1–2, #4" to mean.
 fn read_back(name: Str) -> List<ChangeId> {
@@ -57,7 +57,7 @@ test "a half whose other is yet to come says so only under the X-ray" {
 }
 
 test "a clash is a secret while a new try of a half waits, and then each half names the other's latest" {
-  var lab = lab_with_flaky([:lark_1, :heron_1])
+  var lab = lab_quarantining([:lark_1, :heron_1])
   lab.set_policy(Policy { batch_size: 1, lookahead: 1 })
   lab.submit_clashing_pair()
   submit_at(edit lab, [20])

@@ -3,11 +3,11 @@ import ../rules/phones { Phone }
 import ../rules/plan { Policy }
 import ./changes { Defect, Submission }
 import ./clock
-import ./day { Day }
+import ./day { Day, Percent }
 import ./lab { Lab }
 
-// A day on which these changes are all waiting at 09:00, and no phone is flaky.
-pub fn day_of(defects: [Defect]) -> Day {
+// A day on which these changes are all waiting at 09:00, and the flaky phones fail everything.
+pub fn day_of(defects: [Defect], flaky: [Phone] = []) -> Day {
   Day {
     submissions: defects.map(defect => Submission {
       at: clock.opening,
@@ -15,6 +15,7 @@ pub fn day_of(defects: [Defect]) -> Day {
       author: "",
       defect,
     }),
+    flakiness: Phone.all.map(phone => Percent(if flaky.has(phone) { 100 } else { 0 })),
   }
 }
 
@@ -24,11 +25,14 @@ pub fn played(day: Day, policy: Policy) -> Lab {
   lab
 }
 
-// An empty lab that quarantines after one false alarm, in which these phones fail everything.
-pub fn lab_with_flaky(phones: [Phone]) -> Lab {
-  var lab = Lab(Day {}, alarm_limit: 1)
-  for phone in phones { lab.set_flakiness(phone, 100) }
-  lab
+// An empty lab in which these phones fail everything.
+pub fn lab_with_flaky(phones: [Phone]) -> Lab { Lab(day_of([], flaky: phones)) }
+
+// The same, with "Quarantine after" at one false alarm.
+pub fn lab_quarantining(flaky: [Phone]) -> Lab { Lab(day_of([], flaky: flaky), alarm_limit: 1) }
+
+pub fn put_in_drawer(edit lab: Lab, phones: [Phone]) {
+  for phone in phones { expect lab.assign(phone, :drawer) }
 }
 
 // The minutes are counted from 09:00.

@@ -1,6 +1,8 @@
 import ../rules/evidence
 import ./score
-import ./helpers { day_of, lab_with_flaky, played, request_try_at, submit_at }
+import ./helpers {
+  day_of, lab_quarantining, lab_with_flaky, played, put_in_drawer, request_try_at, submit_at,
+}
 
 fn story(lab: Lab) -> List<(Int, Event)> {
   lab.log.map(entry => (entry.at - clock.opening, entry.event))
@@ -40,17 +42,14 @@ test "of two changes that clash, the later is rejected, whether or not they shar
 }
 
 test "one phone that fails everything gets nobody rejected" {
-  var day = day_of([Defect.sound; 30])
-  day.flakiness[Int(Phone.lark_1)] = 100
+  day = day_of([Defect.sound; 30], flaky: [:lark_1])
   lab = played(day, Policy { batch_size: each(1, 4), retries: each(0, 1) })
   expect lab.ledger.accepted_count == 30
   expect lab.runs.all(run => run.is_false_alarm == (run.outcome == :failed))
 }
 
 test "two flaky phones can frame an innocent change, unless there's a retry" {
-  var day = day_of([:sound])
-  day.flakiness[Int(Phone.lark_1)] = 100
-  day.flakiness[Int(Phone.lark_2)] = 100
+  day = day_of([:sound], flaky: [:lark_1, :lark_2])
   expect played(day, Policy { retries: 0 }).ledger.removed == [1]
   expect played(day, Policy { retries: 1 }).ledger.removed == []
 }
@@ -118,7 +117,7 @@ test "a bug that gets through on a dropped model isn't blamed on later changes" 
 
 test "nor are the failures that it caused before its model was dropped" {
   var lab = Lab(day_of([:broken_on(:lark), :sound]), policy: Policy { batch_size: 1, retries: 3 })
-  expect lab.assign(:dodo_2, :drawer) and lab.assign(:dodo_3, :drawer)
+  put_in_drawer(edit lab, [:dodo_2, :dodo_3])
 
   // By now two Larks have failed #2 on top of #1, and the only Dodo has passed just #1.
   lab.run_until(clock.opening + 8)
@@ -158,7 +157,7 @@ fn starts_of(lab: Lab, phone: Phone) -> List<Int> {
 }
 
 test "a phone is quarantined when its failure proves false, and a spare takes its turns" {
-  var lab = lab_with_flaky([:lark_1])
+  var lab = lab_quarantining([:lark_1])
   submit_at(edit lab, [0, 10, 20])
   lab.run_until(clock.midnight)
   expect story(lab)[..3]
@@ -168,7 +167,7 @@ test "a phone is quarantined when its failure proves false, and a spare takes it
 }
 
 test "a released phone works until it raises another false alarm" {
-  var lab = lab_with_flaky([:lark_1])
+  var lab = lab_quarantining([:lark_1])
   submit_at(edit lab, [0, 10])
   expect lab.release(:lark_1) and lab.duty(:lark_4) == :drawer
   submit_at(edit lab, [20])
@@ -184,7 +183,7 @@ test "a released phone works until it raises another false alarm" {
 }
 
 test "a release stops the stand-in's run, and so does putting the quarantined phone in the drawer" {
-  var lab = lab_with_flaky([:lark_1])
+  var lab = lab_quarantining([:lark_1])
   submit_at(edit lab, [0, 10, 20])
   lab.tick()
   expect if each(true, false) { lab.release(:lark_1) } else { lab.assign(:lark_1, :drawer) }
@@ -192,7 +191,7 @@ test "a release stops the stand-in's run, and so does putting the quarantined ph
 }
 
 test "a stand-in for a phone that's kept for the front batch tests no other" {
-  var lab = lab_with_flaky([:lark_1])
+  var lab = lab_quarantining([:lark_1])
   lab.set_policy(Policy { batch_size: 1 })
   submit_at(edit lab, [0, 10, 10, 10])
   expect lab.assign(:lark_1, :front_only) and lab.assign(:lark_2, :drawer)
@@ -214,9 +213,7 @@ test "a lower limit waits for the next acceptance, and Never releases nobody" {
 }
 
 test "a quarantined phone's failure is forgotten before it can split a batch" {
-  var lab = lab_with_flaky([:heron_1, :dodo_2])
-  var never_lab = copy lab
-  never_lab.set_alarm_limit(none)
+  var lab = lab_quarantining([:heron_1, :dodo_2])
   submit_at(edit lab, [0, 0, 0, 1, 1, 1])
   lab.run_until(clock.midnight)
   expect story(lab).has((26, :quarantined(:heron_1, 1)))
@@ -229,13 +226,14 @@ test "a quarantined phone's failure is forgotten before it can split a batch" {
   expect lab.ledger.acceptances.last()?.passes.any(pass => pass.phone == :dodo_4) == true
   expect lab.ledger.accepted_count == 6 and score.Score.of(lab).average_wait == 38
 
+  var never_lab = lab_with_flaky([:heron_1, :dodo_2])
   submit_at(edit never_lab, [0, 0, 0, 1, 1, 1])
   never_lab.run_until(clock.opening + 40)
   expect never_lab.change(4).fate is :rejected(_) and never_lab.change(4).left_at == never_lab.now
 }
 
 test "the phone with most false alarms goes first, and the last two of a model work on" {
-  var lab = lab_with_flaky([:lark_1, :lark_2, :lark_4])
+  var lab = lab_quarantining([:lark_1, :lark_2, :lark_4])
   lab.set_policy(Policy { batch_size: 1 })
   submit_at(edit lab, [0, 0, 0, 10])
   lab.run_until(clock.midnight)
@@ -250,7 +248,7 @@ test "the phone with most false alarms goes first, and the last two of a model w
 }
 
 test "a rejection that loses a witness to quarantine gives one new try, and stands" {
-  var lab = lab_with_flaky([:lark_1, :heron_1])
+  var lab = lab_quarantining([:lark_1, :heron_1])
   submit_at(edit lab, [0, 10, 30])
   lab.run_until(clock.midnight)
   expect story(lab) == [
@@ -268,7 +266,7 @@ test "a rejection that loses a witness to quarantine gives one new try, and stan
 }
 
 test "a new try of a broken change is rejected again" {
-  var lab = lab_with_flaky([:lark_1])
+  var lab = lab_quarantining([:lark_1])
   submit_at(edit lab, [0], defect: :broken)
   submit_at(edit lab, [10, 30])
   lab.run_until(clock.midnight)
@@ -278,14 +276,14 @@ test "a new try of a broken change is rejected again" {
 }
 
 test "a new try keeps the day open" {
-  var lab = lab_with_flaky([:lark_1, :heron_1])
+  var lab = lab_quarantining([:lark_1, :heron_1])
   submit_at(edit lab, [0, 10, 479])
   lab.run_until(clock.midnight)
   expect lab.change(3).left_at == clock.opening + 487 and lab.now == clock.opening + 499
 }
 
 test "a new try of half of a clash still clashes, and not with its own first try" {
-  var lab = lab_with_flaky([:lark_1, :heron_1])
+  var lab = lab_quarantining([:lark_1, :heron_1])
   lab.set_policy(Policy { batch_size: 1, lookahead: 1 })
   lab.submit_clashing_pair()
   is_other_kept = each(true, false)
@@ -299,11 +297,10 @@ test "a new try of half of a clash still clashes, and not with its own first try
 
 test "the owner can have a framed change tried again, and its rejection stands" {
   var lab = lab_with_flaky([:lark_1, :heron_1])
-  lab.set_alarm_limit(none)
   submit_at(edit lab, [0])
   request_try_at(edit lab, 10, 1)
   lab.run_until(clock.midnight)
-  expect story(lab)[1..] == [(6, :rejected(1, 2)), (10, :try_requested(1, 2)), (18, :accepted([2]))]
+  expect story(lab) == [(6, :rejected(1, 2)), (10, :try_requested(1, 2)), (18, :accepted([2]))]
   expect lab.change(1).fate == :rejected(0) and lab.false_alarms().sum() == 0
 }
 
@@ -333,7 +330,7 @@ test "only a submission's latest try can be tried again, if it was rejected and 
 }
 
 test "quarantine doesn't try again a rejection that the owner already has" {
-  var lab = lab_with_flaky([:lark_1, :heron_1])
+  var lab = lab_quarantining([:lark_1, :heron_1])
   submit_at(edit lab, [0])
   request_try_at(edit lab, 10, 1)
   submit_at(edit lab, [30])

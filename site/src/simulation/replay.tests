@@ -1,6 +1,6 @@
 import ./changes { Defect }
 import ./day { Scenario }
-import ./helpers { day_of, lab_with_flaky, request_try_at, submit_at }
+import ./helpers { day_of, lab_quarantining, lab_with_flaky, request_try_at, submit_at }
 
 test "a day that's left alone comes out the same when it's replayed" {
   policy = Policy { batch_size: 5, retries: 1 }
@@ -100,7 +100,7 @@ test "a withdrawal that closes the lab is replayed, unless the change has been s
 }
 
 test "a new day keeps the limit and the duties, and starts with nobody in quarantine" {
-  var lab = lab_with_flaky([:lark_1])
+  var lab = lab_quarantining([:lark_1])
   submit_at(edit lab, [0, 10])
   expect lab.quarantine.has(:lark_1)
   again = Setup.of(lab).open(lab.policy)
@@ -109,7 +109,7 @@ test "a new day keeps the limit and the duties, and starts with nobody in quaran
 }
 
 test "a replayed withdrawal takes the same submission, whatever its number is there" {
-  var lab = lab_with_flaky([:lark_1, :heron_1])
+  var lab = lab_quarantining([:lark_1, :heron_1])
   submit_at(edit lab, [0, 10, 30])
   submit_at(edit lab, [40], defect: :broken)
   lab.tick()
@@ -123,7 +123,7 @@ test "a replayed withdrawal takes the same submission, whatever its number is th
 }
 
 test "a change that's submitted in the minute of a new try is behind it in the replay too" {
-  var lab = lab_with_flaky([:lark_1, :heron_1])
+  var lab = lab_quarantining([:lark_1, :heron_1])
   lab.set_policy(one_at_a_time(0))
   submit_at(edit lab, [0, 10, 30])
   submit_at(edit lab, [38], defect: :broken)
@@ -133,7 +133,7 @@ test "a change that's submitted in the minute of a new try is behind it in the r
 }
 
 test "a replay doesn't try again what the owner withdrew, even if it had been rejected there" {
-  var lab = lab_with_flaky([:lark_1, :heron_1])
+  var lab = lab_quarantining([:lark_1, :heron_1])
   lab.set_policy(Policy { retries: 1 })
   submit_at(edit lab, [0])
   lab.run_until(clock.opening + 7)
@@ -148,7 +148,7 @@ test "a replay doesn't try again what the owner withdrew, even if it had been re
 }
 
 test "a replay tries the same submission again, whatever its number is there" {
-  var lab = lab_with_flaky([:lark_1, :heron_1])
+  var lab = lab_quarantining([:lark_1, :heron_1])
   submit_at(edit lab, [0, 10, 30])
   submit_at(edit lab, [40], defect: :broken)
   request_try_at(edit lab, 90, 5)
@@ -162,7 +162,6 @@ test "a replay tries the same submission again, whatever its number is there" {
 
 test "a replay skips the owner's try if the submission is waiting there, or has been accepted" {
   var lab = lab_with_flaky([:lark_1, :heron_1])
-  lab.set_alarm_limit(none)
   (defect, minute, accepted): (Defect, Int, Int) = each((:broken, 6, 0), (:sound, 30, 1))
   submit_at(edit lab, [0], defect: defect)
   request_try_at(edit lab, minute, 1)

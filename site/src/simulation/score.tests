@@ -1,6 +1,6 @@
 import ../rules/plan { Policy }
-import ./helpers { day_of, lab_with_flaky, played, submit_at }
-import ../rules/phones { Phone }
+import ./changes { Defect }
+import ./helpers { day_of, lab_quarantining, lab_with_flaky, played, submit_at }
 
 test "an empty day scores nothing" {
   score = Score.of(Lab(day_of([])))
@@ -38,13 +38,11 @@ test "a change that's still waiting counts toward the wait, and a withdrawn one 
 }
 
 test "an innocent is a rejected change with nothing wrong with it" {
-  var day = day_of([:clash(0), :clash(0)])
-  expect Score.of(played(day, Policy { batch_size: 1 })).innocents == 0
+  pair = [Defect.clash(0); 2]
+  expect Score.of(played(day_of(pair), Policy { batch_size: 1 })).innocents == 0
 
   // Two lemons frame the first half of the clash, which leaves the second half harmless.
-  day.flakiness[Int(Phone.lark_1)] = 100
-  day.flakiness[Int(Phone.lark_2)] = 100
-  day.flakiness[Int(Phone.lark_3)] = 100
+  day = day_of(pair, flaky: [:lark_1, :lark_2, :lark_3])
   expect Score.of(played(day, Policy { batch_size: 1 })).innocents == 2
 }
 
@@ -69,28 +67,27 @@ fn figures(take lab: Lab) -> List<Int> {
 }
 
 test "an innocent that's accepted on a new try counts once, and has waited since it was submitted" {
-  var lab = lab_with_flaky([:lark_1, :heron_1])
-  var never_lab = copy lab
+  var lab = lab_quarantining([:lark_1, :heron_1])
   submit_at(edit lab, [0, 10, 30])
   expect figures(lab) == [3, 0, 0, 1, 2, 22]
   lab.run_until(clock.midnight)
   lengths = queue_lengths(lab)
   expect [0, 6, 10, 18, 30, 38, 50].map(minute => lengths[minute]) == [1, 1, 2, 1, 2, 1, 0]
 
-  never_lab.set_alarm_limit(none)
+  var never_lab = lab_with_flaky([:lark_1, :heron_1])
   submit_at(edit never_lab, [0, 10, 30])
   expect figures(never_lab) == [2, 1, 1, 0, 2, 7]
 }
 
 test "a broken change that's rejected twice counts once" {
-  var lab = lab_with_flaky([:lark_1])
+  var lab = lab_quarantining([:lark_1])
   submit_at(edit lab, [0], defect: :broken)
   submit_at(edit lab, [10, 30])
   expect figures(lab) == [2, 1, 0, 1, 4, 20]
 }
 
 test "a submission whose new try is withdrawn counts by its rejection, and isn't tried again" {
-  var lab = lab_with_flaky([:lark_1, :heron_1])
+  var lab = lab_quarantining([:lark_1, :heron_1])
   submit_at(edit lab, [0, 10, 30])
   lab.run_until(clock.opening + 38)
   expect lab.withdraw(4) is not none

@@ -1,9 +1,9 @@
 import ./clock
-import ./helpers { day_of, lab_with_flaky, submit_at }
+import ./helpers { day_of, lab_quarantining, put_in_drawer, submit_at }
 
 test "a required model with no phone plugged in stops the queue" {
   var lab = Lab(day_of([:sound]))
-  for phone in Model.heron.phones() { expect lab.assign(phone, :drawer) }
+  put_in_drawer(edit lab, Model.heron.phones())
   lab.run_until(clock.opening + 60)
   expect lab.ledger.waiting() == [1] and find(lab) == :no_phone(:heron)
 
@@ -14,7 +14,7 @@ test "a required model with no phone plugged in stops the queue" {
 
 test "a bug that only one phone can see waits for a second phone" {
   var lab = Lab(day_of([:broken_on(:dodo)]))
-  expect lab.assign(:dodo_1, :drawer) and lab.assign(:dodo_3, :drawer)
+  put_in_drawer(edit lab, [:dodo_1, :dodo_3])
   lab.run_until(clock.opening + 120)
   snag = find(lab) else panic("there's no snag")
   expect snag == :one_witness(1, :dodo_2) and lab.ledger.removed.is_empty()
@@ -27,7 +27,7 @@ test "a bug that only one phone can see waits for a second phone" {
 
 test "a second phone isn't asked for while another model has yet to report" {
   var lab = Lab(day_of([:broken]))
-  expect lab.assign(:lark_2, :drawer) and lab.assign(:lark_3, :drawer)
+  put_in_drawer(edit lab, [:lark_2, :lark_3])
   expect lab.set_required(:heron, false) and lab.set_required(:dodo, false)
   lab.run_until(clock.opening + 8)
   expect find(lab) == :one_witness(1, :lark_1)
@@ -39,10 +39,11 @@ test "a second phone isn't asked for while another model has yet to report" {
 }
 
 test "a stand-in counts as a phone, and releasing the one that it replaces gives a second witness" {
-  var lab = lab_with_flaky([:lark_1])
+  var lab = lab_quarantining([:lark_1])
   submit_at(edit lab, [0])
   submit_at(edit lab, [10], defect: :broken_on(:lark))
-  expect lab.assign(:lark_2, :drawer) and lab.assign(:lark_3, :drawer) and find(lab) is none
+  put_in_drawer(edit lab, [:lark_2, :lark_3])
+  expect find(lab) is none
   lab.run_until(clock.opening + 20)
   snag = find(lab) else panic("there's no snag")
   expect snag == :one_witness(2, :lark_4)
@@ -54,9 +55,9 @@ test "a stand-in counts as a phone, and releasing the one that it replaces gives
 }
 
 test "a phone in quarantine is never the spare, and isn't offered if it has no port to go back to" {
-  var lab = lab_with_flaky([:lark_1])
+  var lab = lab_quarantining([:lark_1])
   submit_at(edit lab, [0, 10])
-  for phone in Model.lark.phones() { expect lab.assign(phone, :drawer) }
+  put_in_drawer(edit lab, Model.lark.phones())
   snag = find(lab) else panic("there's no snag")
   expect snag == :no_phone(:lark) and snag.spare(lab) == :lark_2 and snag.releases(lab) == []
 }

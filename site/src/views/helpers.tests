@@ -19,6 +19,22 @@ pub fn step(tab: BrowserTab, minutes: Int) {
   for _ in 0..minutes { tab.click("Step one minute") }
 }
 
+// These phones then fail everything. The X-ray has to be off, and is left off.
+pub fn make_flaky(tab: BrowserTab, phones: [Str]) {
+  tab.click("X-ray")
+  for phone in phones { tab.type("Flakiness of {phone}", "100") }
+  tab.click("X-ray")
+}
+
+pub fn put_in_drawer(tab: BrowserTab, phones: [Str]) {
+  for phone in phones { tab.type("Duty of {phone}", "In drawer") }
+}
+
+// Puts away the three phones of this model that are plugged in as the page opens.
+pub fn put_model_in_drawer(tab: BrowserTab, model: Str) {
+  put_in_drawer(tab, ["{model} 1", "{model} 2", "{model} 3"])
+}
+
 // It waits, so that the click repeats no other. The lab's clock stands still in a dialog.
 pub fn withdraw(tab: BrowserTab, id: Int) {
   tab.click("Change {id}")
@@ -48,21 +64,23 @@ pub fn open_hunt() -> BrowserTab {
 
 // Two phones that fail everything frame #1 by 09:08, though it's fine.
 pub fn open_frame_up() -> BrowserTab {
-  tab = open_empty_lab()
+  tab = open_with_flaky(["Lark 1", "Lark 2"])
   tab.click("X-ray")
-  tab.type("Flakiness of Lark 1", "100")
-  tab.type("Flakiness of Lark 2", "100")
   submit(tab, [good])
   tab
 }
 
-// An empty lab that quarantines after one false alarm, in which these phones fail everything.
+// An empty lab in which these phones fail everything.
 pub fn open_with_flaky(phones: [Str]) -> BrowserTab {
   tab = open_empty_lab()
+  make_flaky(tab, phones)
+  tab
+}
+
+// The same, with "Quarantine after" at one false alarm.
+pub fn open_quarantining(flaky: [Str]) -> BrowserTab {
+  tab = open_with_flaky(flaky)
   tab.type("Quarantine after", "1 false alarm")
-  tab.click("X-ray")
-  for phone in phones { tab.type("Flakiness of {phone}", "100") }
-  tab.click("X-ray")
   tab
 }
 
@@ -80,7 +98,7 @@ pub fn submit_at(tab: BrowserTab, times: [Str], choice: Str = good) {
 // Lark 1 and Heron 1 framed #1 at 09:06. It's now 09:38, when Lark 1 is quarantined and #1 is tried
 // again as #4, which is accepted at 09:50.
 pub fn open_new_try() -> BrowserTab {
-  tab = open_with_flaky(["Lark 1", "Heron 1"])
+  tab = open_quarantining(["Lark 1", "Heron 1"])
   submit_at(tab, ["09:00", "09:10", "09:30"])
   step_to(tab, "09:38")
   tab

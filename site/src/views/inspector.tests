@@ -1,7 +1,8 @@
 import test_tabs { BrowserTab, css, open_blank_tab, open_tab, wait }
 import ./helpers {
-  broken, good, open_empty_lab, open_every_fate, open_frame_up, open_hunt, open_new_try,
-  open_with_flaky, pair, step, step_to, submit, submit_at, try_again_at, withdraw,
+  broken, good, make_flaky, open_empty_lab, open_every_fate, open_frame_up, open_hunt, open_new_try,
+  open_quarantining, open_with_flaky, pair, put_model_in_drawer, step, step_to, submit, submit_at,
+  try_again_at, withdraw,
 }
 
 with test_tabs
@@ -159,18 +160,14 @@ fn all_that_shows(choices: [Str], ending: Ending) -> List<Text> {
   match ending {
     :accepted => step(tab, 8)
     :framed => {
-      tab.click("X-ray")
-      for phone in ["Lark 1", "Lark 2"] { tab.type("Flakiness of {phone}", "100") }
-      tab.click("X-ray")
+      make_flaky(tab, ["Lark 1", "Lark 2"])
       step(tab, 8)
     }
     :withdrawn => withdraw(tab, 1)
     :other_withdrawn => withdraw(tab, 2)
     :other_stuck => {
       step(tab, 8)
-      for model in ["Lark", "Heron", "Dodo"] {
-        for number in 1..=3 { tab.type("Duty of {model} {number}", "In drawer") }
-      }
+      for model in ["Lark", "Heron", "Dodo"] { put_model_in_drawer(tab, model) }
 
       // This doesn't wait for "In hindsight", whose replays test the other half, and rightly
       // differ.
@@ -232,7 +229,7 @@ test "wherever a change is withdrawn from, and however its dialog closes, its ch
     :changes_table => tab.click("Changes")
     :last_of_the_day => {
       withdraw(tab, 1)
-      for number in 1..=3 { tab.type("Duty of Dodo {number}", "In drawer") }
+      put_model_in_drawer(tab, "Dodo")
       tab.click("16×")
       tab.click("Play")
       wait(31s)
@@ -315,7 +312,6 @@ fn story(tab: BrowserTab) -> List<Text> {
 
 test "a framed change can be tried again, and both dialogs and the log say who asked" {
   tab = open_with_flaky(["Lark 1", "Heron 1"])
-  tab.type("Quarantine after", "Never")
   submit(tab, [good])
   step_to(tab, "09:10")
   tab.press_in("Change 1", "enter")
@@ -335,7 +331,7 @@ test "a framed change can be tried again, and both dialogs and the log say who a
   expect tab.count(css("dialog")) == 0 and tab.is_focused("Change 1")
 
   expect closing_figures(tab) == ["18 min", "2", "0", "1", "1", "Out of 0 rejections"]
-  expect story(tab)[3..]
+  expect story(tab)[1..]
     == ["09:10 You asked for #1 to be tried again, as #2.", "09:18 Accepted #2."]
   expect tab.texts(css(".rack .alarms")) == List.filled(12, "0 false alarms")
 }
@@ -392,7 +388,7 @@ test "only a rejected change has the button, and only while the day is open" {
 }
 
 test "each link between tries gives its own cause" {
-  tab = open_with_flaky(["Lark 1"])
+  tab = open_quarantining(["Lark 1"])
   submit(tab, [broken])
   submit_at(tab, ["09:10", "09:30"])
   try_again_at(tab, "09:50", 4)

@@ -1,6 +1,7 @@
 import test_tabs { css, role }
 import ./helpers {
-  good, open_empty_lab, open_hunt, open_with_flaky, percent_of, step, step_to, submit, submit_at,
+  good, make_flaky, open_empty_lab, open_hunt, open_quarantining, percent_of, put_in_drawer,
+  put_model_in_drawer, step, step_to, submit, submit_at,
 }
 
 with test_tabs
@@ -55,8 +56,7 @@ test "the shelf and the policy carry over, whichever way a day is opened" {
 
 test "a change that fails on the only phone of its model waits, and the page offers a second" {
   tab = open_empty_lab()
-  tab.type("Duty of Lark 1", "In drawer")
-  tab.type("Duty of Lark 2", "In drawer")
+  put_in_drawer(tab, ["Lark 1", "Lark 2"])
   submit(tab, ["One that's broken on the Lark"])
   step(tab, 20)
   expect tab.count(css("#settled .change")) == 0
@@ -71,7 +71,7 @@ test "a change that fails on the only phone of its model waits, and the page off
 
 test "unplugging every phone of a required model is explained" {
   tab = open_empty_lab()
-  for number in 1..=3 { tab.type("Duty of Dodo {number}", "In drawer") }
+  put_model_in_drawer(tab, "Dodo")
   expect tab.is_visible(
     "No Dodo is plugged in, so a stack that hasn't passed on one yet can't be accepted."
   )
@@ -82,7 +82,7 @@ test "unplugging every phone of a required model is explained" {
 test "the phone that's offered for a missing model gets the queue moving" {
   tab = open_empty_lab()
   submit(tab, [good])
-  for number in 1..=3 { tab.type("Duty of Heron {number}", "In drawer") }
+  put_model_in_drawer(tab, "Heron")
   step(tab, 10)
   tab.click("Plug in Heron 1")
   step(tab, 6)
@@ -91,7 +91,7 @@ test "the phone that's offered for a missing model gets the queue moving" {
 
 test "when a second phone is needed and no port is free, the page asks for one to be freed" {
   tab = open_empty_lab()
-  for phone in ["Lark 1", "Lark 2"] { tab.type("Duty of {phone}", "In drawer") }
+  put_in_drawer(tab, ["Lark 1", "Lark 2"])
   for phone in ["Heron 4", "Dodo 4"] { tab.type("Duty of {phone}", "Any batch") }
   submit(tab, ["One that's broken on the Lark"])
   step(tab, 8)
@@ -109,7 +109,7 @@ test "the warning about a missing model allows for a stack that has already pass
   submit(tab, [good])
   step(tab, 5)
   submit(tab, [good])
-  for number in 1..=3 { tab.type("Duty of Lark {number}", "In drawer") }
+  put_model_in_drawer(tab, "Lark")
   warnings = tab.texts(css("[role=alert] > span"))
   step(tab, 20)
   expect tab.texts(css("#settled .accepted")) == ["1"]
@@ -118,7 +118,7 @@ test "the warning about a missing model allows for a stack that has already pass
 }
 
 test "the shelf and the log show a quarantine and its stand-in, and a replay starts without them" {
-  tab = open_with_flaky(["Lark 1"])
+  tab = open_quarantining(["Lark 1"])
   submit_at(tab, ["09:00", "09:10", "09:20"])
   step(tab, 1)
   expect tab.texts(css("#log .at")) == ["09:18", "09:08", "09:08", "09:08", "09:00"]
@@ -141,7 +141,7 @@ test "the shelf and the log show a quarantine and its stand-in, and a replay sta
 }
 
 test "a release sends the stand-in back, and keeps the keyboard's place" {
-  tab = open_with_flaky(["Lark 1"])
+  tab = open_quarantining(["Lark 1"])
   submit_at(tab, ["09:00", "09:10"])
   tab.press_in("Release Lark 1", "enter")
   expect tab.is_focused("Duty of Lark 1") and tab.texts(css(".lark_4 .screen")) == ["off"]
@@ -157,7 +157,7 @@ test "a release sends the stand-in back, and keeps the keyboard's place" {
 }
 
 test "a stand-in that's given a duty of its own takes a port, and stays after the release" {
-  tab = open_with_flaky(["Lark 1"])
+  tab = open_quarantining(["Lark 1"])
   submit_at(tab, ["09:00", "09:10"])
   expect tab.count(css(".lark_4 option:disabled")) == 2
   tab.type("Duty of Dodo 3", "In drawer")
@@ -169,7 +169,7 @@ test "a stand-in that's given a duty of its own takes a port, and stays after th
 }
 
 test "the shelf says why a phone works on" {
-  tab = open_with_flaky(["Lark 1", "Lark 2", "Lark 4"])
+  tab = open_quarantining(["Lark 1", "Lark 2", "Lark 4"])
   tab.type("Batch size", "1")
   submit_at(tab, ["09:00", "09:00", "09:00", "09:10"])
   expect tab.count(css(".rack .held")) == 2 and tab.count(css(".reprieve")) == 0
@@ -181,10 +181,10 @@ test "the shelf says why a phone works on" {
 }
 
 test "a snag that a release would cure offers it" {
-  tab = open_with_flaky(["Lark 1", "Lark 2", "Lark 4"])
+  tab = open_quarantining(["Lark 1", "Lark 2", "Lark 4"])
   tab.type("Batch size", "1")
   submit_at(tab, ["09:00", "09:00", "09:00", "09:10"])
-  for phone in ["Lark 2", "Lark 3"] { tab.type("Duty of {phone}", "In drawer") }
+  put_in_drawer(tab, ["Lark 2", "Lark 3"])
   expect tab.texts(css(".lark_4 :is(.screen, .standing)")) == ["off", "Stands in for Lark 2"]
   expect tab.texts(css("[role=alert] > *")) == [
     "Every Lark that's plugged in is in quarantine, so a stack that hasn't passed on one yet can't be accepted.",
@@ -196,7 +196,7 @@ test "a snag that a release would cure offers it" {
 }
 
 test "when the witness is the only phone outside quarantine, the snag says how to get a second" {
-  tab = open_with_flaky(["Lark 1", "Lark 2"])
+  tab = open_quarantining(["Lark 1", "Lark 2"])
   tab.type("Retries", "1")
   tab.type("Duty of Heron 3", "In drawer")
   tab.type("Duty of Lark 4", "Any batch")
@@ -204,10 +204,9 @@ test "when the witness is the only phone outside quarantine, the snag says how t
   step_to(tab, "09:12")
 
   // Lark 3 fails #2 and Lark 4 passes it, and is back in the drawer as a spare when #2 is accepted.
-  tab.click("X-ray")
-  tab.type("Flakiness of Lark 3", "100")
+  make_flaky(tab, ["Lark 3"])
   tab.type("Duty of Lark 4", "In drawer")
-  for number in 1..=3 { tab.type("Duty of Dodo {number}", "In drawer") }
+  put_model_in_drawer(tab, "Dodo")
   submit(tab, [good])
   step(tab, 4)
   tab.type("Duty of Lark 4", "Any batch")
@@ -218,7 +217,7 @@ test "when the witness is the only phone outside quarantine, the snag says how t
   expect tab.count(css(".rack .held")) == 3
 
   tab.type("Duty of Lark 4", "Any batch")
-  for number in 1..=3 { tab.type("Duty of Lark {number}", "In drawer") }
+  put_model_in_drawer(tab, "Lark")
   submit(tab, ["One that's broken on the Lark"])
   step(tab, 12)
   expect tab.texts(css("[role=alert] > *")) == [

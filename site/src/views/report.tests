@@ -1,7 +1,7 @@
 import test_tabs { css, open_tab, wait }
 import ./helpers {
-  broken, good, open_empty_lab, open_hunt, open_new_try, step, submit, submit_at, try_again_at,
-  withdraw,
+  broken, good, open_empty_lab, open_hunt, open_new_try, put_in_drawer, put_model_in_drawer, step,
+  submit, submit_at, try_again_at, withdraw,
 }
 
 with test_tabs
@@ -35,7 +35,7 @@ test "a day can be tried again with the changes that were submitted by hand" {
 test "a queue that never moves is reported at midnight" {
   tab = open_empty_lab()
   submit(tab, [good])
-  for number in 1..=3 { tab.type("Duty of Dodo {number}", "In drawer") }
+  put_model_in_drawer(tab, "Dodo")
   tab.click("Finish the day")
   expect tab.is_visible("The lab closed at 24:00.")
   expect tab.texts(css("#yours b")) == ["15 h 00"]
@@ -45,7 +45,7 @@ test "a queue that never moves is reported at midnight" {
 test "setting up for the next day doesn't change the figures of one that closed at midnight" {
   tab = open_empty_lab()
   step(tab, 1)
-  for number in 2..=3 { tab.type("Duty of Lark {number}", "In drawer") }
+  put_in_drawer(tab, ["Lark 2", "Lark 3"])
   submit(tab, ["One that's broken on the Lark"])
   tab.click("Finish the day")
 
@@ -77,7 +77,7 @@ test "nothing that's set for tomorrow alters the report of an ordinary day" {
 
   cards = tab.texts(css(".outcome"))
   tab.click("Dodo")
-  for number in 1..=3 { tab.type("Duty of Lark {number}", "In drawer") }
+  put_model_in_drawer(tab, "Lark")
   tab.type("Batches at once", "1")
   expect tab.count(css("dialog")) == 0 and not tab.is_checked("Dodo")
   wait(1s)

@@ -51,7 +51,6 @@ test "a submission that's tried again counts once, while its new try waits and a
 
 test "an innocent still counts once its new try is withdrawn, and can't be tried again" {
   tab = open_with_flaky(["Lark 1", "Heron 1"])
-  tab.type("Quarantine after", "Never")
   submit(tab, [good])
   try_again_at(tab, "09:10", 1)
   tab.click("Close")

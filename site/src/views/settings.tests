@@ -1,5 +1,5 @@
 import test_tabs { BrowserTab, css, wait }
-import ./helpers { good, open_empty_lab, open_frame_up, step, submit }
+import ./helpers { good, open_empty_lab, open_frame_up, put_model_in_drawer, step, submit }
 
 with test_tabs
 
@@ -61,7 +61,7 @@ test "a failure that a pass has overruled raises no question" {
   tab = open_frame_up()
   tab.type("Retries", "1")
   tab.type("Flakiness of Lark 2", "0")
-  for number in 1..=3 { tab.type("Duty of Dodo {number}", "In drawer") }
+  put_model_in_drawer(tab, "Dodo")
   step(tab, 4)
   tab.click("Lark")
   tab.click("Keep requiring it")

@@ -1,8 +1,8 @@
 import test_tabs { BoundingBox, css, open_tab }
 import ../rules/phones { Phone }
 import ./helpers {
-  expect_whole_hours, open_empty_lab, open_frame_up, open_hunt, open_with_flaky, percent_of, step,
-  step_to, submit_at,
+  expect_whole_hours, make_flaky, open_frame_up, open_hunt, open_quarantining, percent_of,
+  put_in_drawer, step, step_to, submit_at,
 }
 
 with test_tabs
@@ -29,8 +29,7 @@ test "a phone in the drawer has no lane, unless it has run something" {
   tab = open_hunt()
   step(tab, 1)
   expect tab.count(css(".track")) == 9
-  tab.type("Duty of Lark 1", "In drawer")
-  tab.type("Duty of Lark 3", "In drawer")
+  put_in_drawer(tab, ["Lark 1", "Lark 3"])
   expect tab.texts(css(".names span"))[..3] == ["Lark 1", "Lark 2", "Heron 1"]
 }
 
@@ -76,8 +75,8 @@ test "at any width, each rejection has its own label, whole and at its line, and
     }
     else => {
       tab.type("Batch size", "1")
+      make_flaky(tab, Phone.all.map(phone => phone.title))
       tab.click("X-ray")
-      for phone in Phone.all { tab.type("Flakiness of {phone.title}", "100") }
       tab.click("Finish the day")
     }
   }
@@ -132,7 +131,7 @@ test "every hour is whole, however near the end of the plot it falls" {
 }
 
 test "each stay in quarantine is drawn in its phone's lane, and a stand-in has a lane at once" {
-  tab = open_with_flaky(["Lark 1"])
+  tab = open_quarantining(["Lark 1"])
   submit_at(tab, ["09:00", "09:10"])
   expect tab.texts(css(".names .held")) == ["Lark 1"] and tab.count(css(".track.lark_4")) == 1
   expect tab.attribute(css(".timeline"), "aria-label")

@@ -1,5 +1,5 @@
 import test_tabs { BrowserTab, css, open_tab, wait }
-import ./helpers { good, open_empty_lab, open_with_flaky, step, submit, withdraw }
+import ./helpers { good, open_empty_lab, open_quarantining, step, submit, withdraw }
 
 with test_tabs
 
@@ -114,7 +114,7 @@ test "the clock and the keys wait for the answer, and then the clock goes on" {
 }
 
 test "a release alone makes a day count as played" {
-  tab = open_with_flaky(["Lark 1"])
+  tab = open_quarantining(["Lark 1"])
   submit(tab, [good])
   tab.click("Finish the day")
   tab.click("Try this day again")

@@ -1,6 +1,7 @@
 import test_tabs { css, open_tab, wait }
 import ./helpers {
-  good, open_empty_lab, open_frame_up, open_hunt, open_new_try, percent_of, submit,
+  good, open_empty_lab, open_frame_up, open_hunt, open_new_try, open_with_flaky, percent_of,
+  put_in_drawer, submit,
 }
 
 with test_tabs
@@ -45,10 +46,8 @@ test "the squares start over when the day or the shelf changes" {
 }
 
 test "the legend says that the star puts finishing the queue before sparing the innocent" {
-  tab = open_empty_lab()
-  tab.click("X-ray")
-  for phone in ["Lark 2", "Lark 3"] { tab.type("Duty of {phone}", "In drawer") }
-  for phone in ["Lark 1", "Heron 1"] { tab.type("Flakiness of {phone}", "100") }
+  tab = open_with_flaky(["Lark 1", "Heron 1"])
+  put_in_drawer(tab, ["Lark 2", "Lark 3"])
   submit(tab, [good])
   tab.click("What if?")
   wait(1s)
