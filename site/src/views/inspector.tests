@@ -376,6 +376,24 @@ test "the later half of a clash still clashes when it's tried again" {
   expect truth_of(tab, 3) == ["It's fine by itself, but fails together with #1."]
 }
 
+test "a clash is a secret while a half's new try waits, and is named again once that's withdrawn" {
+  set_time_limit(120s)
+  tab = open_empty_lab()
+  submit(tab, [pair])
+  try_again_at(tab, "09:30", 2)
+  tab.click("Close")
+  expect truth_of(tab, 2) == ["It's fine by itself."]
+  step_to(tab, "09:32")
+  withdraw(tab, 3)
+  expect truth_of(tab, 1) == ["It's fine by itself, but fails together with #3."]
+  expect truth_of(tab, 2) == ["It's fine by itself, but fails together with #1."]
+  expect tab.texts(css(".amount")) == ["12 min", "3", "0", "1", "0", "1"]
+  expect tab.texts(css("#innocents .note, #waiting .note"))
+    == ["Out of 1 rejection", "2 submitted so far"]
+  tab.click("Changes")
+  expect tab.texts(css("td:nth-child(6)")) == ["Accepted", "Rejected, tried again", "Withdrawn"]
+}
+
 test "only a rejected change has the button, and only while the day is open" {
   tab = open_every_fate()
   is_open = each(true, false)
@@ -450,6 +468,22 @@ test "a double click on \"Try it again\" leaves the new try waiting, and a later
   wait(1s)
   press_at(tab, middle_of(tab, "Withdraw it"), is_tap)
   expect withdrawals(tab) == 1
+}
+
+test "a double click that's aimed at \"Withdraw it\" withdraws that change, and no other" {
+  set_time_limit(120s)
+  tab = open_empty_lab()
+  tab.resize(1280, 800)
+  submit(tab, [good, good])
+  step(tab, 2)
+  tab.click("Change 1")
+  wait(1s)
+  press_at(tab, middle_of(tab, "Withdraw it"), false)
+  wait(150ms)
+  tab.pointer_down()
+  tab.pointer_up()
+  expect tab.texts(css("#log .words")) == ["You withdrew #1, which threw away 3 runs."]
+  expect tab.texts(css("#unbatched .change")) == ["2"]
 }
 
 // Presses where "Withdraw it" will be, on the Guide's words, and then brings the button there by

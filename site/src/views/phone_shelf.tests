@@ -229,3 +229,28 @@ test "when the witness is the only phone outside quarantine, the snag says how t
   step(tab, 4)
   expect tab.texts(css("#settled .rejected")) == ["3"]
 }
+
+test "releasing a phone whose stand-in is in quarantine sends that one's stand-in back too" {
+  tab = open_quarantining(["Lark 1", "Lark 3"])
+  put_in_drawer(tab, ["Lark 3"])
+  submit_at(tab, ["09:00", "09:20", "09:40"])
+  step_to(tab, "10:00")
+  expect tab.texts(css(".lark_3 .standing")) == ["In quarantine", "Stood in for Lark 1"]
+  expect tab.texts(css(".lark_4 .standing")) == ["Stands in for Lark 3"]
+
+  tab.click("Release Lark 1")
+  expect tab.texts(css("#log .words"))[0] == "You released Lark 1, and Lark 3 stopped standing in."
+  expect tab.texts(css(".lark_3 .standing")) == ["In quarantine"]
+  expect tab.texts(css(".lark_4 :is(.screen, .standing)")) == ["off"]
+
+  submit(tab, [good])
+  step_to(tab, "10:08")
+  expect tab.texts(css("#log .at"))[..2] == ["10:08", "10:08"]
+  expect tab.texts(css("#log .words"))[..2]
+    == ["Lark 4 stands in for Lark 1.", "Quarantined Lark 1 after 1 false alarm."]
+
+  // The chart marks "Quarantine after" and the duty. A release is no setting.
+  tab.click("Waits")
+  expect tab.count(css(".field:has(svg) .setting")) == 2
+  expect tab.count(css(".setting[data-tip^='You released']")) == 0
+}

@@ -1,7 +1,7 @@
 import test_tabs { css, open_tab, wait }
 import ./helpers {
-  broken, good, open_empty_lab, open_hunt, open_new_try, put_in_drawer, put_model_in_drawer, step,
-  submit, submit_at, try_again_at, withdraw,
+  broken, good, make_flaky, open_empty_lab, open_hunt, open_new_try, open_with_flaky, put_in_drawer,
+  put_model_in_drawer, step, step_to, submit, submit_at, try_again_at, withdraw,
 }
 
 with test_tabs
@@ -192,4 +192,73 @@ test "the report keeps the innocent whose try by quarantine was withdrawn" {
   expect tab.texts(css("#best small")) == ["batches of 1, 3 at once, with 1 retry"]
   expect tab.texts(css("#best p"))
     == ["9 min average wait", "0 wasted runs", "0 innocents rejected", "0 new tries"]
+}
+
+test "a replay withdraws the first try, if that's still waiting when the owner withdrew the second" {
+  tab = open_empty_lab()
+  submit(tab, [broken])
+  try_again_at(tab, "09:06", 1)
+  tab.click("Close")
+  step(tab, 1)
+  withdraw(tab, 2)
+  tab.click("Finish the day")
+  expect tab.texts(css("#yours p"))
+    == ["6 min average wait", "5 wasted runs", "0 innocents rejected", "1 new try"]
+  expect tab.texts(css("#singly p"))
+    == ["0 min average wait", "5 wasted runs", "0 innocents rejected", "0 new tries"]
+}
+
+test "flakiness counts from its minute in the report, from 09:00 in a second try, and not tomorrow" {
+  tab = open_empty_lab()
+  submit(tab, [good])
+  step_to(tab, "09:10")
+  make_flaky(tab, ["Lark 1", "Heron 1"])
+  tab.click("Finish the day")
+  tab.click("What if?")
+  wait(1s)
+  expect tab.texts(css(".outcome b")) == ["8 min", "8 min", "8 min"]
+  expect tab.count(css(".outcome p", text: "0 innocents rejected")) == 3
+  expect tab.texts(css(".square[aria-pressed=true] :is(b, small)"))
+    == ["6 min", "2 wasted", "1 innocent"]
+
+  tab.click("Try this day again")
+  tab.click("Finish the day")
+  expect tab.texts(css("#yours p"))
+    == ["6 min average wait", "2 wasted runs", "1 innocent rejected", "0 new tries"]
+
+  tab.click("Open the next day")
+  tab.click("X-ray")
+  expect tab.value("Flakiness of Lark 1") == "0" and tab.value("Flakiness of Heron 1") == "0"
+}
+
+test "a rejection that closes the day is in the report, and can't be tried again" {
+  set_time_limit(120s)
+  tab = open_with_flaky(["Lark 1", "Heron 1"])
+  submit_at(tab, ["16:55"])
+  step_to(tab, "17:01")
+  expect tab.is_visible("The lab closed at 17:01.")
+  expect tab.texts(css("#yours p"))
+    == ["6 min average wait", "2 wasted runs", "1 innocent rejected", "0 new tries"]
+  tab.click("Change 1")
+  expect tab.texts(css(".inspector .verdict p"))[0].starts_with("Rejected at 17:01.")
+  expect tab.texts(css(".inspector footer button")) == ["Close"]
+}
+
+test "the report of a release crunch with quarantine has its known figures" {
+  set_time_limit(120s)
+  tab = open_tab("/")
+  tab.click("Pause")
+  tab.type("Kind of day", "Release crunch")
+  tab.type("Quarantine after", "2 false alarms")
+  tab.click("Finish the day")
+  wait(1s)
+  expect tab.is_visible("The lab closed at 18:09.")
+  expect tab.texts(css("#accepted .amount")) == ["269"]
+  expect tab.texts(css("#yours p"))
+    == ["58 min average wait", "98 wasted runs", "0 innocents rejected", "1 new try"]
+  expect tab.texts(css("#singly b")) == ["8 h 16"]
+  expect tab.has_text(css("#singly"), "177 still waiting at midnight")
+  expect tab.texts(css("#best small")) == ["batches of 12, 3 at once, with 0 retries"]
+  expect tab.texts(css("#best p"))
+    == ["29 min average wait", "105 wasted runs", "0 innocents rejected", "2 new tries"]
 }
