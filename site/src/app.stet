@@ -30,8 +30,10 @@ claim never uses lab.Lab.release except [PhoneShelf, SnagAlert, replay.Script.re
 claim never uses ledger.Ledger.withdraw except [Inspector, replay.Script.replay]
 claim never uses lab.Lab.request_try except [Inspector, replay.Script.replay]
 
-// Only a replay holds a submission back.
+// Only a replay holds a submission back, or names one in place of a change.
 claim never uses lab.Lab.defer_submission except [replay.Script.replay]
+claim never uses lab.Lab.repeat_submission except [replay.Script.replay]
+claim never uses lab.Lab.withdraw_submission except [replay.Script.replay]
 
 // Failures are forgotten nowhere but in the step that puts their phone in quarantine.
 claim never uses ledger.Ledger.forget_failures except [lab.Lab.quarantine_phone]

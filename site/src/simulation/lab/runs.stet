@@ -1,0 +1,78 @@
+// Giving the phones work, hearing their results, and stopping or voiding their runs.
+part of lab
+
+// A phone that's kept for the front batch chooses first, which leaves the others free for the rest.
+fn Lab.dispatch(edit self) {
+  idle = @turns.filter(phone => not @active.any(busy => busy.phone == phone))
+  duties = Phone.all.map(phone => @duty(phone))
+  for phone in idle.sorted_by(phone => duties[Int(phone)] != :front_only) {
+    jobs = @active.map(busy => Job { height: busy.stack.size, model: busy.phone.model })
+    if @plan.find_work(phone, jobs, @ledger, duties, @policy) is some(height) {
+      @start_run(phone, height)
+    }
+  }
+}
+
+fn Lab.start_run(edit self, phone: Phone, height: Size) {
+  proved require not @quarantine.has(phone)
+
+  (id, base) = (@runs.size, @ledger.accepted_count)
+  end = @now + phone.model.run_minutes
+  @runs.push(Run { id, phone, base, changes: @ledger.line[base..height], start: @now, end })
+  @active.push(Active { run: id, phone, stack: @ledger.line[..height] })
+  @turns.retain(other => other != phone)
+  @turns.push(phone)
+}
+
+fn Lab.collect_results(edit self) {
+  while @active.find_where(busy => @runs[busy.run].end <= @now) is some(place) {
+    @finish_run(place)
+  }
+}
+
+fn Lab.finish_run(edit self, place: Size) {
+  Active { run, phone, stack } = @active.remove(place)
+  is_broken = truth.breaks(stack, @ledger.accepted_count, phone.model, @changes)
+  is_flake = not is_broken and @rng.below(100) < @day.flakiness[Int(phone)]
+  is_pass = not is_broken and not is_flake
+  @runs[run].outcome = if is_pass { :passed } else { :failed }
+  @runs[run].is_flake = is_flake
+  if not @ledger.record(Result { run, phone, stack, is_pass }) {
+    panic("a stale run wasn't stopped")
+  }
+}
+
+fn Lab.stop_pointless_runs(edit self) {
+  for busy in @active {
+    is_wanted =
+      @quarantine.duty(busy.phone, @shelf) != :drawer and @ledger.required.has(busy.phone.model)
+    if is_wanted and @ledger.is_current(busy.stack) { continue }
+    @runs[busy.run].outcome = :stopped
+    @runs[busy.run].end = @now
+  }
+
+  @active.retain(busy => @runs[busy.run].outcome == :running)
+}
+
+fn Lab.stop_runs_of(edit self, phone: Phone) {
+  while @active.find_where(busy => busy.phone == phone) is some(place) {
+    run = @active.remove(place).run
+    @runs[run].outcome = :stopped
+    @runs[run].end = @now
+  }
+}
+
+// Marks the runs that included a removed change, and returns how many that wasted.
+fn void_runs(edit runs: [Run], removed: ChangeId) -> Int {
+  var wasted = 0
+  for edit run in runs {
+    if run.voided_by is not none or run.outcome == :stopped or not run.changes.has(removed) {
+      continue
+    }
+
+    run.voided_by = removed
+    if run.is_wasted() { wasted += 1 }
+  }
+
+  wasted
+}

@@ -1,0 +1,73 @@
+// A submission's tries, and who may add one.
+part of lab
+
+// Returns none if the submission has yet to arrive.
+pub fn Lab.latest_try(self, serial: Size) -> ChangeId? {
+  @changes.last_where(change => change.serial == serial)?.id
+}
+
+pub fn Lab.can_request_try(self, id: ChangeId) -> Bool {
+  not @is_closed() and @can_have_new_try(@change(id))
+}
+
+// Tries a rejected change again at the owner's wish. Returns the new try, or none if it can't be.
+pub fn Lab.request_try(edit self, id: ChangeId) -> ChangeId? {
+  require 1 <= id <= @changes.size
+  spec rejected = old @changes[id - 1]
+  claim (result is not none)
+    == (not old @is_closed()
+      and rejected.fate is :rejected(_)
+      and rejected.next_try is none
+      and every move in old @moves { move.choice != :withdraw(rejected.serial) })
+
+  claim if result is some(made) {
+    made == old @ledger.next_id
+      and @ledger.line == old @ledger.line + [made]
+      and @change(id) == Change { ..rejected, next_try: made }
+      and @change(made).is_requested
+      and @moves == old @moves + [Move { at: @now, choice: :request_try(rejected.serial) }]
+  } else {
+    identical(self, old self)
+  }
+
+  // It quarantines and releases nobody, stops no run, and takes no result.
+  claim identical(@quarantine, old @quarantine)
+  claim @runs == old @runs and @active == old @active and @ledger.results == old @ledger.results
+
+  if not @can_request_try(id) { return none }
+  @record_move(:request_try(@change(id).serial))
+  new_try = @enqueue_new_try(id, is_requested: true)
+  @note(:try_requested(id, new_try))
+  new_try
+}
+
+// Only the front of the queue is ever rejected, so the lowest number is the oldest rejection.
+fn Lab.revisit_rejections(edit self) {
+  for id in 1..=@changes.size {
+    if not @is_owed_a_try(@change(id)) { continue }
+    new_try = @enqueue_new_try(id)
+    @note(:tried_again(id, new_try))
+  }
+}
+
+fn Lab.is_owed_a_try(self, change: Change) -> Bool {
+  :rejected(index) = change.fate else return false
+  trusted = @ledger.rejections[index].failures.filter(failure => not @quarantine.has(failure.phone))
+  @can_have_new_try(change) and not evidence.has_two_phones(trusted)
+}
+
+fn Lab.can_have_new_try(self, change: Change) -> Bool {
+  change.fate is :rejected(_)
+    and change.next_try is none
+    and not @moves.any(move => move.choice == :withdraw(change.serial))
+}
+
+fn Lab.enqueue_new_try(edit self, id: ChangeId, is_requested: Bool = false) -> ChangeId {
+  require if is_requested { @can_have_new_try(@change(id)) } else { @is_owed_a_try(@change(id)) }
+
+  Change { submission, serial, .. } = copy @changes[id - 1]
+  new_try = @ledger.submit()
+  @changes[id - 1].next_try = new_try
+  @changes.push(Change { id: new_try, submission, serial, is_requested })
+  new_try
+}
