@@ -44,15 +44,32 @@ pub type Lab {
   deferred: List<Size> = [],
   rng: Rng,
 }
+  // ---- Changes and verdicts ----
   // The page draws from these records, so there's one for each change, and it tells the truth.
   claim @changes.size == @ledger.next_id - 1
   claim every place, change in @changes {
     change.id == place + 1 and has_true_fate(change, @ledger)
   }
+  // No verdict is taken back, and a new acceptance is on the models that the owner required.
+  claim every method {
+    @ledger.acceptances.starts_with(old @ledger.acceptances)
+      and @ledger.rejections.starts_with(old @ledger.rejections)
+      and every made in @ledger.acceptances[old @ledger.acceptances.size..] {
+        made.required == old @ledger.required
+      }
+  }
+  // A removal or an acceptance that ended a result is never undone.
+  claim every method {
+    @ledger.removed.starts_with(old @ledger.removed)
+      and @ledger.accepted_count >= old @ledger.accepted_count
+  }
+
+  // ---- Runs and results ----
   // The ledger holds nothing but what the phones really reported, in runs that are on record.
   claim every cited: Result {
     not is_held(cited, @ledger) or is_on_record(cited, @runs, @ledger)
   }
+  // Each phone that's busy has a run of its own on record, which is still running.
   claim every busy in @active { is_under_way(busy, @runs, @ledger) }
   claim every later in 0..@active.size {
     every earlier in 0..later { @active[earlier].run != @active[later].run }
@@ -65,10 +82,12 @@ pub type Lab {
       none => run.outcome == :stopped or every id in run.changes { not @ledger.removed.has(id) }
     }
   }
-  // A phone in quarantine runs nothing, and the ledger, from which every split and rejection is
-  // decided, has none of its failures.
-  claim every busy in @active { not @quarantine.has(busy.phone) }
-  claim every kept in @ledger.results { kept.is_pass or not @quarantine.has(kept.phone) }
+  // No run is dropped from the record, and one that's over keeps its outcome. So a run can't escape
+  // being voided by passing for one that was stopped.
+  claim every method {
+    @runs.size >= old @runs.size
+      and every id, run in old @runs { run.outcome == :running or @runs[id].outcome == run.outcome }
+  }
   // A result goes on counting until one of its changes is removed or all of them are accepted. The
   // exceptions are a failure on a model that an acceptance didn't require, and a failure of a phone
   // that's being quarantined.
@@ -85,11 +104,12 @@ pub type Lab {
           and not old @quarantine.has(kept.phone))
     }
   }
-  // A removal or an acceptance that ended a result is never undone.
-  claim every method {
-    @ledger.removed.starts_with(old @ledger.removed)
-      and @ledger.accepted_count >= old @ledger.accepted_count
-  }
+
+  // ---- Quarantine ----
+  // A phone in quarantine runs nothing, and the ledger, from which every split and rejection is
+  // decided, has none of its failures.
+  claim every busy in @active { not @quarantine.has(busy.phone) }
+  claim every kept in @ledger.results { kept.is_pass or not @quarantine.has(kept.phone) }
   // Only the owner can leave a model with fewer than two working phones, if it had them, or let a
   // phone out of quarantine.
   claim every method except [assign, release] {
@@ -98,6 +118,8 @@ pub type Lab {
   claim every method except [release] {
     every phone: Phone { @quarantine.has(phone) or not old @quarantine.has(phone) }
   }
+
+  // ---- New tries ----
   // Every try of a submission but its latest was rejected. So no two are waiting or accepted, and
   // none follows a withdrawal.
   claim every change in @changes { change.serial < @arrived_count }
@@ -136,20 +158,27 @@ pub type Lab {
       change.is_requested == (place < old @changes.size and old @changes[place].is_requested)
     }
   }
-  // No verdict is taken back, and a new acceptance is on the models that the owner required.
-  claim every method {
-    @ledger.acceptances.starts_with(old @ledger.acceptances)
-      and @ledger.rejections.starts_with(old @ledger.rejections)
-      and every made in @ledger.acceptances[old @ledger.acceptances.size..] {
-        made.required == old @ledger.required
-      }
+
+  // ---- The owner's settings and moves ----
+  // The lab never changes the owner's settings by itself.
+  claim every method except [set_required] { @ledger.required == old @ledger.required }
+  claim every method except [set_policy] { @policy == old @policy }
+  claim every method except [set_alarm_limit] { @alarm_limit == old @alarm_limit }
+  claim every method except [assign] { identical(@shelf, old @shelf) }
+  // While the lab is open, no setting changes and nothing is submitted without a move to show for
+  // it. No move is forgotten.
+  claim every pub method {
+    old @is_closed()
+      or @moves.size > old @moves.size
+      or (@day == old @day
+        and @policy == old @policy
+        and @alarm_limit == old @alarm_limit
+        and identical(@shelf, old @shelf)
+        and @ledger.required == old @ledger.required)
   }
-  // No run is dropped from the record, and one that's over keeps its outcome. So a run can't escape
-  // being voided by passing for one that was stopped.
-  claim every method {
-    @runs.size >= old @runs.size
-      and every id, run in old @runs { run.outcome == :running or @runs[id].outcome == run.outcome }
-  }
+  claim every method { @moves.starts_with(old @moves) }
+
+  // ---- A closed day ----
   // Once the lab has closed, it stays closed, and all that the day is scored on is final.
   claim every pub method {
     if old @is_closed() {
@@ -168,23 +197,6 @@ pub type Lab {
   claim every pub method {
     if old @is_closed() { Script.as_played(self) == Script.as_played(old self) }
   }
-  // While the lab is open, no setting changes and nothing is submitted without a move to show for
-  // it. No move is forgotten.
-  claim every pub method {
-    old @is_closed()
-      or @moves.size > old @moves.size
-      or (@day == old @day
-        and @policy == old @policy
-        and @alarm_limit == old @alarm_limit
-        and identical(@shelf, old @shelf)
-        and @ledger.required == old @ledger.required)
-  }
-  claim every method { @moves.starts_with(old @moves) }
-  // The lab never changes the owner's settings by itself.
-  claim every method except [set_required] { @ledger.required == old @ledger.required }
-  claim every method except [set_policy] { @policy == old @policy }
-  claim every method except [set_alarm_limit] { @alarm_limit == old @alarm_limit }
-  claim every method except [assign] { identical(@shelf, old @shelf) }
 
 // An accepted or a rejected change also points to its own evidence.
 spec fn has_true_fate(change: Change, ledger: Ledger) -> Bool {
