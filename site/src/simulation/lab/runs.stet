@@ -43,23 +43,21 @@ fn Lab.finish_run(edit self, place: Size) {
 }
 
 fn Lab.stop_pointless_runs(edit self) {
-  for busy in @active {
-    is_wanted =
-      @quarantine.duty(busy.phone, @shelf) != :drawer and @ledger.required.has(busy.phone.model)
-    if is_wanted and @ledger.is_current(busy.stack) { continue }
-    @runs[busy.run].outcome = :stopped
-    @runs[busy.run].end = @now
+  for place in reverse 0..@active.size {
+    if not @is_wanted(@active[place]) { @stop_run(place) }
   }
-
-  @active.retain(busy => @runs[busy.run].outcome == :running)
 }
 
-fn Lab.stop_runs_of(edit self, phone: Phone) {
-  while @active.find_where(busy => busy.phone == phone) is some(place) {
-    run = @active.remove(place).run
-    @runs[run].outcome = :stopped
-    @runs[run].end = @now
-  }
+fn Lab.is_wanted(self, busy: Active) -> Bool {
+  @duty(busy.phone) != :drawer
+    and @ledger.required.has(busy.phone.model)
+    and @ledger.is_current(busy.stack)
+}
+
+fn Lab.stop_run(edit self, place: Size) {
+  run = @active.remove(place).run
+  @runs[run].outcome = :stopped
+  @runs[run].end = @now
 }
 
 // Marks the runs that included a removed change, and returns how many that wasted.

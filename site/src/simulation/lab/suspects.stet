@@ -33,7 +33,7 @@ fn Lab.quarantine_phone(edit self, phone: Phone, alarms: [Int]) {
   claim @quarantine.has(phone) and not old @quarantine.has(phone)
   claim @ledger.results == old @ledger.results.filter(kept => kept.is_pass or kept.phone != phone)
 
-  @stop_runs_of(phone)
+  while @active.find_where(busy => busy.phone == phone) is some(place) { @stop_run(place) }
   @ledger.forget_failures(phone)
   stand_in = @quarantine.admit(phone, @shelf, alarms)
   @note(:quarantined(phone, @quarantine.charges(phone, alarms)))
