@@ -38,6 +38,9 @@ claim never uses lab.Lab.withdraw_submission except [replay.Script.replay]
 // Failures are forgotten nowhere but in the step that puts their phone in quarantine.
 claim never uses ledger.Ledger.forget_failures except [lab.Lab.quarantine_phone]
 
+// A new try comes from the owner or from quarantine, each of which has its own claims.
+claim never uses lab.Lab.enqueue_new_try except [lab.Lab.request_try, lab.Lab.revisit_rejections]
+
 // Every day after the first is opened from a setup, whose required models it keeps.
 claim never uses lab.Lab.new except [console.first_lab, replay.Setup.open]
 

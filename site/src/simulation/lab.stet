@@ -153,7 +153,7 @@ pub type Lab {
     (any phone: Phone { @quarantine.has(phone) and not old @quarantine.has(phone) })
       or every place, change in old @changes { @changes[place].next_try == change.next_try }
   }
-  claim every method except [request_try, enqueue_new_try] {
+  claim every method except [request_try] {
     every place, change in @changes {
       change.is_requested == (place < old @changes.size and old @changes[place].is_requested)
     }

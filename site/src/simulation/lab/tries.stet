@@ -36,13 +36,18 @@ pub fn Lab.request_try(edit self, id: ChangeId) -> ChangeId? {
 
   if not @can_request_try(id) { return none }
   @record_move(:request_try(@change(id).serial))
-  new_try = @enqueue_new_try(id, is_requested: true)
+  new_try = @enqueue_new_try(id)
+  @changes[new_try - 1].is_requested = true
   @note(:try_requested(id, new_try))
   new_try
 }
 
 // Only the front of the queue is ever rejected, so the lowest number is the oldest rejection.
 fn Lab.revisit_rejections(edit self) {
+  claim every place, change in old @changes {
+    @changes[place].next_try == change.next_try or old @is_owed_a_try(change)
+  }
+
   for id in 1..=@changes.size {
     if not @is_owed_a_try(@change(id)) { continue }
     new_try = @enqueue_new_try(id)
@@ -62,12 +67,12 @@ fn Lab.can_have_new_try(self, change: Change) -> Bool {
     and not @moves.any(move => move.choice == :withdraw(change.serial))
 }
 
-fn Lab.enqueue_new_try(edit self, id: ChangeId, is_requested: Bool = false) -> ChangeId {
-  require if is_requested { @can_have_new_try(@change(id)) } else { @is_owed_a_try(@change(id)) }
+fn Lab.enqueue_new_try(edit self, id: ChangeId) -> ChangeId {
+  require @can_have_new_try(@change(id))
 
   Change { submission, serial, .. } = copy @changes[id - 1]
   new_try = @ledger.submit()
   @changes[id - 1].next_try = new_try
-  @changes.push(Change { id: new_try, submission, serial, is_requested })
+  @changes.push(Change { id: new_try, submission, serial })
   new_try
 }
