@@ -3,7 +3,7 @@ import ./rules/evidence { ChangeId, Result }
 import ./rules/phones { Phone }
 import ./rules/plan { Policy }
 import ./simulation/lab { Lab }
-import ./simulation/records { Change, Event, Run }
+import ./simulation/records { Change, Event, Run, Setting }
 import ./simulation/score
 import ./simulation/snags { Snag }
 import ./simulation/truth
@@ -54,14 +54,7 @@ pub fn of_event(event: Event) -> Text {
     :rejected(id, wasted) => "Rejected #{id}, and threw away {wasted.with_noun("run", "runs")}."
     :withdrawn(id, wasted) =>
       "You withdrew #{id}, which threw away {wasted.with_noun("run", "runs")}."
-    :policy_set(policy) => "You chose {of_policy(policy)}."
-    :duty_set(phone, :any_batch) => "You let {phone.title} test any batch."
-    :duty_set(phone, :front_only) => "You kept {phone.title} for the front batch."
-    :duty_set(phone, :drawer) => "You put {phone.title} in the drawer."
-    :required_set(model, true) => "You required the {model.title} again."
-    :required_set(model, false) => "You stopped requiring the {model.title}."
-    :limit_set(some(limit)) => "You chose to quarantine a phone after {of_alarms(limit)}."
-    :limit_set(none) => "You chose never to quarantine a phone."
+    :set(setting) => of_setting(setting)
     :quarantined(phone, alarms) => "Quarantined {phone.title} after {of_alarms(alarms)}."
     :stood_in(phone, replaced) => "{phone.title} stands in for {replaced.title}."
     :released(phone, some(stand_in)) =>
@@ -69,6 +62,19 @@ pub fn of_event(event: Event) -> Text {
     :released(phone, none) => "You released {phone.title}."
     :tried_again(id, new_try) => "#{id} is tried again as #{new_try}."
     :try_requested(id, new_try) => "You asked for #{id} to be tried again, as #{new_try}."
+  }
+}
+
+fn of_setting(setting: Setting) -> Text {
+  match setting {
+    :policy(policy) => "You chose {of_policy(policy)}."
+    :duty(phone, :any_batch) => "You let {phone.title} test any batch."
+    :duty(phone, :front_only) => "You kept {phone.title} for the front batch."
+    :duty(phone, :drawer) => "You put {phone.title} in the drawer."
+    :required(model, true) => "You required the {model.title} again."
+    :required(model, false) => "You stopped requiring the {model.title}."
+    :alarm_limit(some(limit)) => "You chose to quarantine a phone after {of_alarms(limit)}."
+    :alarm_limit(none) => "You chose never to quarantine a phone."
   }
 }
 

@@ -12,7 +12,7 @@ import ../rules/shelf { Duty, Shelf }
 import ./changes { Defect, Submission, invent }
 import ./clock { Minute }
 import ./day { Day, Percent }
-import ./records { Change, Choice, Entry, Event, Move, Opening, Outcome, Run }
+import ./records { Change, Choice, Entry, Event, Move, Opening, Outcome, Run, Setting }
 import ./replay { Script }
 import ./truth
 

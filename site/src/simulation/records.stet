@@ -61,15 +61,15 @@ pub fn Run.is_wasted(self) -> Bool {
   @outcome == :stopped or (@voided_by is not none and not @is_conviction)
 }
 
+// What one of the owner's settings was changed to. The log and the moves both record it this way.
+pub type Setting = policy(Policy) | duty(Phone, Duty) | required(Model, Bool) | alarm_limit(Limit?)
+
 pub type Event =
   | accepted(changes: List<ChangeId>)
   | split(changes: List<ChangeId>)
   | rejected(change: ChangeId, wasted: Int)
   | withdrawn(change: ChangeId, wasted: Int)
-  | policy_set(Policy)
-  | duty_set(Phone, Duty)
-  | required_set(Model, Bool)
-  | limit_set(Limit?)
+  | set(Setting)
   | quarantined(phone: Phone, alarms: Int)
   | stood_in(phone: Phone, replaced: Phone)
   | released(phone: Phone, stand_in: Phone?)
@@ -107,12 +107,10 @@ pub type Choice =
   | submit(serial: Size)
   | withdraw(serial: Size)
   | request_try(serial: Size)
-  | set_policy(Policy)
-  | assign(Phone, Duty)
-  | set_required(Model, Bool)
-  | set_flakiness(Phone, Percent)
-  | set_alarm_limit(Limit?)
   | release(Phone)
+  | set(Setting)
+  // The lab can't see how flaky a phone is, so this is no Setting, and isn't in the log.
+  | set_flakiness(Phone, Percent)
 
 // Something that the owner did while the day was open. Unlike the log, the moves leave nothing out.
 pub data Move { at: Minute, choice: Choice }

@@ -41,8 +41,8 @@ pub fn Script.as_set(lab: Lab) -> Script {
 // The day as the owner played it, which is what the closing report replays.
 pub fn Script.as_played(lab: Lab) -> Script {
   Opening { policy, shelf, required, flakiness, alarm_limit } = lab.opening
-  last_policy = match lab.moves.last_where(move => move.choice is :set_policy(_))?.choice {
-    some(:set_policy(chosen)) => chosen
+  last_policy = match lab.moves.last_where(move => move.choice is :set(:policy(_)))?.choice {
+    some(:set(:policy(chosen))) => chosen
     else => policy
   }
 
@@ -66,15 +66,15 @@ pub fn Script.replay(self, policy: Policy) -> Score {
     lab.run_until(move.at)
     match move.choice {
       // The policy is the one thing that differs.
-      :set_policy(_) => {}
+      :set(:policy(_)) => {}
+      :set(:duty(phone, duty)) => _ = lab.assign(phone, duty)
+      :set(:required(model, is_required)) => _ = lab.set_required(model, is_required)
+      :set(:alarm_limit(limit)) => lab.set_alarm_limit(limit)
+      :set_flakiness(phone, percent) => lab.set_flakiness(phone, percent)
       :submit(serial) => lab.repeat_submission(serial)
       :withdraw(serial) => lab.withdraw_submission(serial)
       // The lab refuses this if it has closed, or if the submission doesn't stand rejected here.
       :request_try(serial) => if lab.latest_try(serial) is some(id) { _ = lab.request_try(id) }
-      :assign(phone, duty) => _ = lab.assign(phone, duty)
-      :set_required(model, is_required) => _ = lab.set_required(model, is_required)
-      :set_flakiness(phone, percent) => lab.set_flakiness(phone, percent)
-      :set_alarm_limit(limit) => lab.set_alarm_limit(limit)
       // The lab refuses this if the phone isn't in quarantine here.
       :release(phone) => _ = lab.release(phone)
     }

@@ -28,9 +28,7 @@ view Line(entry: Entry) {
       :released(_, _) => <span><Icon name={icons.lock_open}/></span>
       :tried_again(_, _) => <span class="doubt"><Icon name={icons.rotate_cw}/></span>
       :try_requested(_, _) => <span><Icon name={icons.rotate_cw}/></span>
-      :policy_set(_) | :duty_set(_, _) | :required_set(_, _) | :limit_set(_) => <span>
-        <Icon name={icons.sliders_horizontal}/>
-      </span>
+      :set(_) => <span><Icon name={icons.sliders_horizontal}/></span>
     }
     <span class="words">{wording.of_event(entry.event)}</span>
   </li>

@@ -84,7 +84,7 @@ view Chart(period: Period, top: Int, label: Str, children: view()) {
       <div class="field">
         children()
         for place, entry in console.lab.log key place {
-          if entry.event is :policy_set(_) | :duty_set(_, _) | :required_set(_, _) | :limit_set(_) {
+          if entry.event is :set(_) {
             <i
               class="setting"
               style.left="{period.place(entry.at)}%"

@@ -7,14 +7,7 @@ const drag_minutes = 5
 pub fn Lab.set_policy(edit self, policy: Policy) {
   if policy == @policy { return }
   @policy = policy
-  @record_move(:set_policy(policy))
-  if @is_closed() { return }
-
-  // Dragging a slider makes many changes in a row, and only the last is worth a line in the log.
-  is_same_drag =
-    @log.last() is some(entry) and entry.event is :policy_set(_) and @now - entry.at <= drag_minutes
-  if is_same_drag { _ = @log.pop() }
-  @note(:policy_set(policy))
+  @record_setting(:policy(policy))
 }
 
 // Returns false if the phone needs a port and none is free.
@@ -22,8 +15,8 @@ pub fn Lab.assign(edit self, phone: Phone, duty: Duty) -> Bool {
   if duty == @shelf.duty(phone) { return true }
   if not @shelf.assign(phone, duty) { return false }
   @quarantine.end_loan(phone)
-  @record_move(:assign(phone, duty))
-  @apply_setting(:duty_set(phone, duty))
+  @record_setting(:duty(phone, duty))
+  if not @is_closed() { @stop_pointless_runs() }
   true
 }
 
@@ -37,8 +30,8 @@ pub fn Lab.set_required(edit self, model: Model, is_required: Bool) -> Bool {
 
   if is_required == @ledger.required.has(model) { return true }
   if not @ledger.set_required(model, is_required) { return false }
-  @record_move(:set_required(model, is_required))
-  @apply_setting(:required_set(model, is_required))
+  @record_setting(:required(model, is_required))
+  if not @is_closed() { @stop_pointless_runs() }
   true
 }
 
@@ -51,8 +44,7 @@ pub fn Lab.set_flakiness(edit self, phone: Phone, percent: Percent) {
 pub fn Lab.set_alarm_limit(edit self, limit: Limit?) {
   if limit == @alarm_limit { return }
   @alarm_limit = limit
-  @record_move(:set_alarm_limit(limit))
-  @apply_setting(:limit_set(limit))
+  @record_setting(:alarm_limit(limit))
 }
 
 // Returns false if the phone isn't in quarantine, or the day is over.
@@ -65,7 +57,8 @@ pub fn Lab.release(edit self, phone: Phone) -> Bool {
   stand_in = @quarantine.stand_in(phone)
   if @is_closed() or not @quarantine.release(phone, @false_alarms()) { return false }
   @record_move(:release(phone))
-  @apply_setting(:released(phone, stand_in))
+  @stop_pointless_runs()
+  @note(:released(phone, stand_in))
   true
 }
 
@@ -116,8 +109,15 @@ fn Lab.record_move(edit self, choice: Choice) {
 }
 
 // A setting that's changed after closing is for the next day, so it isn't part of this one's story.
-fn Lab.apply_setting(edit self, take event: Event) {
+fn Lab.record_setting(edit self, setting: Setting) {
   if @is_closed() { return }
-  @stop_pointless_runs()
-  @note(event)
+  @record_move(:set(setting))
+
+  // Dragging a slider makes many changes in a row, and only the last is worth a line in the log.
+  is_same_drag = setting is :policy(_)
+    and @log.last() is some(entry)
+    and entry.event is :set(:policy(_))
+    and @now - entry.at <= drag_minutes
+  if is_same_drag { _ = @log.pop() }
+  @note(:set(setting))
 }
