@@ -24,7 +24,7 @@ import ./views/what_if { WhatIf }
 // can make them. A replay repeats them in a lab of its own, and gives back only a score.
 claim never uses ledger.Ledger.set_required except [Settings, replay.Script.replay]
 claim never uses lab.Lab.set_policy except [Settings, WhatIf]
-claim never uses lab.Lab.assign except [PhoneShelf, SnagAlert, replay.Script.replay]
+claim never uses lab.Lab.set_duty except [PhoneShelf, SnagAlert, replay.Script.replay]
 claim never uses lab.Lab.set_alarm_limit except [Settings, replay.Script.replay]
 claim never uses lab.Lab.release except [PhoneShelf, SnagAlert, replay.Script.replay]
 claim never uses ledger.Ledger.withdraw except [Inspector, replay.Script.replay]

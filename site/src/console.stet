@@ -120,7 +120,7 @@ fn may_drop(model: Model) -> Bool {
 // The page disables the choices that the lab would refuse, so these three have nothing to report.
 fn apply_required(model: Model, is_required: Bool) { _ = @lab.set_required(model, is_required) }
 
-pub fn assign(phone: Phone, duty: Duty) { _ = @lab.assign(phone, duty) }
+pub fn set_duty(phone: Phone, duty: Duty) { _ = @lab.set_duty(phone, duty) }
 
 pub fn release(phone: Phone) { _ = @lab.release(phone) }
 

@@ -60,7 +60,7 @@ pub fn of_event(event: Event) -> Text {
     :released(phone, some(stand_in)) =>
       "You released {phone.title}, and {stand_in.title} stopped standing in."
     :released(phone, none) => "You released {phone.title}."
-    :tried_again(id, new_try) => "#{id} is tried again as #{new_try}."
+    :tried_after_quarantine(id, new_try) => "#{id} is tried again as #{new_try}."
     :try_requested(id, new_try) => "You asked for #{id} to be tried again, as #{new_try}."
   }
 }

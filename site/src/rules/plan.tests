@@ -38,7 +38,7 @@ test "a short queue makes a short batch, and an empty one makes none" {
 
 test "a phone that's kept for the front batch tests no other" {
   var bench = bench_of(8, Policy {})
-  expect bench.shelf.assign(:lark_2, :front_only)
+  expect bench.shelf.set_duty(:lark_2, :front_only)
   expect bench.work(:lark_2) == 4
   expect bench.work(:lark_2, busy_with: [4]) is none
   expect bench.work(:lark_1, busy_with: [4]) == 8

@@ -3,7 +3,7 @@ fn larks_with(counts: [Int]) -> List<Int> { counts + List.filled(8, 0) }
 
 fn shelf_without(phones: [Phone]) -> Shelf {
   var shelf = Shelf()
-  for phone in phones { expect shelf.assign(phone, :drawer) }
+  for phone in phones { expect shelf.set_duty(phone, :drawer) }
   shelf
 }
 
@@ -39,11 +39,11 @@ test "a stand-in follows the duty of the phone that it replaces, until it has it
   var shelf = shelf_without([:dodo_1]), quarantine = Quarantine()
   expect quarantine.admit(:lark_1, shelf, larks_with([1, 0, 0, 0])) == :lark_4
   for duty in Duty.all {
-    expect shelf.assign(:lark_1, duty)
+    expect shelf.set_duty(:lark_1, duty)
     expect quarantine.duty(:lark_4, shelf) == duty and quarantine.duty(:lark_1, shelf) == :drawer
   }
 
-  expect shelf.assign(:lark_4, :front_only)
+  expect shelf.set_duty(:lark_4, :front_only)
   quarantine.end_loan(:lark_4)
   expect quarantine.stand_in(:lark_1) is none
   expect quarantine.release(:lark_1, larks_with([1, 0, 0, 0]))
@@ -63,7 +63,7 @@ test "after a release, only later false alarms count" {
 test "a stand-in's stand-in has the first phone's port, for as long as that's lent" {
   alarms = larks_with([1, 0, 1, 0])
   var shelf = shelf_without([:lark_3]), quarantine = Quarantine()
-  expect shelf.assign(:lark_1, :front_only)
+  expect shelf.set_duty(:lark_1, :front_only)
   expect quarantine.admit(:lark_1, shelf, larks_with([1, 0, 0, 0])) == :lark_3
   expect quarantine.admit(:lark_3, shelf, alarms) == :lark_4
   expect quarantine.duty(:lark_4, shelf) == :front_only
@@ -79,7 +79,7 @@ test "a stand-in's stand-in has the first phone's port, for as long as that's le
       expect quarantine.working(:lark, shelf) == [:lark_2, :lark_3]
     }
     else => {
-      expect shelf.assign(:lark_3, :any_batch)
+      expect shelf.set_duty(:lark_3, :any_batch)
       quarantine.end_loan(:lark_3)
       expect quarantine.release(:lark_1, alarms) and quarantine.duty(:lark_4, shelf) == :any_batch
     }

@@ -43,7 +43,7 @@ pub fn Shelf.plugged_in(self, model: Model) -> List<Phone> {
 }
 
 // Returns false if the phone needs a port and none is free.
-pub fn Shelf.assign(edit self, phone: Phone, duty: Duty) -> Bool {
+pub fn Shelf.set_duty(edit self, phone: Phone, duty: Duty) -> Bool {
   claim result == (duty == :drawer or old @duty(phone) != :drawer or old @ports_used() < ports)
   claim if result { @duty(phone) == duty } else { identical(self, old self) }
   claim every other: Phone { other == phone or @duty(other) == old @duty(other) }
@@ -55,8 +55,8 @@ pub fn Shelf.assign(edit self, phone: Phone, duty: Duty) -> Bool {
 
 test "a spare phone can be plugged in only once a port is free" {
   var shelf = Shelf()
-  expect not shelf.assign(:dodo_4, :any_batch)
-  expect shelf.assign(:lark_1, :front_only) and shelf.assign(:lark_2, :drawer)
-  expect shelf.assign(:dodo_4, :any_batch)
+  expect not shelf.set_duty(:dodo_4, :any_batch)
+  expect shelf.set_duty(:lark_1, :front_only) and shelf.set_duty(:lark_2, :drawer)
+  expect shelf.set_duty(:dodo_4, :any_batch)
   expect shelf.plugged_in(:lark) == [:lark_1, :lark_3] and shelf.ports_used() == 9
 }

@@ -21,7 +21,7 @@ pub type Step =
   | withdraw(place: u8)
   | request_try(place: u8)
   | set_policy(Policy)
-  | assign(Phone, Duty)
+  | set_duty(Phone, Duty)
   | set_required(Model, Bool)
   | set_flakiness(Phone, Percent)
   | set_alarm_limit(Limit?)
@@ -82,7 +82,7 @@ pub fn Audit.take_step(edit self, step: Step) {
     }
     :request_try(place) => @request_try(place)
     :set_policy(policy) => @lab.set_policy(policy)
-    :assign(phone, duty) => if @lab.assign(phone, duty) { @sick_bay.see_duty(phone, duty) }
+    :set_duty(phone, duty) => if @lab.set_duty(phone, duty) { @sick_bay.see_duty(phone, duty) }
     :set_required(model, is_required) => {
       chosen =
         Model.all.filter(other => if other == model { is_required } else { @required.has(other) })
@@ -240,7 +240,7 @@ fn Audit.see_new_tries(edit self) {
       @convicts.push((id, witnesses))
     } else {
       @enqueue(@serials[id - 1])
-      @sequels.push(:tried_again(id, @fates.size))
+      @sequels.push(:tried_after_quarantine(id, @fates.size))
     }
   }
 }

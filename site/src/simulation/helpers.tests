@@ -32,7 +32,7 @@ pub fn lab_with_flaky(phones: [Phone]) -> Lab { Lab(day_of([], flaky: phones)) }
 pub fn lab_quarantining(flaky: [Phone]) -> Lab { Lab(day_of([], flaky: flaky), alarm_limit: 1) }
 
 pub fn put_in_drawer(edit lab: Lab, phones: [Phone]) {
-  for phone in phones { expect lab.assign(phone, :drawer) }
+  for phone in phones { expect lab.set_duty(phone, :drawer) }
 }
 
 // The minutes are counted from 09:00.

@@ -112,7 +112,7 @@ pub type Lab {
   claim every kept in @ledger.results { kept.is_pass or not @quarantine.has(kept.phone) }
   // Only the owner can leave a model with fewer than two working phones, if it had them, or let a
   // phone out of quarantine.
-  claim every method except [assign, release] {
+  claim every method except [set_duty, release] {
     every model: Model { @working(model).size >= min(old @working(model).size, 2) }
   }
   claim every method except [release] {
@@ -164,7 +164,7 @@ pub type Lab {
   claim every method except [set_required] { @ledger.required == old @ledger.required }
   claim every method except [set_policy] { @policy == old @policy }
   claim every method except [set_alarm_limit] { @alarm_limit == old @alarm_limit }
-  claim every method except [assign] { identical(@shelf, old @shelf) }
+  claim every method except [set_duty] { identical(@shelf, old @shelf) }
   // While the lab is open, no setting changes and nothing is submitted without a move to show for
   // it. No move is forgotten.
   claim every pub method {

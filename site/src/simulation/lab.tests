@@ -92,7 +92,7 @@ test "withdrawing a change stops the runs that include it, and leaves the batch 
 test "a run that's unplugged is started again on another phone" {
   var lab = Lab(day_of([:sound]))
   lab.run_until(clock.opening + 7)
-  expect lab.assign(:dodo_1, :drawer)
+  expect lab.set_duty(:dodo_1, :drawer)
   lab.run_until(clock.midnight)
   expect lab.change(1).left_at == clock.opening + 15
   expect lab.runs.filter(run => run.is_wasted()).map(run => run.phone) == [:dodo_1]
@@ -186,7 +186,7 @@ test "a release stops the stand-in's run, and so does putting the quarantined ph
   var lab = lab_quarantining([:lark_1])
   submit_at(edit lab, [0, 10, 20])
   lab.tick()
-  expect if each(true, false) { lab.release(:lark_1) } else { lab.assign(:lark_1, :drawer) }
+  expect if each(true, false) { lab.release(:lark_1) } else { lab.set_duty(:lark_1, :drawer) }
   expect lab.runs.filter(run => run.outcome == :stopped).map(run => run.phone) == [:lark_4]
 }
 
@@ -194,7 +194,7 @@ test "a stand-in for a phone that's kept for the front batch tests no other" {
   var lab = lab_quarantining([:lark_1])
   lab.set_policy(Policy { batch_size: 1 })
   submit_at(edit lab, [0, 10, 10, 10])
-  expect lab.assign(:lark_1, :front_only) and lab.assign(:lark_2, :drawer)
+  expect lab.set_duty(:lark_1, :front_only) and lab.set_duty(:lark_2, :drawer)
   lab.run_until(clock.opening + 17)
   expect lab.runs.filter(run => run.phone == :lark_4).map(run => run.changes) == [[2]]
 }
@@ -257,7 +257,7 @@ test "a rejection that loses a witness to quarantine gives one new try, and stan
     (38, :accepted([3])),
     (38, :quarantined(:lark_1, 1)),
     (38, :stood_in(:lark_4, :lark_1)),
-    (38, :tried_again(1, 4)),
+    (38, :tried_after_quarantine(1, 4)),
     (50, :accepted([4])),
     (50, :quarantined(:heron_1, 1)),
     (50, :stood_in(:heron_4, :heron_1)),

@@ -75,10 +75,10 @@ fn apply_remedy(edit audit: Audit, snag: Snag) {
   if audit.lab.shelf.ports_used() == shelf.ports {
     other =
       Phone.all.first_where(phone => phone.model != spare.model) else panic("there are others")
-    audit.take_step(:assign(other, :drawer))
+    audit.take_step(:set_duty(other, :drawer))
   }
 
-  audit.take_step(:assign(spare, :any_batch))
+  audit.take_step(:set_duty(spare, :any_batch))
   expect audit.lab.shelf.duty(spare) == :any_batch and snags.find(audit.lab) != snag
 }
 
@@ -133,7 +133,7 @@ fn draw_step(edit rng: Rng) -> Step {
       retries: Retries(rng.between(0, 3)),
       lookahead: Lookahead(rng.between(1, 4)),
     })
-    3..=6 => :assign(phone, Duty.all[rng.below(Duty.all.size)])
+    3..=6 => :set_duty(phone, Duty.all[rng.below(Duty.all.size)])
     7 | 8 => :set_required(model, rng.below(3) > 0)
     9 => :set_alarm_limit(Limit.of([0, 1, 1, 1, 2, 5][rng.below(6)]))
     10..=12 => :release(phone)
@@ -240,10 +240,10 @@ test "on any shelf, each snag is real, and the remedies get a bad change rejecte
   var audit = Audit(day_of([each(Defect.broken, :broken_on(:lark), :broken_on(:dodo)), :sound]))
   audit.take_step(:set_policy(Policy { batch_size: each(1, 2), retries: each(0, 3) }))
   counts = [each(0, 1, 4), each(0, 1, 4), each(0, 1)]
-  for phone in Phone.all { audit.take_step(:assign(phone, :drawer)) }
+  for phone in Phone.all { audit.take_step(:set_duty(phone, :drawer)) }
   for model in Model.all {
     for phone in model.phones()[..counts[Int(model)]] {
-      audit.take_step(:assign(phone, :front_only))
+      audit.take_step(:set_duty(phone, :front_only))
     }
   }
 
@@ -341,7 +341,7 @@ test "the report's replay is the day that the same deeds would have made under a
           }
         }
         :latecomer(serial) => twin.repeat_submission(serial)
-        :step(:assign(phone, duty)) => _ = twin.assign(phone, duty)
+        :step(:set_duty(phone, duty)) => _ = twin.set_duty(phone, duty)
         :step(:set_required(model, is_required)) => _ = twin.set_required(model, is_required)
         :step(:set_flakiness(phone, percent)) => twin.set_flakiness(phone, percent)
         :step(:set_alarm_limit(chosen)) => twin.set_alarm_limit(chosen)

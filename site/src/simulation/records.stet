@@ -73,7 +73,7 @@ pub type Event =
   | quarantined(phone: Phone, alarms: Int)
   | stood_in(phone: Phone, replaced: Phone)
   | released(phone: Phone, stand_in: Phone?)
-  | tried_again(change: ChangeId, new_try: ChangeId)
+  | tried_after_quarantine(change: ChangeId, new_try: ChangeId)
   | try_requested(change: ChangeId, new_try: ChangeId)
 
 pub data Entry { at: Minute, event: Event }

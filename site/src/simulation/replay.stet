@@ -67,7 +67,7 @@ pub fn Script.replay(self, policy: Policy) -> Score {
     match move.choice {
       // The policy is the one thing that differs.
       :set(:policy(_)) => {}
-      :set(:duty(phone, duty)) => _ = lab.assign(phone, duty)
+      :set(:duty(phone, duty)) => _ = lab.set_duty(phone, duty)
       :set(:required(model, is_required)) => _ = lab.set_required(model, is_required)
       :set(:alarm_limit(limit)) => lab.set_alarm_limit(limit)
       :set_flakiness(phone, percent) => lab.set_flakiness(phone, percent)

@@ -5,7 +5,7 @@ import ./helpers { day_of, lab_quarantining, lab_with_flaky, request_try_at, sub
 test "a day that's left alone comes out the same when it's replayed" {
   policy = Policy { batch_size: 5, retries: 1 }
   var lab = Lab(Day.of(:heatwave, 3), policy: policy)
-  expect lab.set_required(:heron, false) and lab.assign(:dodo_2, :front_only)
+  expect lab.set_required(:heron, false) and lab.set_duty(:dodo_2, :front_only)
   lab.run_until(clock.midnight)
   expect Script.as_set(lab).replay(policy) == Score.of(lab)
 }

@@ -19,7 +19,7 @@ test "a bug that only one phone can see waits for a second phone" {
   snag = find(lab) else panic("there's no snag")
   expect snag == :one_witness(1, :dodo_2) and lab.ledger.removed.is_empty()
 
-  expect snag.spare(lab) == :dodo_1 and lab.assign(:dodo_1, :any_batch)
+  expect snag.spare(lab) == :dodo_1 and lab.set_duty(:dodo_1, :any_batch)
   expect find(lab) is none
   lab.run_until(clock.opening + 128)
   expect lab.ledger.removed == [1]

@@ -26,7 +26,7 @@ view Line(entry: Entry) {
       :quarantined(_, _) => <span class="doubt"><Icon name={icons.lock}/></span>
       :stood_in(_, _) => <span><Icon name={icons.arrow_left_right}/></span>
       :released(_, _) => <span><Icon name={icons.lock_open}/></span>
-      :tried_again(_, _) => <span class="doubt"><Icon name={icons.rotate_cw}/></span>
+      :tried_after_quarantine(_, _) => <span class="doubt"><Icon name={icons.rotate_cw}/></span>
       :try_requested(_, _) => <span><Icon name={icons.rotate_cw}/></span>
       :set(_) => <span><Icon name={icons.sliders_horizontal}/></span>
     }

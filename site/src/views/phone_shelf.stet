@@ -75,7 +75,7 @@ view Berth(phone: Phone, alarms: List<Int>) {
     <select
       aria-label="Duty of {phone.title}"
       value={@duty}
-      on.change={console.assign(phone, value)}
+      on.change={console.set_duty(phone, value)}
     >
       for choice in Duty.all {
         is_barred = @needs_port and choice != :drawer

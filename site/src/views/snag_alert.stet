@@ -12,7 +12,7 @@ pub view SnagAlert() {
     <span>{wording.of_snag(snag, console.lab)}</span>
     if snag.spare(console.lab) is some(spare) {
       if console.lab.shelf.ports_used() < shelf.ports {
-        <button class="small end" on.click={console.assign(spare, :any_batch)}>
+        <button class="small end" on.click={console.set_duty(spare, :any_batch)}>
           "Plug in {spare.title}"
         </button>
       } else {

@@ -11,9 +11,9 @@ pub fn Lab.set_policy(edit self, policy: Policy) {
 }
 
 // Returns false if the phone needs a port and none is free.
-pub fn Lab.assign(edit self, phone: Phone, duty: Duty) -> Bool {
+pub fn Lab.set_duty(edit self, phone: Phone, duty: Duty) -> Bool {
   if duty == @shelf.duty(phone) { return true }
-  if not @shelf.assign(phone, duty) { return false }
+  if not @shelf.set_duty(phone, duty) { return false }
   @quarantine.end_loan(phone)
   @record_setting(:duty(phone, duty))
   if not @is_closed() { @stop_pointless_runs() }

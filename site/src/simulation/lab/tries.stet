@@ -51,7 +51,7 @@ fn Lab.revisit_rejections(edit self) {
   for id in 1..=@changes.size {
     if not @is_owed_a_try(@change(id)) { continue }
     new_try = @enqueue_new_try(id)
-    @note(:tried_again(id, new_try))
+    @note(:tried_after_quarantine(id, new_try))
   }
 }
 
