@@ -8,6 +8,7 @@ import ./rules/ledger
 import ./simulation/lab
 import ./simulation/objections
 import ./simulation/replay
+import ./simulation/setup
 import ./views/guide { Guide }
 import ./views/history { History }
 import ./views/inspector { Inspector }
@@ -42,14 +43,14 @@ claim never uses ledger.Ledger.forget_failures except [lab.Lab.quarantine_phone]
 claim never uses lab.Lab.enqueue_new_try except [lab.Lab.request_try, lab.Lab.revisit_rejections]
 
 // Every day after the first is opened from a setup, whose required models it keeps.
-claim never uses lab.Lab.new except [console.first_lab, replay.Setup.open]
+claim never uses lab.Lab.new except [console.first_lab, setup.Setup.open]
 
 // A day that's being played is never replaced unless the owner has said yes.
 claim before console.replace_lab {
   lab.Lab.is_being_played returned false or dialog.confirm returned true
 }
 
-claim never uses replay.Setup.open except [console.replace_lab, replay.Script.replay]
+claim never uses setup.Setup.open except [console.replace_lab, replay.Script.replay]
 
 // Nor is a model dropped without a yes, while a failure on it counts against a waiting stack.
 claim before console.apply_required(model, is_required) {

@@ -11,8 +11,8 @@ import ./simulation/clock
 import ./simulation/day { Day, Percent, Scenario }
 import ./simulation/lab { Lab }
 import ./simulation/objections
-import ./simulation/replay { Setup }
 import ./simulation/score { Score }
+import ./simulation/setup { Setup }
 import ./wording
 
 pub table Speed | minutes_a_second: Int {
@@ -100,7 +100,7 @@ pub action open_day(chosen: Scenario, number: Int) {
 }
 
 // The owner's settings carry over to whichever day is opened next.
-fn replace_lab(take day: Day) { @lab = Setup { ..Setup.of(@lab), day }.open(@lab.policy) }
+fn replace_lab(take day: Day) { @lab = Setup.of(@lab).open(day, @lab.policy) }
 
 pub fn set_policy(policy: Policy) { @lab.set_policy(policy) }
 

@@ -3,8 +3,9 @@ import ./rules/evidence { ChangeId, Result }
 import ./rules/phones { Phone }
 import ./rules/plan { Policy }
 import ./simulation/lab { Lab }
-import ./simulation/records { Change, Event, Run, Setting }
+import ./simulation/records { Change, Event, Run }
 import ./simulation/score
+import ./simulation/setup { Setting }
 import ./simulation/snags { Snag }
 import ./simulation/truth
 

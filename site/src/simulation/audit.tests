@@ -11,6 +11,7 @@ import ./day { Day, Percent }
 import ./lab { Lab }
 import ./records { Entry, Event, Fate, Outcome }
 import ./score { Score }
+import ./setup { Setup }
 import ./sick_bay { SickBay }
 
 // These are the things that an owner can do, in any order.
@@ -63,7 +64,7 @@ pub type Audit {
 }
 
 pub fn Audit.new(day: Day, policy: Policy = Policy {}, limit: Limit? = none) -> Audit {
-  var audit = Audit { lab: Lab(day, policy: policy, alarm_limit: limit) }
+  var audit = Audit { lab: Lab(day, policy: policy, setup: Setup { alarm_limit: limit }) }
   audit.sick_bay.limit = limit
   audit.see_arrivals()
   audit

@@ -5,6 +5,7 @@ import ./changes { Defect, Submission }
 import ./clock
 import ./day { Day, Percent }
 import ./lab { Lab }
+import ./setup { Setup }
 
 // A day on which these changes are all waiting at 09:00, and the flaky phones fail everything.
 pub fn day_of(defects: [Defect], flaky: [Phone] = []) -> Day {
@@ -29,7 +30,9 @@ pub fn played(day: Day, policy: Policy) -> Lab {
 pub fn lab_with_flaky(phones: [Phone]) -> Lab { Lab(day_of([], flaky: phones)) }
 
 // The same, with "Quarantine after" at one false alarm.
-pub fn lab_quarantining(flaky: [Phone]) -> Lab { Lab(day_of([], flaky: flaky), alarm_limit: 1) }
+pub fn lab_quarantining(flaky: [Phone]) -> Lab {
+  Lab(day_of([], flaky: flaky), setup: Setup { alarm_limit: 1 })
+}
 
 pub fn put_in_drawer(edit lab: Lab, phones: [Phone]) {
   for phone in phones { expect lab.set_duty(phone, :drawer) }

@@ -12,8 +12,9 @@ import ../rules/shelf { Duty, Shelf }
 import ./changes { Defect, Submission, invent }
 import ./clock { Minute }
 import ./day { Day, Percent }
-import ./records { Change, Choice, Entry, Event, Move, Opening, Outcome, Run, Setting }
+import ./records { Change, Choice, Entry, Event, Move, Outcome, Run }
 import ./replay { Script }
+import ./setup { Setting, Setup }
 import ./truth
 
 part lab/owner, lab/runs, lab/verdicts, lab/suspects, lab/tries, lab/replaying
@@ -35,7 +36,10 @@ pub type Lab {
   pub readonly runs: List<Run> = [],
   pub readonly active: List<Active> = [],
   pub readonly log: List<Entry> = [],
-  pub readonly opening: Opening,
+  // The closing report replays the day from these four, so none of them changes after closing.
+  pub readonly opening_setup: Setup,
+  pub readonly opening_flakiness: List<Percent>,
+  pub readonly last_played_policy: Policy,
   pub readonly moves: List<Move> = [],
   // The phones take turns, so the one that started a run most recently is last.
   turns: List<Phone> = Phone.all,
@@ -236,25 +240,20 @@ spec fn is_run_of(run: Run, phone: Phone, stack: Stack, ledger: Ledger) -> Bool 
     and stack == ledger.line[..run.base] + run.changes
 }
 
-pub fn Lab.new(
-  take day: Day,
-  policy: Policy = Policy {},
-  shelf: Shelf = Shelf(),
-  required: [Model] = Model.all,
-  alarm_limit: Limit? = none,
-) -> Lab {
-  require not required.is_empty()
-  claim result.ledger.required == required
+pub fn Lab.new(take day: Day, policy: Policy = Policy {}, setup: Setup = Setup {}) -> Lab {
+  claim result.ledger.required == setup.required
   claim every phone: Phone { not result.quarantine.has(phone) }
 
   var lab = Lab {
     rng: random.stream(day.seed, 1),
-    opening: Opening { policy, shelf, required, flakiness: day.flakiness, alarm_limit },
+    opening_setup: setup,
+    opening_flakiness: day.flakiness,
+    last_played_policy: policy,
     day,
     policy,
-    shelf,
-    alarm_limit,
-    ledger: Ledger(required: required),
+    shelf: setup.shelf,
+    alarm_limit: setup.alarm_limit,
+    ledger: Ledger(required: setup.required),
   }
 
   lab.admit_arrivals()

@@ -12,6 +12,7 @@ import ./helpers { day_of }
 import ./lab { Lab }
 import ./replay { Script }
 import ./score { Score }
+import ./setup { Setup }
 import ./snags { Snag }
 
 type Arrival = Int where clock.opening <= it <= clock.last_submission
@@ -320,8 +321,8 @@ test "the report's replay is the day that the same deeds would have made under a
   lookahead = audit.lab.policy.lookahead
   for step in after_closing { audit.take_step(step) }
 
-  var twin =
-    Lab(Day { ..day, submissions: audit.lab.day.submissions }, policy: policy, alarm_limit: limit)
+  full_day = Day { ..day, submissions: audit.lab.day.submissions }
+  var twin = Lab(full_day, policy: policy, setup: Setup { alarm_limit: limit })
   for (_, deed) in deeds {
     if deed is :latecomer(serial) { twin.defer_submission(serial) }
   }

@@ -1,12 +1,10 @@
 // What the lab remembers about each change and each run, and its log, and how the owner played.
 import ../rules/evidence { ChangeId }
-import ../rules/phones { Model, Phone }
-import ../rules/plan { Policy }
-import ../rules/quarantine { Limit }
-import ../rules/shelf { Duty, Shelf }
+import ../rules/phones { Phone }
 import ./changes { Submission }
 import ./clock { Minute }
 import ./day { Percent }
+import ./setup { Setting }
 
 // An acceptance and a rejection give their places in the ledger's lists, where their evidence is.
 pub type Fate = waiting | accepted(acceptance: Size) | rejected(rejection: Size) | withdrawn
@@ -61,9 +59,6 @@ pub fn Run.is_wasted(self) -> Bool {
   @outcome == :stopped or (@voided_by is not none and not @is_conviction)
 }
 
-// What one of the owner's settings was changed to. The log and the moves both record it this way.
-pub type Setting = policy(Policy) | duty(Phone, Duty) | required(Model, Bool) | alarm_limit(Limit?)
-
 pub type Event =
   | accepted(changes: List<ChangeId>)
   | split(changes: List<ChangeId>)
@@ -93,15 +88,6 @@ pub fn spells(phone: Phone, log: [Entry]) -> List<Spell> {
 
   found
 }
-
-// The owner's settings at 09:00, before any move.
-pub data Opening {
-  policy: Policy,
-  shelf: Shelf,
-  required: List<Model>,
-  flakiness: List<Percent>,
-  alarm_limit: Limit?,
-} where not required.is_empty()
 
 pub type Choice =
   | submit(serial: Size)

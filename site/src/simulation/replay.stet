@@ -1,60 +1,32 @@
 // Plays a whole day again under one fixed policy, to show what would have happened.
-import ../rules/phones { Model }
 import ../rules/plan { Policy }
-import ../rules/quarantine { Limit }
-import ../rules/shelf { Shelf }
 import ./clock
 import ./day { Day }
 import ./lab { Lab }
-import ./records { Move, Opening }
+import ./records { Move }
 import ./score { Score }
-
-// Everything that a lab starts its day with, apart from its policy.
-pub data Setup { day: Day, shelf: Shelf, required: List<Model>, alarm_limit: Limit? }
-  where not required.is_empty()
-
-pub fn Setup.of(lab: Lab) -> Setup {
-  claim result.required == lab.ledger.required
-
-  Setup {
-    day: lab.day,
-    shelf: lab.shelf,
-    required: lab.ledger.required,
-    alarm_limit: lab.alarm_limit,
-  }
-}
-
-pub fn Setup.open(self, policy: Policy) -> Lab {
-  claim result.ledger.required == @required
-
-  Lab(@day, policy: policy, shelf: @shelf, required: @required, alarm_limit: @alarm_limit)
-}
+import ./setup { Setup }
 
 // A day to replay under other policies. Its trials all have `lookahead` batches at once.
-pub data Script { setup: Setup, moves: List<Move> = [], lookahead: plan.Lookahead }
+pub data Script { day: Day, setup: Setup, moves: List<Move> = [], lookahead: plan.Lookahead }
 
 // The day with the settings as they are now, which is what "What if?" replays.
 pub fn Script.as_set(lab: Lab) -> Script {
-  Script { setup: Setup.of(lab), lookahead: lab.policy.lookahead }
+  Script { day: lab.day, setup: Setup.of(lab), lookahead: lab.policy.lookahead }
 }
 
 // The day as the owner played it, which is what the closing report replays.
 pub fn Script.as_played(lab: Lab) -> Script {
-  Opening { policy, shelf, required, flakiness, alarm_limit } = lab.opening
-  last_policy = match lab.moves.last_where(move => move.choice is :set(:policy(_)))?.choice {
-    some(:set(:policy(chosen))) => chosen
-    else => policy
-  }
-
   Script {
-    setup: Setup { day: Day { ..lab.day, flakiness }, shelf, required, alarm_limit },
+    day: Day { ..lab.day, flakiness: lab.opening_flakiness },
+    setup: lab.opening_setup,
     moves: lab.moves,
-    lookahead: last_policy.lookahead,
+    lookahead: lab.last_played_policy.lookahead,
   }
 }
 
 pub fn Script.replay(self, policy: Policy) -> Score {
-  var lab = @setup.open(policy)
+  var lab = @setup.open(@day, policy)
 
   // The day already has what was submitted by hand. Each waits for its move, or it would get ahead
   // of a try that the owner had asked for earlier in the same minute.

@@ -69,7 +69,7 @@ test "a pair that's submitted during a replay doesn't clash with one from the fi
   first.run_until(600)
   first.submit_clashing_pair()
 
-  var again = Setup.of(first).open(Policy {})
+  var again = Setup.of(first).open(first.day, Policy {})
   again.submit_clashing_pair()
   again.run_until(clock.midnight)
   expect again.ledger.line == [1, 3]
@@ -80,7 +80,7 @@ test "a replay waits for a change that was submitted by hand after 17:00" {
   lab.run_until(23 * 60)
   lab.submit(:sound)
 
-  var again = Setup.of(lab).open(Policy {})
+  var again = Setup.of(lab).open(lab.day, Policy {})
   again.run_until(clock.midnight)
   expect again.changes.size == 221 and again.now == 23 * 60 + 8
 }
@@ -103,7 +103,7 @@ test "a new day keeps the limit and the duties, and starts with nobody in quaran
   var lab = lab_quarantining([:lark_1])
   submit_at(edit lab, [0, 10])
   expect lab.quarantine.has(:lark_1)
-  again = Setup.of(lab).open(lab.policy)
+  again = Setup.of(lab).open(lab.day, lab.policy)
   expect again.alarm_limit == 1 and not again.quarantine.has(:lark_1)
   expect again.duty(:lark_1) == :any_batch and again.duty(:lark_4) == :drawer
 }

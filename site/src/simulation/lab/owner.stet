@@ -7,6 +7,7 @@ const drag_minutes = 5
 pub fn Lab.set_policy(edit self, policy: Policy) {
   if policy == @policy { return }
   @policy = policy
+  if not @is_closed() { @last_played_policy = policy }
   @record_setting(:policy(policy))
 }
 
