@@ -1,7 +1,8 @@
 // Replays the day under many policies, one at a time so that the page stays responsive.
 import ./console
 import ./rules/plan { Policy }
-import ./simulation/replay { Script, Trial }
+import ./simulation/advice { Trial }
+import ./simulation/replay { Script }
 
 // Trials are kept under their script, so those of another day or another shelf are never shown.
 var finished = Map<Script, List<Trial>>()
@@ -17,11 +18,11 @@ pub live hindsight = best_of(@as_played)
 fn trials_of(script: Script) -> List<Trial> { @finished.get(script) else [] }
 
 fn next_policy(script: Script) -> Policy? {
-  replay.trial_policies(script.lookahead).get(trials_of(script).size)
+  advice.trial_policies(script.lookahead).get(trials_of(script).size)
 }
 
 fn best_of(script: Script) -> Trial? {
-  if next_policy(script) is none { replay.best(trials_of(script)) } else { none }
+  if next_policy(script) is none { advice.best(trials_of(script)) } else { none }
 }
 
 // The replays take a while, so they only run while a view that shows them has drawn this.

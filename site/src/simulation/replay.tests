@@ -27,43 +27,6 @@ test "changes come faster than the shelf can test them singly, and batches keep 
   expect batched.average_wait * 2 < singly.average_wait
 }
 
-test "fairness counts for more than speed, and speed for more than waste" {
-  blank = Score.of(Lab(Day {}))
-  scores = [
-    Score { ..blank, average_wait: 1, waiting: 1 },
-    Score { ..blank, average_wait: 5, innocents: 1 },
-    Score { ..blank, average_wait: 30 },
-    Score { ..blank, average_wait: 20, wasted_runs: 90 },
-  ]
-  expect best(scores.map(score => Trial { policy: Policy {}, score }))?.score == scores[3]
-}
-
-type Few = Int where 0 <= it <= 2
-
-test "the best trial is the first that's left when the worse are struck out, aim by aim" (
-  figures: List<(Few, Few, Few, Few, Few)>,
-) {
-  blank = Score.of(Lab(Day {}))
-  var trials = List<Trial>()
-  for runs, (waiting, innocents, bugs_shipped, average_wait, wasted_runs) in figures {
-    score = Score { ..blank, waiting, innocents, bugs_shipped, average_wait, wasted_runs, runs }
-    trials.push(Trial { policy: Policy {}, score })
-  }
-
-  var left = trials.map(trial => trial.score)
-  keep_least(edit left, score => score.waiting)
-  keep_least(edit left, score => score.innocents)
-  keep_least(edit left, score => score.bugs_shipped)
-  keep_least(edit left, score => score.average_wait)
-  keep_least(edit left, score => score.wasted_runs)
-  expect best(trials)?.score == left.first()
-}
-
-fn keep_least(edit scores: List<Score>, figure: fn(Score) -> Int) {
-  least = scores.map(figure).min()
-  scores.retain(score => figure(score) == least)
-}
-
 test "a pair that's submitted during a replay doesn't clash with one from the first time" {
   var first = Lab(Day.of(:empty, 1))
   first.run_until(600)

@@ -2,8 +2,8 @@
 import icons { Icon }
 import ../console
 import ../rules/plan { Policy }
+import ../simulation/advice { Aim, Trial }
 import ../simulation/clock
-import ../simulation/replay { Aim, Trial }
 import ../trials
 import ../wording
 
@@ -19,10 +19,10 @@ pub view WhatIf() {
   <div class="scroller">
     <div class="map">
       <span class="heading">"Batch size"</span>
-      for size in replay.trial_batch_sizes { <span class="heading size">"{size}"</span> }
-      for retries in replay.trial_retries {
+      for size in advice.trial_batch_sizes { <span class="heading size">"{size}"</span> }
+      for retries in advice.trial_retries {
         <span class="heading">{retries.with_noun("retry", "retries")}</span>
-        for batch_size in replay.trial_batch_sizes {
+        for batch_size in advice.trial_batch_sizes {
           <Square policy={Policy { batch_size, retries, lookahead: @lookahead }}/>
         }
       }
