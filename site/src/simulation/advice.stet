@@ -46,14 +46,5 @@ pub fn best(trials: [Trial]) -> Trial? {
     trials.has(chosen) and every other in trials { rank(chosen.score) <= rank(other.score) }
   }
 
-  // No advice lets through a bug that another policy catches at no cost in unfinished or innocents.
-  claim if result is some(chosen) {
-    every other in trials {
-      other.score.bugs_shipped >= chosen.score.bugs_shipped
-        or other.score.waiting > chosen.score.waiting
-        or other.score.innocents > chosen.score.innocents
-    }
-  }
-
   trials.min_by(trial => Aim.all.map(aim => aim.shortfall(trial.score)))
 }

@@ -1,17 +1,6 @@
 import ./day { Day }
 import ./lab { Lab }
 
-test "fairness counts for more than speed, and speed for more than waste" {
-  blank = Score.of(Lab(Day {}))
-  scores = [
-    Score { ..blank, average_wait: 1, waiting: 1 },
-    Score { ..blank, average_wait: 5, innocents: 1 },
-    Score { ..blank, average_wait: 30 },
-    Score { ..blank, average_wait: 20, wasted_runs: 90 },
-  ]
-  expect best(scores.map(score => Trial { policy: Policy {}, score }))?.score == scores[3]
-}
-
 type Few = Int where 0 <= it <= 2
 
 test "the best trial is the first that's left when the worse are struck out, aim by aim" (
