@@ -342,6 +342,7 @@ pub fn Audit.compare_figures(self) {
   figures = Score.of(@lab)
   expect (figures.rejected, figures.innocents) == (rejected, innocents)
   expect figures.accepted + figures.rejected + figures.waiting == waits.size
+  expect figures.submitted == @arrived_count
   expect figures.new_tries == @fates.size - @arrived_count
   expect figures.longest_wait == (waits.max() else 0)
   expect 2 * (figures.average_wait * waits.size - waits.sum()).abs() <= waits.size

@@ -134,11 +134,18 @@ pub type Lab {
     }
   }
   // The figures count a try or the one that it points to, so those have to be of one submission.
+  // Each link between tries has its twin, going the other way.
   claim every change in @changes {
     if change.next_try is some(id) {
       change.id < id <= @changes.size
         and @changes[id - 1].serial == change.serial
         and @changes[id - 1].submission == change.submission
+        and @changes[id - 1].previous_try == change.id
+    }
+  }
+  claim every change in @changes {
+    if change.previous_try is some(id) {
+      1 <= id < change.id and @changes[id - 1].next_try == change.id
     }
   }
   // A rejection gives one new try at most, and none once its submission has been withdrawn, even if

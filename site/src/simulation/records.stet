@@ -17,10 +17,15 @@ pub data Change {
   serial: Size,
   fate: Fate = :waiting,
   left_at: Minute? = none,
+  // These link a submission's tries in order. The first has no previous one, and the latest no
+  // next.
+  previous_try: ChangeId? = none,
   next_try: ChangeId? = none,
   // It's a new try that the owner asked for, and not one of quarantine's.
   is_requested: Bool = false,
 }
+
+pub fn Change.is_new_try(self) -> Bool { @previous_try is not none }
 
 pub fn Change.settle(edit self, fate: Fate, now: Minute) {
   @fate = fate

@@ -13,6 +13,7 @@ test "a hunt for one culprit is scored as worked out by hand" {
   // The waits are 12, 12, 18 and 26. There are four rounds of three runs, and a Lark starts a
   // second run of #3. That one is wasted, with the Dodo's run of #3 and the whole first round.
   expect Score.of(lab) == Score {
+    submitted: 4,
     waiting: 0,
     accepted: 3,
     rejected: 1,

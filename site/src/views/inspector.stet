@@ -118,10 +118,10 @@ view Verdict(change: Change) {
 }
 
 view OtherTries(change: Change) {
-  if console.lab.changes.first_where(other => other.next_try == change.id) is some(earlier) {
+  if change.previous_try is some(earlier) {
     <p class="other-try">
       "It's a new try of "
-      <TryLink id={earlier.id}/>
+      <TryLink id={earlier}/>
       if change.is_requested {
         ". You asked for this try."
       } else {

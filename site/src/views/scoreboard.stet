@@ -28,7 +28,7 @@ pub view Scoreboard() {
       }
     </Figure>
     <Figure id="waiting" label="Waiting now" amount="{@score.waiting}">
-      "{console.lab.changes.size - @score.new_tries} submitted so far"
+      "{@score.submitted} submitted so far"
     </Figure>
     <Figure id="new-tries" label="New tries" amount="{@score.new_tries}">
       "Of rejected changes"

@@ -44,7 +44,7 @@ fn area_path(lengths: [Int], top: Int) -> Text {
 
 view WaitChart(period: Period) {
   live judged =
-    score.counted_tries(console.lab).filter(change => change.fate is :accepted(_) | :rejected(_))
+    console.lab.counted_tries().filter(change => change.fate is :accepted(_) | :rejected(_))
   live top = axes.ceiling(@judged.map(change => change.wait(console.lab.now)).max() else 0)
 
   <div class="legend">

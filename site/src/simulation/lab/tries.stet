@@ -1,9 +1,55 @@
-// A submission's tries, and who may add one.
+// A submission's tries: which of them counts, and when the owner or quarantine may add another.
 part of lab
 
+// A replay's changes may have other numbers, so it finds a submission's tries by their serial.
 // Returns none if the submission has yet to arrive.
-pub fn Lab.latest_try(self, serial: Size) -> ChangeId? {
+internal fn Lab.latest_try(self, serial: Size) -> ChangeId? {
   @changes.last_where(change => change.serial == serial)?.id
+}
+
+// The one try by which each submission counts.
+pub fn Lab.counted_tries(self) -> List<Change> {
+  // A submission that's been rejected stays in the figures, whatever is withdrawn.
+  claim every change in @changes {
+    change.fate is not :rejected(_) or any counted in result {
+      counted.serial == change.serial and counted.fate != :withdrawn
+    }
+  }
+
+  // The try before a withdrawn one counts in its place.
+  claim every change in @changes {
+    if change.next_try is some(id) and @change(id).fate == :withdrawn {
+      result.has(change) and not result.has(@change(id))
+    }
+  }
+
+  prove every place in 0..@changes.size {
+    @changes[place].fate is not :rejected(_) or stays_counted(place, self)
+  } by {
+    follow_tries(place, self)
+  }
+
+  @changes.filter(change => @is_counted(change))
+}
+
+// A submission counts by its latest try, unless that's a new try that was withdrawn.
+fn Lab.is_counted(self, change: Change) -> Bool {
+  if change.next_try is some(id) { return @change(id).fate == :withdrawn }
+  change.fate != :withdrawn or not change.is_new_try()
+}
+
+spec fn stays_counted(place: Int, lab: Lab) -> Bool {
+  any other in lab.changes {
+    other.serial == lab.changes[place].serial and other.fate != :withdrawn and lab.is_counted(other)
+  }
+}
+
+proof fn follow_tries(place: Int, lab: Lab) {
+  require 0 <= place < lab.changes.size
+  decreases lab.changes.size - place
+  claim lab.changes[place].fate == :withdrawn or stays_counted(place, lab)
+
+  if lab.changes[place].next_try is some(id) { follow_tries(id - 1, lab) }
 }
 
 pub fn Lab.can_request_try(self, id: ChangeId) -> Bool {
@@ -73,6 +119,6 @@ fn Lab.enqueue_new_try(edit self, id: ChangeId) -> ChangeId {
   Change { submission, serial, .. } = copy @changes[id - 1]
   new_try = @ledger.submit()
   @changes[id - 1].next_try = new_try
-  @changes.push(Change { id: new_try, submission, serial })
+  @changes.push(Change { id: new_try, submission, serial, previous_try: id })
   new_try
 }
