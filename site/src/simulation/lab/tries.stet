@@ -91,13 +91,23 @@ pub fn Lab.request_try(edit self, id: ChangeId) -> ChangeId? {
 // Only the front of the queue is ever rejected, so the lowest number is the oldest rejection.
 fn Lab.revisit_rejections(edit self) {
   claim every place, change in old @changes {
-    @changes[place].next_try == change.next_try or old @is_owed_a_try(change)
+    @changes[place].next_try == change.next_try
+      or (change.fate is :rejected(index)
+        and not has_two_trusted_witnesses(old @ledger.rejections[index].failures, @quarantine))
   }
 
   for id in 1..=@changes.size {
     if not @is_owed_a_try(@change(id)) { continue }
     new_try = @enqueue_new_try(id)
     @note(:tried_after_quarantine(id, new_try))
+  }
+}
+
+spec fn has_two_trusted_witnesses(failures: [Result], quarantine: Quarantine) -> Bool {
+  any one in failures {
+    any other in failures {
+      one.phone != other.phone and not quarantine.has(one.phone) and not quarantine.has(other.phone)
+    }
   }
 }
 
