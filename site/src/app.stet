@@ -1,7 +1,6 @@
 import widgets/dialog
 import widgets/shortcuts
 import widgets/tooltips
-import ./clicks
 import ./commands
 import ./console
 import ./rules/ledger
@@ -20,6 +19,7 @@ import ./views/snag_alert { SnagAlert }
 import ./views/stacks { Stacks }
 import ./views/top_bar { TopBar }
 import ./views/what_if { WhatIf }
+import ./views/withdraw_button
 
 // These choices are the owner's, and the log says "You" of each, so nothing but their own controls
 // can make them. A replay repeats them in a lab of its own, and gives back only a score.
@@ -60,7 +60,7 @@ claim before console.apply_required(model, is_required) {
 claim never uses ledger.Ledger.set_required except [console.apply_required, replay.Script.replay]
 
 // Nor is a change withdrawn by a click that was found to repeat another.
-claim before console.withdraw { clicks.Clicks.is_repeat returned false }
+claim before console.withdraw { withdraw_button.is_repeat returned false }
 claim never uses ledger.Ledger.withdraw except [console.withdraw, replay.Script.replay]
 
 view Page() {
@@ -68,8 +68,8 @@ view Page() {
 
   <div
     on.keydown={if commands.order_of(edit @listener, event) is some(order) { commands.run(order) }}
-    on.pointerdown={console.press_pointer(event)}
-    on.pointerup={console.lift_pointer(event)}
+    on.pointerdown={withdraw_button.hear_press(event)}
+    on.pointerup={withdraw_button.hear_lift(event)}
     style.--minute="{1000 / console.speed.minutes_a_second}ms"
   >
     <TopBar/>

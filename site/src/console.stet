@@ -1,6 +1,5 @@
 // The page's state, and everything that the owner can do to it.
 import widgets/dialog { confirm }
-import ./clicks { Clicks }
 import ./rules/evidence { ChangeId }
 import ./rules/phones { Model, Phone }
 import ./rules/plan { Policy }
@@ -35,8 +34,6 @@ pub var has_xray = false
 
 // The clock waits while a dialog is open.
 pub var dialog: Dialog? = none
-
-pub var clicks = Clicks()
 
 pub live is_closed = @lab.is_closed()
 pub live score = Score.of(@lab)
@@ -140,12 +137,6 @@ pub fn show_guide() { @dialog = :guide }
 
 pub fn close_dialog() { @dialog = none }
 
-pub fn press_pointer(event: PointerEvent) { @clicks.press(event) }
-
-pub fn lift_pointer(event: PointerEvent) { @clicks.lift(event) }
-
 pub fn withdraw(id: ChangeId) { _ = @lab.withdraw(id) }
 
-pub fn request_try(id: ChangeId) {
-  if @lab.request_try(id) is some(new_try) { inspect(new_try) }
-}
+pub fn request_try(id: ChangeId) -> ChangeId? { @lab.request_try(id) }

@@ -7,16 +7,16 @@ import ../rules/evidence { ChangeId, Result }
 import ../simulation/clock { duration_text, time_text }
 import ../simulation/records { Change, Run }
 import ../wording
+import ./withdraw_button { WithdrawButton }
 
 pub view Inspector(id: ChangeId) {
   change = console.lab.changes.get(id - 1) else return
 
-  // The page hears the pointer being lifted in a dialog, but not being pressed.
   <Dialog
     class="inspector"
     aria-labelledby="inspector-title"
     on.close={close(id)}
-    on.pointerdown={console.press_pointer(event)}
+    on.pointerdown={withdraw_button.hear_press(event)}
   >
     <hgroup>
       <h2 id="inspector-title">"#{id} {change.submission.title}"</h2>
@@ -39,33 +39,27 @@ pub view Inspector(id: ChangeId) {
     </div>
     <footer>
       if change.fate == :waiting and not console.is_closed {
-        // A press takes no focus, or a tap that Stet drops would leave Enter set to withdraw.
-        <button
-          class="danger"
-          on.mousedown={event.prevent_default()}
-          on.click={withdraw_and_refocus(id, event)}
-        >
-          "Withdraw it"
-        </button>
+        <WithdrawButton id={id} on.heard={focus_close()}/>
       }
       if console.lab.can_request_try(id) {
-        <button on.click={try_again_and_refocus(id)}>"Try it again"</button>
+        <button on.click={try_again(id)}>"Try it again"</button>
       }
       <button id="inspector-close" autofocus on.click={close(id)}>"Close"</button>
     </footer>
   </Dialog>
 }
 
-// A repeated click was aimed at whatever was on that spot before, and a withdrawal can't be undone.
-fn withdraw_and_refocus(id: ChangeId, click: PointerEvent) {
-  if not console.clicks.is_repeat(click) { console.withdraw(id) }
-  Window.focus("inspector-close")
+fn try_again(id: ChangeId) {
+  if console.request_try(id) is some(new_try) { show_try(new_try) }
 }
 
-fn try_again_and_refocus(id: ChangeId) {
-  console.request_try(id)
-  Window.focus("inspector-close")
+fn show_try(id: ChangeId) {
+  console.inspect(id)
+  focus_close()
 }
+
+// The dialog's other controls go once they're used, and "Close" is the one that's always harmless.
+fn focus_close() { Window.focus("inspector-close") }
 
 // The browser gives the focus back to the chip that opened the dialog, which may be another try's,
 // unless a withdrawal has taken that away.
@@ -142,13 +136,7 @@ view OtherTries(change: Change) {
 }
 
 view TryLink(id: ChangeId) {
-  // The link goes when the dialog shows the other try.
-  fn follow() {
-    console.inspect(id)
-    Window.focus("inspector-close")
-  }
-
-  <button class="link" on.click={follow()}>"#{id}"</button>
+  <button class="link" on.click={show_try(id)}>"#{id}"</button>
 }
 
 view Witnesses(results: List<Result>) {
