@@ -23,13 +23,19 @@ import ./views/withdraw_button
 
 // These choices are the owner's, and the log says "You" of each, so nothing but their own controls
 // can make them. A replay repeats them in a lab of its own, and gives back only a score.
-claim never uses ledger.Ledger.set_required except [Settings, replay.Script.replay]
 claim never uses lab.Lab.set_policy except [Settings, WhatIf]
 claim never uses lab.Lab.set_duty except [PhoneShelf, SnagAlert, replay.Script.replay]
 claim never uses lab.Lab.set_alarm_limit except [Settings, replay.Script.replay]
 claim never uses lab.Lab.release except [PhoneShelf, SnagAlert, replay.Script.replay]
-claim never uses ledger.Ledger.withdraw except [Inspector, replay.Script.replay]
 claim never uses lab.Lab.request_try except [Inspector, replay.Script.replay]
+
+// The other two choices are checked first, by the `before` claims below. So each has two links: the
+// page reaches the ledger only through the function that's checked, and reaches that only through
+// the owner's control.
+claim never uses ledger.Ledger.set_required except [console.apply_required, replay.Script.replay]
+claim never uses console.apply_required except [Settings]
+claim never uses ledger.Ledger.withdraw except [console.withdraw, replay.Script.replay]
+claim never uses console.withdraw except [Inspector]
 
 // Only a replay holds a submission back, or names one in place of a change.
 claim never uses lab.Lab.defer_submission except [replay.Script.replay]
@@ -57,11 +63,8 @@ claim before console.apply_required(model, is_required) {
   is_required or objections.find(_, model) returned [] or dialog.confirm returned true
 }
 
-claim never uses ledger.Ledger.set_required except [console.apply_required, replay.Script.replay]
-
 // Nor is a change withdrawn by a click that was found to repeat another.
 claim before console.withdraw { withdraw_button.is_repeat returned false }
-claim never uses ledger.Ledger.withdraw except [console.withdraw, replay.Script.replay]
 
 view Page() {
   var listener = shortcuts.Listener()
