@@ -110,8 +110,8 @@ pub fn of_outcome(run: Run, has_xray: Bool) -> Text {
 // halves are settled, so a good change and a secret half get the same words, which are true of
 // both.
 pub fn of_truth(change: Change, lab: Lab, has_xray: Bool) -> Text {
-  is_wronged = score.is_wronged(change, lab)
-  if is_wronged and has_xray and change.submission.defect == :sound {
+  is_innocent = score.is_innocent(change, lab)
+  if is_innocent and has_xray and change.submission.defect == :sound {
     return "It was innocent. There was nothing wrong with it."
   }
 
@@ -131,5 +131,5 @@ pub fn of_truth(change: Change, lab: Lab, has_xray: Bool) -> Text {
     :sound | :clash(_) => "It's fine by itself."
   }
 
-  if is_wronged { "It was innocent. {words}" } else { words }
+  if is_innocent { "It was innocent. {words}" } else { words }
 }

@@ -270,7 +270,7 @@ pub fn Ledger.reject_front(edit self) -> Bool {
   true
 }
 
-// Takes a change out at its author's wish. Returns false if it isn't waiting.
+// Takes a change out at the owner's wish. Returns false if it isn't waiting.
 pub fn Ledger.withdraw(edit self, change: ChangeId) -> Bool {
   claim result == old @waiting().has(change)
   claim if result { @removed == old @removed + [change] } else { identical(self, old self) }

@@ -91,7 +91,7 @@ pub fn Plan.drop_from(edit self, position: Size) {
 pub fn Plan.top(self, ledger: Ledger) -> Size { @batches.last()?.height else ledger.accepted_count }
 
 // Returns the height of the stack that an idle phone should test, and cuts a new batch if it has
-// to. `duties` are those that the phones really have, in shelf order.
+// to. `duties` are the phones' effective duties, in shelf order.
 pub fn Plan.find_work(
   edit self,
   phone: Phone,

@@ -13,7 +13,7 @@ pub type Limit = Int where 1 <= it <= max_limit
 data Loan { replaced: Phone, lender: Phone }
 
 // `pardoned` is how many false alarms the phone had when it was last released.
-data Standing { is_held: Bool = false, loan: Loan? = none, pardoned: Int = 0 }
+data Standing { is_quarantined: Bool = false, loan: Loan? = none, pardoned: Int = 0 }
 
 // Its methods take `alarms`, which has each phone's false alarms so far today, in shelf order.
 pub type Quarantine { standings: List<Standing> }
@@ -25,29 +25,33 @@ pub fn Quarantine.new() -> Quarantine {
   Quarantine { standings: List.filled(Phone.all.size, Standing {}) }
 }
 
-pub fn Quarantine.has(self, phone: Phone) -> Bool { @standings[Int(phone)].is_held }
+pub fn Quarantine.has(self, phone: Phone) -> Bool { @standings[Int(phone)].is_quarantined }
 
-// The phone that this one is standing in for.
-pub fn Quarantine.replaced_by(self, phone: Phone) -> Phone? {
+// The phone that this one stands in for.
+pub fn Quarantine.stands_in_for(self, phone: Phone) -> Phone? {
   @standings[Int(phone)].loan?.replaced
 }
 
+// The phone that stands in for this one.
 pub fn Quarantine.stand_in(self, phone: Phone) -> Phone? {
-  Phone.all.first_where(other => @replaced_by(other) == phone)
+  Phone.all.first_where(other => @stands_in_for(other) == phone)
 }
 
-// The duty that the phone really has. Without a port, or in quarantine, it's as if in the drawer.
-pub fn Quarantine.duty(self, phone: Phone, shelf: Shelf) -> Duty {
-  if @has(phone) { :drawer } else { @post(phone, shelf) }
+// The duty that the phone works by now. In quarantine, it's as if it were in the drawer.
+pub fn Quarantine.effective_duty(self, phone: Phone, shelf: Shelf) -> Duty {
+  if @has(phone) { :drawer } else { @duty_when_released(phone, shelf) }
 }
 
-// The duty that the phone has whenever it's out of quarantine.
-pub fn Quarantine.post(self, phone: Phone, shelf: Shelf) -> Duty { shelf.duty(@lender(phone)) }
+// The duty that the phone works by whenever it's out of quarantine. That's the one that the owner
+// gave it on the shelf, or its lender's if it's standing in.
+pub fn Quarantine.duty_when_released(self, phone: Phone, shelf: Shelf) -> Duty {
+  shelf.duty(@lender(phone))
+}
 
 fn Quarantine.lender(self, phone: Phone) -> Phone { @standings[Int(phone)].loan?.lender else phone }
 
 pub fn Quarantine.working(self, model: Model, shelf: Shelf) -> List<Phone> {
-  model.phones().filter(phone => @duty(phone, shelf) != :drawer)
+  model.phones().filter(phone => @effective_duty(phone, shelf) != :drawer)
 }
 
 // The false alarms that count towards the phone's next quarantine.
@@ -58,7 +62,7 @@ pub fn Quarantine.charges(self, phone: Phone, alarms: [Int]) -> Int {
 // The working phones that have reached the limit, with the most false alarms first.
 pub fn Quarantine.suspects(self, limit: Limit, shelf: Shelf, alarms: [Int]) -> List<Phone> {
   Phone.all
-    .filter(phone => @duty(phone, shelf) != :drawer and @charges(phone, alarms) >= limit)
+    .filter(phone => @effective_duty(phone, shelf) != :drawer and @charges(phone, alarms) >= limit)
     .sorted_by(phone => -@charges(phone, alarms))
 }
 
@@ -66,14 +70,14 @@ fn Quarantine.spare(self, model: Model, shelf: Shelf, alarms: [Int]) -> Phone? {
   model.phones().first_where(
     phone => shelf.duty(phone) == :drawer
       and alarms[Int(phone)] == 0
-      and @replaced_by(phone) is none
+      and @stands_in_for(phone) is none
       and not @has(phone)
   )
 }
 
 // Whether the phone is working, and its model could do without it.
 pub fn Quarantine.can_admit(self, phone: Phone, shelf: Shelf, alarms: [Int]) -> Bool {
-  @duty(phone, shelf) != :drawer
+  @effective_duty(phone, shelf) != :drawer
     and (@spare(phone.model, shelf, alarms) is not none or @working(phone.model, shelf).size > 2)
 }
 
@@ -91,10 +95,10 @@ pub fn Quarantine.admit(edit self, phone: Phone, shelf: Shelf, alarms: [Int]) ->
     @standings[Int(chosen)].loan = Loan { replaced: phone, lender: @lender(phone) }
   }
 
-  @standings[Int(phone)].is_held = true
+  @standings[Int(phone)].is_quarantined = true
   prove every other: Phone {
-    (@duty(other, shelf) != :drawer)
-      == (other != phone and (spare == other or old @duty(other, shelf) != :drawer))
+    (@effective_duty(other, shelf) != :drawer)
+      == (other != phone and (spare == other or old @effective_duty(other, shelf) != :drawer))
   }
 
   prove every model: Model {
@@ -111,10 +115,10 @@ pub fn Quarantine.admit(edit self, phone: Phone, shelf: Shelf, alarms: [Int]) ->
 proof fn count_by_hand(quarantine: Quarantine, model: Model, shelf: Shelf) {
   spec first = 4 * Int(model)
   claim quarantine.working(model, shelf).size
-    == Int(quarantine.duty(Phone.all[first], shelf) != :drawer)
-      + Int(quarantine.duty(Phone.all[first + 1], shelf) != :drawer)
-      + Int(quarantine.duty(Phone.all[first + 2], shelf) != :drawer)
-      + Int(quarantine.duty(Phone.all[first + 3], shelf) != :drawer)
+    == Int(quarantine.effective_duty(Phone.all[first], shelf) != :drawer)
+      + Int(quarantine.effective_duty(Phone.all[first + 1], shelf) != :drawer)
+      + Int(quarantine.effective_duty(Phone.all[first + 2], shelf) != :drawer)
+      + Int(quarantine.effective_duty(Phone.all[first + 3], shelf) != :drawer)
 
   match model {
     :lark => prove model.phones() == [:lark_1, :lark_2, :lark_3, :lark_4]
@@ -130,7 +134,7 @@ pub fn Quarantine.release(edit self, phone: Phone, alarms: [Int]) -> Bool {
 
   if not @has(phone) { return false }
   for other in @successors(phone) { @standings[Int(other)].loan = none }
-  @standings[Int(phone)].is_held = false
+  @standings[Int(phone)].is_quarantined = false
   @standings[Int(phone)].pardoned = alarms[Int(phone)]
   true
 }

@@ -40,14 +40,15 @@ test "a stand-in follows the duty of the phone that it replaces, until it has it
   expect quarantine.admit(:lark_1, shelf, larks_with([1, 0, 0, 0])) == :lark_4
   for duty in Duty.all {
     expect shelf.set_duty(:lark_1, duty)
-    expect quarantine.duty(:lark_4, shelf) == duty and quarantine.duty(:lark_1, shelf) == :drawer
+    expect quarantine.effective_duty(:lark_4, shelf) == duty
+      and quarantine.effective_duty(:lark_1, shelf) == :drawer
   }
 
   expect shelf.set_duty(:lark_4, :front_only)
   quarantine.end_loan(:lark_4)
   expect quarantine.stand_in(:lark_1) is none
   expect quarantine.release(:lark_1, larks_with([1, 0, 0, 0]))
-  expect quarantine.duty(:lark_4, shelf) == :front_only
+  expect quarantine.effective_duty(:lark_4, shelf) == :front_only
 }
 
 test "after a release, only later false alarms count" {
@@ -66,13 +67,13 @@ test "a stand-in's stand-in has the first phone's port, for as long as that's le
   expect shelf.set_duty(:lark_1, :front_only)
   expect quarantine.admit(:lark_1, shelf, larks_with([1, 0, 0, 0])) == :lark_3
   expect quarantine.admit(:lark_3, shelf, alarms) == :lark_4
-  expect quarantine.duty(:lark_4, shelf) == :front_only
+  expect quarantine.effective_duty(:lark_4, shelf) == :front_only
 
   match each("release the first", "release the second", "plug in the second") {
     "release the first" => {
       expect quarantine.release(:lark_1, alarms) and quarantine.has(:lark_3)
       expect quarantine.working(:lark, shelf) == [:lark_1, :lark_2]
-      expect Phone.all.all(phone => quarantine.replaced_by(phone) is none)
+      expect Phone.all.all(phone => quarantine.stands_in_for(phone) is none)
     }
     "release the second" => {
       expect quarantine.release(:lark_3, alarms) and quarantine.stand_in(:lark_1) == :lark_3
@@ -81,7 +82,8 @@ test "a stand-in's stand-in has the first phone's port, for as long as that's le
     else => {
       expect shelf.set_duty(:lark_3, :any_batch)
       quarantine.end_loan(:lark_3)
-      expect quarantine.release(:lark_1, alarms) and quarantine.duty(:lark_4, shelf) == :any_batch
+      expect quarantine.release(:lark_1, alarms)
+        and quarantine.effective_duty(:lark_4, shelf) == :any_batch
     }
   }
 }

@@ -96,9 +96,9 @@ pub fn Audit.take_step(edit self, step: Step) {
       @sick_bay.limit = limit
     }
     :release(phone) => {
-      is_held = was_open and @sick_bay.held.has(phone)
-      expect @lab.release(phone) == is_held
-      if is_held { @sick_bay.see_release(phone) }
+      is_quarantined = was_open and @sick_bay.held.has(phone)
+      expect @lab.release(phone) == is_quarantined
+      if is_quarantined { @sick_bay.see_release(phone) }
     }
   }
 

@@ -71,7 +71,7 @@ pub type Lab {
   // ---- Runs and results ----
   // The ledger holds nothing but what the phones really reported, in runs that are on record.
   claim every cited: Result {
-    not is_held(cited, @ledger) or is_on_record(cited, @runs, @ledger)
+    not is_evidence(cited, @ledger) or is_on_record(cited, @runs, @ledger)
   }
   // Each phone that's busy has a run of its own on record, which is still running.
   claim every busy in @active { is_under_way(busy, @runs, @ledger) }
@@ -223,7 +223,7 @@ spec fn has_true_fate(change: Change, ledger: Ledger) -> Bool {
 }
 
 // Whether the result still counts, or a verdict rests on it.
-spec fn is_held(cited: Result, ledger: Ledger) -> Bool {
+spec fn is_evidence(cited: Result, ledger: Ledger) -> Bool {
   ledger.results.has(cited)
     or (any made in ledger.acceptances { made.passes.has(cited) })
     or (any made in ledger.rejections { made.failures.has(cited) })
@@ -269,8 +269,9 @@ pub fn Lab.new(take day: Day, policy: Policy = Policy {}, setup: Setup = Setup {
 
 pub fn Lab.change(self, id: ChangeId) -> read Change { @changes[id - 1] }
 
-// The duty that the phone really has, which differs from the shelf's in quarantine or standing in.
-pub fn Lab.duty(self, phone: Phone) -> Duty { @quarantine.duty(phone, @shelf) }
+// The duty that the phone works by now, which differs from the shelf's in quarantine or standing
+// in.
+pub fn Lab.effective_duty(self, phone: Phone) -> Duty { @quarantine.effective_duty(phone, @shelf) }
 
 pub fn Lab.working(self, model: Model) -> List<Phone> { @quarantine.working(model, @shelf) }
 

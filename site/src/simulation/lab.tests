@@ -38,7 +38,7 @@ test "a pass on top of a change that's then rejected is thrown away" {
 test "of two changes that clash, the later is rejected, whether or not they share a batch" {
   lab = played(day_of([:clash(0), :sound, :clash(0)]), Policy { batch_size: each(1, 2, 3) })
   expect lab.ledger.line == [1, 2] and lab.ledger.removed == [3]
-  expect not truth.is_innocent(lab.ledger.rejections[0].stack, lab.changes)
+  expect not truth.is_top_faultless(lab.ledger.rejections[0].stack, lab.changes)
 }
 
 test "one phone that fails everything gets nobody rejected" {
@@ -169,7 +169,7 @@ test "a phone is quarantined when its failure proves false, and a spare takes it
 test "a released phone works until it raises another false alarm" {
   var lab = lab_quarantining([:lark_1])
   submit_at(edit lab, [0, 10])
-  expect lab.release(:lark_1) and lab.duty(:lark_4) == :drawer
+  expect lab.release(:lark_1) and lab.effective_duty(:lark_4) == :drawer
   submit_at(edit lab, [20])
   lab.run_until(clock.midnight)
   expect story(lab)[3..] == [
@@ -244,7 +244,7 @@ test "the phone with most false alarms goes first, and the last two of a model w
     (8, :quarantined(:lark_1, 1)),
     (18, :accepted([4])),
   ]
-  expect lab.false_alarms()[Int(Phone.lark_4)] == 1 and lab.duty(:lark_4) == :any_batch
+  expect lab.false_alarms()[Int(Phone.lark_4)] == 1 and lab.effective_duty(:lark_4) == :any_batch
 }
 
 test "a rejection that loses a witness to quarantine gives one new try, and stands" {

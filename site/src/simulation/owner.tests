@@ -29,7 +29,7 @@ fn short_model(snag: Snag) -> Model {
 // stuck. The witness goes on failing there, and every other phone is reliable.
 fn expect_real(snag: Snag, take lab: Lab) {
   model = short_model(snag)
-  working = model.phones().filter(phone => lab.duty(phone) != :drawer)
+  working = model.phones().filter(phone => lab.effective_duty(phone) != :drawer)
   expect lab.ledger.required.has(model)
   match snag {
     :no_phone(_) => expect working.is_empty()
@@ -66,21 +66,21 @@ fn apply_remedy(edit audit: Audit, snag: Snag) {
     return
   }
 
-  if snag.spare(audit.lab) is none {
+  if snag.phone_to_plug_in(audit.lab) is none {
     held = audit.sick_bay.held.first_where(phone => phone.model == short_model(snag))
     audit.take_step(:release(held else panic("the others aren't in quarantine")))
   }
 
-  spare = snag.spare(audit.lab) else panic("a release left no spare")
-  expect spare.model == short_model(snag) and audit.lab.shelf.duty(spare) == :drawer
+  offered = snag.phone_to_plug_in(audit.lab) else panic("a release left no phone to plug in")
+  expect offered.model == short_model(snag) and audit.lab.shelf.duty(offered) == :drawer
   if audit.lab.shelf.ports_used() == shelf.ports {
     other =
-      Phone.all.first_where(phone => phone.model != spare.model) else panic("there are others")
+      Phone.all.first_where(phone => phone.model != offered.model) else panic("there are others")
     audit.take_step(:set_duty(other, :drawer))
   }
 
-  audit.take_step(:set_duty(spare, :any_batch))
-  expect audit.lab.shelf.duty(spare) == :any_batch and snags.find(audit.lab) != snag
+  audit.take_step(:set_duty(offered, :any_batch))
+  expect audit.lab.shelf.duty(offered) == :any_batch and snags.find(audit.lab) != snag
 }
 
 // Makes the phones reliable, and runs the lab until it closes. The owner now does nothing but apply

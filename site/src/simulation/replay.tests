@@ -68,7 +68,7 @@ test "a new day keeps the limit and the duties, and starts with nobody in quaran
   expect lab.quarantine.has(:lark_1)
   again = Setup.of(lab).open(lab.day, lab.policy)
   expect again.alarm_limit == 1 and not again.quarantine.has(:lark_1)
-  expect again.duty(:lark_1) == :any_batch and again.duty(:lark_4) == :drawer
+  expect again.effective_duty(:lark_1) == :any_batch and again.effective_duty(:lark_4) == :drawer
 }
 
 test "a replayed withdrawal takes the same submission, whatever its number is there" {

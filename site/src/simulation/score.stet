@@ -28,7 +28,7 @@ pub fn Score.of(lab: Lab) -> Score {
     waiting: lab.ledger.waiting().size,
     accepted: lab.ledger.accepted_count,
     rejected: counted.count(change => change.fate is :rejected(_)),
-    innocents: counted.count(change => is_wronged(change, lab)),
+    innocents: counted.count(change => is_innocent(change, lab)),
     bugs_shipped: counted.count(is_shipped_bug),
     new_tries: lab.changes.count(change => change.is_new_try()),
     average_wait: rounded_ratio(waits.sum(), waits.size),
@@ -41,9 +41,9 @@ pub fn Score.of(lab: Lab) -> Score {
 pub fn Score.wasted_percent(self) -> Int { rounded_ratio(100 * @wasted_runs, @runs) }
 
 // Whether the change was rejected though nothing was wrong with it.
-pub fn is_wronged(change: Change, lab: Lab) -> Bool {
+pub fn is_innocent(change: Change, lab: Lab) -> Bool {
   change.fate is :rejected(index)
-    and truth.is_innocent(lab.ledger.rejections[index].stack, lab.changes)
+    and truth.is_top_faultless(lab.ledger.rejections[index].stack, lab.changes)
 }
 
 pub fn is_shipped_bug(change: Change) -> Bool {

@@ -82,10 +82,10 @@ pub fn SickBay.see_acceptance(edit self) -> List<Event> {
 
 pub fn SickBay.compare_books(self, lab: Lab) {
   expect lab.alarm_limit == @limit
-  expect Phone.all.count(phone => lab.duty(phone) != :drawer) <= lab.shelf.ports_used()
+  expect Phone.all.count(phone => lab.effective_duty(phone) != :drawer) <= lab.shelf.ports_used()
   for phone in Phone.all {
-    expect lab.shelf.duty(phone) == @duties[phone] and lab.duty(phone) == @duty(phone)
+    expect lab.shelf.duty(phone) == @duties[phone] and lab.effective_duty(phone) == @duty(phone)
     expect lab.quarantine.has(phone) == @held.has(phone)
-    expect lab.quarantine.replaced_by(phone) == @stand_ins.get(phone)
+    expect lab.quarantine.stands_in_for(phone) == @stand_ins.get(phone)
   }
 }

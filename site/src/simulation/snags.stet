@@ -32,12 +32,12 @@ fn Snag.model(self) -> Model {
   }
 }
 
-// The phone that would get the queue moving if it were plugged in. There's none if the witness is
-// the only one outside quarantine.
-pub fn Snag.spare(self, lab: Lab) -> Phone? {
+// The phone that would get the queue moving if it were plugged in. Unlike quarantine's spare, it
+// may have false alarms. There's none if the witness is the only one outside quarantine.
+pub fn Snag.phone_to_plug_in(self, lab: Lab) -> Phone? {
   @model()
     .phones()
-    .first_where(phone => lab.duty(phone) == :drawer and not lab.quarantine.has(phone))
+    .first_where(phone => lab.effective_duty(phone) == :drawer and not lab.quarantine.has(phone))
 }
 
 // The phones whose release would get the queue moving. Those are the ones that have a port to go
@@ -45,5 +45,8 @@ pub fn Snag.spare(self, lab: Lab) -> Phone? {
 pub fn Snag.releases(self, lab: Lab) -> List<Phone> {
   @model()
     .phones()
-    .filter(phone => lab.quarantine.has(phone) and lab.quarantine.post(phone, lab.shelf) != :drawer)
+    .filter(
+      phone => lab.quarantine.has(phone)
+        and lab.quarantine.duty_when_released(phone, lab.shelf) != :drawer
+    )
 }

@@ -19,7 +19,7 @@ test "a bug that only one phone can see waits for a second phone" {
   snag = find(lab) else panic("there's no snag")
   expect snag == :one_witness(1, :dodo_2) and lab.ledger.removed.is_empty()
 
-  expect snag.spare(lab) == :dodo_1 and lab.set_duty(:dodo_1, :any_batch)
+  expect snag.phone_to_plug_in(lab) == :dodo_1 and lab.set_duty(:dodo_1, :any_batch)
   expect find(lab) is none
   lab.run_until(clock.opening + 128)
   expect lab.ledger.removed == [1]
@@ -47,17 +47,19 @@ test "a stand-in counts as a phone, and releasing the one that it replaces gives
   lab.run_until(clock.opening + 20)
   snag = find(lab) else panic("there's no snag")
   expect snag == :one_witness(2, :lark_4)
-  expect snag.spare(lab) == :lark_2 and snag.releases(lab) == [:lark_1]
+  expect snag.phone_to_plug_in(lab) == :lark_2 and snag.releases(lab) == [:lark_1]
 
   expect lab.release(:lark_1) and find(lab) is none
   lab.run_until(clock.opening + 24)
   expect lab.ledger.removed == [2]
 }
 
-test "a phone in quarantine is never the spare, and isn't offered if it has no port to go back to" {
+test "a phone in quarantine is never offered to plug in, nor to release if it has no port" {
   var lab = lab_quarantining([:lark_1])
   submit_at(edit lab, [0, 10])
   put_in_drawer(edit lab, Model.lark.phones())
   snag = find(lab) else panic("there's no snag")
-  expect snag == :no_phone(:lark) and snag.spare(lab) == :lark_2 and snag.releases(lab) == []
+  expect snag == :no_phone(:lark)
+    and snag.phone_to_plug_in(lab) == :lark_2
+    and snag.releases(lab) == []
 }

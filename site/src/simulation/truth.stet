@@ -34,6 +34,6 @@ pub fn is_pair_settled(id: ChangeId, changes: [Change]) -> Bool {
 }
 
 // Whether there's nothing wrong with the change on top of the stack, on any model.
-pub fn is_innocent(stack: [ChangeId], changes: [Change]) -> Bool {
+pub fn is_top_faultless(stack: [ChangeId], changes: [Change]) -> Bool {
   not Model.all.any(model => breaks(stack, stack.size - 1, model, changes))
 }

@@ -22,7 +22,7 @@ fn row_of(change: Change, lab: Lab) -> Row {
       :waiting => "Waiting"
       :accepted(_) => if score.is_shipped_bug(change) { "Accepted with a bug" } else { "Accepted" }
       :rejected(_) if change.next_try is not none => "Rejected, tried again"
-      :rejected(_) => if score.is_wronged(change, lab) {
+      :rejected(_) => if score.is_innocent(change, lab) {
         "Rejected, but innocent"
       } else {
         "Rejected"

@@ -13,7 +13,7 @@ pub view Chip(id: ChangeId) {
     aria-label="Change {id}"
     class.accepted={change.fate is :accepted(_)}
     class.rejected={change.fate is :rejected(_)}
-    class.wronged={score.is_wronged(change, console.lab)}
+    class.wronged={score.is_innocent(change, console.lab)}
     class.withdrawn={change.fate == :withdrawn}
     data-tip={change.submission.title}
     on.click={console.inspect(id)}

@@ -66,12 +66,14 @@ view Berth(phone: Phone, alarms: List<Int>) {
   live duty = console.lab.shelf.duty(phone)
   live count = alarms[Int(phone)]
   live charges = console.lab.quarantine.charges(phone, alarms)
-  live is_held = console.lab.quarantine.has(phone)
-  live is_on = console.lab.duty(phone) != :drawer
+  live is_quarantined = console.lab.quarantine.has(phone)
+  live is_on = console.lab.effective_duty(phone) != :drawer
   live needs_port = @duty == :drawer and console.lab.shelf.ports_used() == shelf.ports
 
-  <li class={phone.name} class.stowed={not @is_on and not @is_held}>
-    <div class="stand"><Handset phone={phone} is_on={@is_on} is_held={@is_held}/></div>
+  <li class={phone.name} class.stowed={not @is_on and not @is_quarantined}>
+    <div class="stand">
+      <Handset phone={phone} is_on={@is_on} is_quarantined={@is_quarantined}/>
+    </div>
     <select
       aria-label="Duty of {phone.title}"
       value={@duty}
@@ -88,10 +90,10 @@ view Berth(phone: Phone, alarms: List<Int>) {
     </select>
     <small class="alarms" class.some={@count > 0}>{wording.of_alarms(@count)}</small>
     if @charges < @count { <small class="standing">"{@charges} since release"</small> }
-    if @is_held { <Release phone={phone}/> }
-    if console.lab.quarantine.replaced_by(phone) is some(replaced) {
+    if @is_quarantined { <Release phone={phone}/> }
+    if console.lab.quarantine.stands_in_for(phone) is some(replaced) {
       <small class="standing stand-in">
-        if @is_held { "Stood in for " } else { "Stands in for " }
+        if @is_quarantined { "Stood in for " } else { "Stands in for " }
         <b>{replaced.title}</b>
       </small>
     }
@@ -128,12 +130,12 @@ view Flakiness(phone: Phone) {
   </label>
 }
 
-view Handset(phone: Phone, is_on: Bool, is_held: Bool) {
+view Handset(phone: Phone, is_on: Bool, is_quarantined: Bool) {
   live run = recent_run(phone)
 
   <div class="handset">
     <b>{phone.title}</b>
-    if is_held {
+    if is_quarantined {
       <div class="screen locked"><Icon name={icons.lock}/></div>
     } else if is_on and @run is some(run) {
       <Screen key={run.id} run={run}/>

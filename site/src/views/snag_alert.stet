@@ -10,13 +10,13 @@ pub view SnagAlert() {
 
   <div class="alert warning row" role="alert">
     <span>{wording.of_snag(snag, console.lab)}</span>
-    if snag.spare(console.lab) is some(spare) {
+    if snag.phone_to_plug_in(console.lab) is some(unplugged) {
       if console.lab.shelf.ports_used() < shelf.ports {
-        <button class="small end" on.click={console.set_duty(spare, :any_batch)}>
-          "Plug in {spare.title}"
+        <button class="small end" on.click={console.set_duty(unplugged, :any_batch)}>
+          "Plug in {unplugged.title}"
         </button>
       } else {
-        <span>"Put another phone in the drawer to free a port for {spare.title}."</span>
+        <span>"Put another phone in the drawer to free a port for {unplugged.title}."</span>
       }
     } else if releases.is_empty() {
       <span>"The others are in quarantine. Release one on the shelf, and then plug it in."</span>

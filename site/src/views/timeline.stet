@@ -19,15 +19,15 @@ pub view Timeline() {
 
   live runs = console.lab.runs.filter(run => run.end > @period.start)
   live phones = Phone.all.filter(
-    phone => console.lab.duty(phone) != :drawer
+    phone => console.lab.effective_duty(phone) != :drawer
       or @runs.any(run => run.phone == phone)
       or not spells_in(@period, phone).is_empty()
   )
-  live held = @phones.filter(phone => console.lab.quarantine.has(phone))
-  live held_note = if @held.is_empty() {
+  live quarantined = @phones.filter(phone => console.lab.quarantine.has(phone))
+  live quarantine_note = if @quarantined.is_empty() {
     ""
   } else {
-    ". In quarantine: {@held.map(phone => phone.title).join(", ")}"
+    ". In quarantine: {@quarantined.map(phone => phone.title).join(", ")}"
   }
 
   <div class="legend">
@@ -47,13 +47,13 @@ pub view Timeline() {
   <div
     class="timeline"
     role="img"
-    aria-label="A timeline of {@runs.size.with_noun("run", "runs")}{@held_note}"
+    aria-label="A timeline of {@runs.size.with_noun("run", "runs")}{@quarantine_note}"
   >
     <div class="names">
       for phone in @phones {
-        <span class.held={@held.has(phone)}>
+        <span class.held={@quarantined.has(phone)}>
           {phone.title}
-          if @held.has(phone) { <Icon name={icons.lock}/> }
+          if @quarantined.has(phone) { <Icon name={icons.lock}/> }
         </span>
       }
     </div>

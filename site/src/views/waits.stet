@@ -69,7 +69,7 @@ view Dot(change: Change, period: Period, top: Int) {
   <i
     class="dot"
     class.rejected={change.fate is :rejected(_)}
-    class.wronged={score.is_wronged(change, console.lab)}
+    class.wronged={score.is_innocent(change, console.lab)}
     style.left="{period.place(left_at)}%"
     style.bottom="{100.0 * F64(wait) / F64(top)}%"
     data-tip="#{change.id} waited {clock.duration_text(wait)}"

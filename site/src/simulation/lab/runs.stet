@@ -4,7 +4,7 @@ part of lab
 // A phone that's kept for the front batch chooses first, which leaves the others free for the rest.
 fn Lab.dispatch(edit self) {
   idle = @turns.filter(phone => not @active.any(busy => busy.phone == phone))
-  duties = Phone.all.map(phone => @duty(phone))
+  duties = Phone.all.map(phone => @effective_duty(phone))
   for phone in idle.sorted_by(phone => duties[Int(phone)] != :front_only) {
     jobs = @active.map(busy => Job { height: busy.stack.size, model: busy.phone.model })
     if @plan.find_work(phone, jobs, @ledger, duties, @policy) is some(height) {
@@ -49,7 +49,7 @@ fn Lab.stop_pointless_runs(edit self) {
 }
 
 fn Lab.is_wanted(self, busy: Active) -> Bool {
-  @duty(busy.phone) != :drawer
+  @effective_duty(busy.phone) != :drawer
     and @ledger.required.has(busy.phone.model)
     and @ledger.is_current(busy.stack)
 }
