@@ -50,6 +50,14 @@ pub fn try_again_at(tab: BrowserTab, time: Str, id: Int) {
   tab.click("Try it again")
 }
 
+// What the change's dialog says that the simulation knows of it.
+pub fn truth_of(tab: BrowserTab, id: Int) -> List<Text> {
+  tab.click("Change {id}")
+  truth = tab.texts(css("#truth"))
+  tab.click("Close")
+  truth
+}
+
 pub const good = "A good one"
 pub const broken = "One that's broken everywhere"
 pub const pair = "Two that only fail together"
