@@ -54,37 +54,61 @@ test "a bug ships only when the model that shows it isn't required" {
   expect Score.of(lab).bugs_shipped == 1 and Score.of(lab).rejected == 2
 }
 
-fn figures(take lab: Lab) -> List<Int> {
+data Figures {
+  average_wait: Int,
+  wasted_runs: Int,
+  innocents: Int,
+  rejected: Int,
+  accepted: Int,
+  new_tries: Int,
+}
+
+fn closing_figures(take lab: Lab) -> Figures {
   lab.run_until(clock.midnight)
-  score = Score.of(lab)
-  [
-    score.accepted,
-    score.rejected,
-    score.innocents,
-    score.new_tries,
-    score.wasted_runs,
-    score.average_wait,
-  ]
+  Score { average_wait, wasted_runs, innocents, rejected, accepted, new_tries, .. } = Score.of(lab)
+  Figures { average_wait, wasted_runs, innocents, rejected, accepted, new_tries }
 }
 
 test "an innocent that's accepted on a new try counts once, and has waited since it was submitted" {
   var lab = lab_quarantining([:lark_1, :heron_1])
   submit_at(edit lab, [0, 10, 30])
-  expect figures(lab) == [3, 0, 0, 1, 2, 22]
+  expect closing_figures(lab) == Figures {
+    average_wait: 22,
+    wasted_runs: 2,
+    innocents: 0,
+    rejected: 0,
+    accepted: 3,
+    new_tries: 1,
+  }
+
   lab.run_until(clock.midnight)
   lengths = queue_lengths(lab)
   expect [0, 6, 10, 18, 30, 38, 50].map(minute => lengths[minute]) == [1, 1, 2, 1, 2, 1, 0]
 
   var never_lab = lab_with_flaky([:lark_1, :heron_1])
   submit_at(edit never_lab, [0, 10, 30])
-  expect figures(never_lab) == [2, 1, 1, 0, 2, 7]
+  expect closing_figures(never_lab) == Figures {
+    average_wait: 7,
+    wasted_runs: 2,
+    innocents: 1,
+    rejected: 1,
+    accepted: 2,
+    new_tries: 0,
+  }
 }
 
 test "a broken change that's rejected twice counts once" {
   var lab = lab_quarantining([:lark_1])
   submit_at(edit lab, [0], defect: :broken)
   submit_at(edit lab, [10, 30])
-  expect figures(lab) == [2, 1, 0, 1, 4, 20]
+  expect closing_figures(lab) == Figures {
+    average_wait: 20,
+    wasted_runs: 4,
+    innocents: 0,
+    rejected: 1,
+    accepted: 2,
+    new_tries: 1,
+  }
 }
 
 test "a submission whose new try is withdrawn counts by its rejection, and isn't tried again" {
@@ -95,7 +119,15 @@ test "a submission whose new try is withdrawn counts by its rejection, and isn't
   submit_at(edit lab, [40])
 
   // The waits are 6, 8, 8 and 12.
-  expect figures(lab) == [3, 1, 1, 1, 2, 9]
+  expect closing_figures(lab) == Figures {
+    average_wait: 9,
+    wasted_runs: 2,
+    innocents: 1,
+    rejected: 1,
+    accepted: 3,
+    new_tries: 1,
+  }
+
   lab.run_until(clock.midnight)
   expect lab.quarantine.has(:heron_1)
 }

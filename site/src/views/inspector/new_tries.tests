@@ -27,11 +27,25 @@ test "a rejection that was tried again keeps its evidence, and each try links to
   expect tab.count(css("dialog")) == 0 and tab.is_focused("Change 1")
 }
 
-// Finishes the day, and gives the average wait, the wasted runs, the innocents, the accepted, the
-// new tries and the rejections.
-fn closing_figures(tab: BrowserTab) -> List<Text> {
+data Figures {
+  average_wait: Text,
+  wasted_runs: Text,
+  innocents: Text,
+  rejected: Text,
+  accepted: Text,
+  new_tries: Text,
+}
+
+fn closing_figures(tab: BrowserTab) -> Figures {
   tab.click("Finish the day")
-  tab.texts(css("dl > :not(#waiting) .amount")) + tab.texts(css("#innocents .note"))
+  Figures {
+    average_wait: tab.texts(css("#wait .amount"))[0],
+    wasted_runs: tab.texts(css("#waste .amount"))[0],
+    innocents: tab.texts(css("#innocents .amount"))[0],
+    rejected: tab.texts(css("#innocents .note"))[0],
+    accepted: tab.texts(css("#accepted .amount"))[0],
+    new_tries: tab.texts(css("#new-tries .amount"))[0],
+  }
 }
 
 fn story(tab: BrowserTab) -> List<Text> {
@@ -60,7 +74,15 @@ test "a framed change can be tried again, and both dialogs and the log say who a
   tab.press("enter")
   expect tab.count(css("dialog")) == 0 and tab.is_focused("Change 1")
 
-  expect closing_figures(tab) == ["18 min", "2", "0", "1", "1", "Out of 0 rejections"]
+  expect closing_figures(tab) == Figures {
+    average_wait: "18 min",
+    wasted_runs: "2",
+    innocents: "0",
+    rejected: "Out of 0 rejections",
+    accepted: "1",
+    new_tries: "1",
+  }
+
   expect story(tab)[1..]
     == ["09:10 You asked for #1 to be tried again, as #2.", "09:18 Accepted #2."]
   expect tab.texts(css(".rack .alarms")) == List.filled(12, "0 false alarms")
@@ -78,7 +100,15 @@ test "a new try that's rejected can be tried again too" {
     "You asked for it to be tried again, as #3.",
   ]
   tab.click("Close")
-  expect closing_figures(tab) == ["26 min", "6", "0", "0", "2", "Out of 1 rejection"]
+  expect closing_figures(tab) == Figures {
+    average_wait: "26 min",
+    wasted_runs: "6",
+    innocents: "0",
+    rejected: "Out of 1 rejection",
+    accepted: "0",
+    new_tries: "2",
+  }
+
   expect story(tab).filter(line => line.contains("Rejected")).map(line => line.cut(',').0[..])
     == ["09:06 Rejected #1", "09:16 Rejected #2", "09:26 Rejected #3"]
 }
@@ -90,7 +120,15 @@ test "a new try goes behind the changes that are waiting, whose runs carry on" {
   try_again_at(tab, "09:12", 1)
   tab.click("Close")
   expect tab.texts(css("#unbatched .change")) == ["4"]
-  expect closing_figures(tab) == ["11 min", "3", "0", "2", "1", "Out of 1 rejection"]
+  expect closing_figures(tab) == Figures {
+    average_wait: "11 min",
+    wasted_runs: "3",
+    innocents: "0",
+    rejected: "Out of 1 rejection",
+    accepted: "2",
+    new_tries: "1",
+  }
+
   expect story(tab)[2..]
     == ["09:18 Accepted 2 changes, #2–3.", "09:18 Rejected #4, and threw away 1 run."]
 }
@@ -101,7 +139,15 @@ test "the later half of a clash still clashes when it's tried again" {
   try_again_at(tab, "09:30", 2)
   tab.click("Close")
   expect truth_of(tab, 1) == ["It's fine by itself."]
-  expect closing_figures(tab) == ["24 min", "2", "0", "1", "1", "Out of 1 rejection"]
+  expect closing_figures(tab) == Figures {
+    average_wait: "24 min",
+    wasted_runs: "2",
+    innocents: "0",
+    rejected: "Out of 1 rejection",
+    accepted: "1",
+    new_tries: "1",
+  }
+
   expect story(tab).last() == "09:36 Rejected #3, and threw away 2 runs."
   expect truth_of(tab, 3) == ["It's fine by itself, but fails together with #1."]
 }
