@@ -1,5 +1,5 @@
 import test_tabs { BrowserTab, css, open_tab, role, wait }
-import ./views/helpers { expect_whole_hours, good, open_empty_lab, submit }
+import ./views/helpers { broken, expect_whole_hours, good, open_empty_lab, step_to, story, submit }
 
 with test_tabs
 
@@ -13,6 +13,21 @@ test "the page opens mid-morning with batches under test, and the clock runs unt
   tab.click("Pause")
   wait(5s)
   expect tab.texts(css("#time")) == ["10:49"]
+}
+
+test "the hunt in README.md goes as it's shown" {
+  tab = open_empty_lab()
+  submit(tab, [good, good, broken, good])
+  step_to(tab, "09:26")
+  expect story(tab) == [
+    "09:04 #1–4 failed, and was split in two.",
+    "09:12 Accepted 2 changes, #1–2.",
+    "09:12 #3–4 failed, and was split in two.",
+    "09:18 Rejected #3, and threw away 5 runs.",
+    "09:26 Accepted #4.",
+  ]
+  tab.click(css("#queue .change", text: "3"))
+  expect tab.texts(css(".witnesses li")) == ["Lark 3 at 09:16", "Heron 3 at 09:18"]
 }
 
 test "a step stops the clock, and a replay goes back to the opening" {

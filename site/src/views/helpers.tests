@@ -58,6 +58,13 @@ pub fn truth_of(tab: BrowserTab, id: Int) -> List<Text> {
   truth
 }
 
+// The log's lines with their times, oldest first.
+pub fn story(tab: BrowserTab) -> List<Text> {
+  times = tab.texts(css("#log .at"))
+  words = tab.texts(css("#log .words"))
+  List.filled_by(times.size, line => "{times[line]} {words[line]}").reversed()
+}
+
 pub const good = "A good one"
 pub const broken = "One that's broken everywhere"
 pub const pair = "Two that only fail together"

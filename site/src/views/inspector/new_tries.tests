@@ -2,7 +2,7 @@
 import test_tabs { BrowserTab, css }
 import ../helpers {
   broken, good, open_empty_lab, open_every_fate, open_new_try, open_quarantining, open_with_flaky,
-  pair, step_to, submit, submit_at, truth_of, try_again_at,
+  pair, step_to, story, submit, submit_at, truth_of, try_again_at,
 }
 
 with test_tabs
@@ -46,12 +46,6 @@ fn closing_figures(tab: BrowserTab) -> Figures {
     accepted: tab.texts(css("#accepted .amount"))[0],
     new_tries: tab.texts(css("#new-tries .amount"))[0],
   }
-}
-
-fn story(tab: BrowserTab) -> List<Text> {
-  times = tab.texts(css("#log .at"))
-  words = tab.texts(css("#log .words"))
-  List.filled_by(times.size, line => "{times[line]} {words[line]}").reversed()
 }
 
 test "a framed change can be tried again, and both dialogs and the log say who asked" {
